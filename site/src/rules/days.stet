@@ -1,0 +1,42 @@
+// The calendar. The rules count days from January 1, 1970, and parcels move only from Monday to
+// Friday.
+import time
+import zone
+
+// A date that someone may enter. The limits turn down a year that's only half typed.
+pub type EnteredDate = time.Date where 2000 <= it.year <= 2099, "Enter a date from 2000 to 2099."
+
+pub fn date_of(day: Int) -> time.Date { time.Date.from_day_number(time.DayNumber(day)) }
+
+pub fn is_weekend(day: Int) -> Bool {
+  // Day 0 was a Thursday.
+  day.floor_mod(7) is 2 | 3
+}
+
+// The first working day that's on or after `day`.
+pub fn first_working_day(day: Int) -> Int {
+  claim day <= result and not is_weekend(result)
+  claim every skipped in day..result { is_weekend(skipped) }
+
+  match day.floor_mod(7) {
+    2 => day + 2
+    3 => day + 1
+    else => day
+  }
+}
+
+pub fn working_days_after(start: Int, count: u8) -> Int {
+  claim result >= start + count
+
+  var day = start
+  for _ in 0..count { day = first_working_day(day + 1) }
+  day
+}
+
+// As in "Mon, Mar 1".
+pub fn short_date(day: Int) -> Text { written("%a, %b %-d", day) }
+
+// As in "Mon, Mar 1, 2027".
+pub fn full_date(day: Int) -> Text { written("%a, %b %-d, %Y", day) }
+
+pub fn written(pattern: Str, day: Int) -> Text { zone.format(pattern, date_of(day).start_of_day()) }

@@ -1,0 +1,71 @@
+// What the warehouses hold, and what's on its way to them.
+import ./catalog { Product, Warehouse }
+import ./days { EnteredDate }
+
+pub type Count = Int where 0 <= it <= 9_999, "Enter a whole number from 0 to 9,999."
+pub type DeliverySize = Int where 1 <= it <= 9_999, "Enter a whole number from 1 to 9,999."
+
+// Stock that a supplier will bring to a warehouse. It can ship on the day that it's due.
+pub data Delivery {
+  key id: Int,
+  product: Product,
+  warehouse: Warehouse,
+  due: EnteredDate,
+  quantity: DeliverySize,
+}
+
+pub fn Delivery.day(self) -> Int { @due.day_number() }
+
+pub data Stock {
+  shelves: Map<(Product, Warehouse), Count> = Map(),
+  deliveries: List<Delivery> = [],
+}
+
+pub fn Stock.on_shelf(self, product: Product, warehouse: Warehouse) -> Count {
+  @shelves.get((product, warehouse)) else 0
+}
+
+// How many units a warehouse has had by the end of `day`, counting those on its shelf.
+pub fn Stock.received_by(self, product: Product, warehouse: Warehouse, day: Int) -> Int {
+  claim result == arrived(self, product, warehouse, day)
+
+  var units: Int = @on_shelf(product, warehouse)
+  for delivery in @deliveries {
+    if delivery.product == product and delivery.warehouse == warehouse and delivery.day() <= day {
+      units += delivery.quantity
+    }
+  }
+
+  units
+}
+
+// The stock that the claims about parcels are measured against.
+pub spec fn arrived(stock: Stock, product: Product, warehouse: Warehouse, day: Int) -> Int {
+  (stock.shelves.get((product, warehouse)) else 0) + stock.deliveries.sum(delivery => {
+    is_here = delivery.warehouse == warehouse and delivery.due.day_number() <= day
+    if is_here and delivery.product == product { Int(delivery.quantity) } else { 0 }
+  })
+}
+
+pub fn Stock.add_delivery(
+  edit self,
+  product: Product,
+  warehouse: Warehouse,
+  due: EnteredDate,
+  quantity: DeliverySize,
+) {
+  id = (@deliveries.map(delivery => delivery.id).max() else 0) + 1
+  @deliveries.push(Delivery { id, product, warehouse, due, quantity })
+}
+
+test "a delivery counts from its own day, at its own warehouse" {
+  due = EnteredDate(days.date_of(20_880))
+  var stock = Stock {}
+  stock.shelves[(:mug, :reno)] = 2
+  stock.add_delivery(:mug, :reno, due, 5)
+  stock.add_delivery(:bowl, :reno, due, 70)
+  expect stock.received_by(:mug, :reno, 20_879) == 2
+  expect stock.received_by(:mug, :reno, 20_880) == 7
+  expect stock.received_by(:mug, :dallas, 20_880) == 0
+  expect stock.deliveries.map(delivery => delivery.id) == [1, 2]
+}
