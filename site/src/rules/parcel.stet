@@ -1,0 +1,31 @@
+// One parcel, and the sums that the rules take over several.
+import ./basket { Quantity }
+import ./catalog { Product, Warehouse }
+import ./days
+
+pub type Contents = Map<Product, Quantity>
+
+// Where a parcel leaves from, and on which day.
+pub data Departure { warehouse: Warehouse, day: Int }
+
+pub fn Departure.arrives(self) -> Int { days.working_days_after(@day, @warehouse.transit_days) }
+
+pub data Parcel { departure: Departure, contents: Contents }
+
+pub fn units_in(contents: Contents, product: Product) -> Int { contents.get(product) else 0 }
+
+pub fn Parcel.units(self, product: Product) -> Int { units_in(@contents, product) }
+
+pub fn Parcel.unit_count(self) -> Int { @contents.values().sum(quantity => quantity) }
+
+pub spec fn packed(parcels: [Parcel], product: Product) -> Int {
+  parcels.sum(parcel => parcel.units(product))
+}
+
+// How many units have left a warehouse by the end of `day`.
+pub spec fn shipped(parcels: [Parcel], product: Product, warehouse: Warehouse, day: Int) -> Int {
+  parcels.sum(parcel => {
+    has_left = parcel.departure.warehouse == warehouse and parcel.departure.day <= day
+    if has_left { parcel.units(product) } else { 0 }
+  })
+}

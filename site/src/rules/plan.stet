@@ -1,0 +1,179 @@
+// Packs a basket into parcels. The planner may propose any departures that it likes, since only the
+// functions here can change a Plan, and each of them has to keep its claims.
+import ./basket { Basket, Quantity, SetMark }
+import ./catalog { Product, Warehouse }
+import ./days
+import ./parcel { Contents, Departure, Parcel, packed, shipped, units_in }
+import ./stock { Stock, arrived }
+
+pub type Plan {
+  pub readonly basket: Basket,
+  pub readonly stock: Stock,
+  pub readonly order_day: Int,
+  pub readonly parcels: List<Parcel>,
+}
+  // No unit is packed twice, and nothing is packed that wasn't ordered.
+  claim every product: Product { packed(@parcels, product) <= @basket.ordered(product) }
+  claim is_within_stock(@parcels, @stock)
+  claim every parcel in @parcels { keeps_sets_whole(parcel.contents, @basket) }
+  claim every parcel in @parcels { not parcel.contents.is_empty() }
+  claim every parcel in @parcels { can_leave_on(parcel.departure.day, @order_day) }
+
+// There's no day by which a warehouse has shipped more than it has received.
+pub spec fn is_within_stock(parcels: [Parcel], stock: Stock) -> Bool {
+  every product: Product {
+    every warehouse: Warehouse {
+      every day: Int {
+        shipped(parcels, product, warehouse, day) <= arrived(stock, product, warehouse, day)
+      }
+    }
+  }
+}
+
+// A parcel that has any unit of a set has every unit of it.
+pub spec fn keeps_sets_whole(contents: Contents, basket: Basket) -> Bool {
+  every product, line in basket.lines {
+    every other, other_line in basket.lines {
+      if contents.has(product) and line.set is not none and line.set == other_line.set {
+        units_in(contents, other) == other_line.quantity
+      }
+    }
+  }
+}
+
+fn can_leave_on(day: Int, order_day: Int) -> Bool { day >= order_day and not days.is_weekend(day) }
+
+pub fn Plan.new(basket: Basket, stock: Stock, order_day: Int) -> Plan {
+  Plan { basket, stock, order_day, parcels: [] }
+}
+
+// Sends a parcel with all that's still to go and is ready at that warehouse, if there's any.
+pub fn Plan.send(edit self, departure: Departure) {
+  claim identical(@basket, old @basket) and identical(@stock, old @stock)
+  claim @order_day == old @order_day
+
+  // Outside a set, a unit is only left behind if the warehouse has none to spare.
+  claim every product: Product {
+    if can_leave_on(departure.day, @order_day) and @basket.set_of(product) is none {
+      packed(@parcels, product) == @basket.ordered(product)
+        or taken(@parcels, product, departure.warehouse)
+          >= arrived(@stock, product, departure.warehouse, departure.day)
+    }
+  }
+
+  if not can_leave_on(departure.day, @order_day) { return }
+  contents = @contents_for(departure)
+  if contents.is_empty() { return }
+  parcel = Parcel { departure, contents }
+  proof stays_within_stock(@parcels, parcel, @stock)
+  @parcels.push(parcel)
+}
+
+// The units that no parcel carries.
+pub fn Plan.unavailable(self) -> Contents {
+  claim every product: Product {
+    packed(@parcels, product) + units_in(result, product) == @basket.ordered(product)
+  }
+
+  var missing = Contents()
+  for product, _ in @basket.lines {
+    if Quantity.of(@unpacked(product)) is some(quantity) { missing[product] = quantity }
+  }
+
+  missing
+}
+
+fn Plan.contents_for(self, departure: Departure) -> Contents {
+  claim every product: Product { units_in(result, product) == @load(product, departure) }
+  claim keeps_sets_whole(result, @basket)
+
+  var contents = Contents()
+  for product, _ in @basket.lines {
+    invariant every other: Product {
+      is_done = @basket.lines.has(other) and not _rest.has(other)
+      units_in(contents, other) == if is_done { @load(other, departure) } else { 0 }
+    }
+
+    if Quantity.of(@load(product, departure)) is some(quantity) { contents[product] = quantity }
+  }
+
+  prove every product, line in @basket.lines {
+    if line.set is some(set) {
+      units_in(contents, product) == if @is_set_ready(set, departure) { line.quantity } else { 0 }
+    }
+  }
+
+  contents
+}
+
+// How many units of a product go in the next parcel.
+fn Plan.load(self, product: Product, departure: Departure) -> Int {
+  claim 0 <= result <= @ready(product, departure)
+
+  if @basket.set_of(product) is some(set) and not @is_set_ready(set, departure) { return 0 }
+  @ready(product, departure)
+}
+
+fn Plan.is_set_ready(self, set: SetMark, departure: Departure) -> Bool {
+  @basket.lines.all((product, line) => {
+    line.set != set or @ready(product, departure) == line.quantity
+  })
+}
+
+// The units that are still to go, as far as the warehouse has them to spare on that day.
+fn Plan.ready(self, product: Product, departure: Departure) -> Int {
+  spec unused = arrived(@stock, product, departure.warehouse, departure.day)
+    - taken(@parcels, product, departure.warehouse)
+  claim result == min(@basket.ordered(product) - packed(@parcels, product), max(unused, 0))
+
+  var spare = @stock.received_by(product, departure.warehouse, departure.day)
+  for parcel in @parcels {
+    if parcel.departure.warehouse == departure.warehouse { spare -= parcel.units(product) }
+  }
+
+  min(@unpacked(product), max(spare, 0))
+}
+
+fn Plan.unpacked(self, product: Product) -> Int {
+  claim result == @basket.ordered(product) - packed(@parcels, product)
+
+  @basket.ordered(product) - @parcels.sum(parcel => parcel.units(product))
+}
+
+spec fn taken(parcels: [Parcel], product: Product, warehouse: Warehouse) -> Int {
+  parcels.sum(parcel => if parcel.departure.warehouse == warehouse {
+    parcel.units(product)
+  } else {
+    0
+  })
+}
+
+// A parcel that takes only spare stock can't cause a shortage on a later day, since stock only
+// grows.
+proof fn stays_within_stock(parcels: [Parcel], parcel: Parcel, stock: Stock) {
+  spec from = parcel.departure
+
+  require is_within_stock(parcels, stock)
+  require every product: Product {
+    parcel.units(product) == 0
+      or parcel.units(product) + taken(parcels, product, from.warehouse)
+        <= arrived(stock, product, from.warehouse, from.day)
+  }
+
+  claim is_within_stock(parcels + [parcel], stock)
+
+  prove every product: Product {
+    every day: Int {
+      shipped(parcels, product, from.warehouse, day) <= taken(parcels, product, from.warehouse)
+    }
+  }
+
+  prove every product: Product {
+    every day: Int {
+      if from.day <= day {
+        arrived(stock, product, from.warehouse, from.day)
+          <= arrived(stock, product, from.warehouse, day)
+      }
+    }
+  }
+}
