@@ -1,0 +1,57 @@
+// The plans that an agent chooses among.
+import ./basket { Basket }
+import ./parcel { Departure }
+import ./plan { Plan }
+import ./search
+import ./stock { Stock }
+
+// What the customer asked for. It outlasts a change to the basket, which changes the plans.
+pub type Preference = soonest | at_most(parcels: Int) | fewest
+
+// The plans worth offering, from the soonest to the one with the fewest parcels.
+pub fn plans_for(basket: Basket, stock: Stock, order_day: Int) -> List<Plan> {
+  claim every plan in result { is_for(plan, basket, stock, order_day) }
+
+  var plans = List<Plan>()
+  for departures in search.best_departures(basket, stock, order_day) {
+    plans.push(follow(departures, basket, stock, order_day))
+  }
+
+  plans
+}
+
+pub spec fn is_for(plan: Plan, basket: Basket, stock: Stock, order_day: Int) -> Bool {
+  identical(plan.basket, basket) and identical(plan.stock, stock) and plan.order_day == order_day
+}
+
+fn follow(departures: [Departure], basket: Basket, stock: Stock, order_day: Int) -> Plan {
+  claim is_for(result, basket, stock, order_day)
+
+  var plan = Plan(basket, stock, order_day)
+  for departure in departures { plan.send(departure) }
+  plan
+}
+
+// The position of the plan that suits a preference. If none has few enough parcels, it's the last.
+pub fn Preference.pick(self, plans: [Plan]) -> Int {
+  require not plans.is_empty()
+  claim 0 <= result < plans.size
+
+  match self {
+    :soonest => 0
+    :at_most(limit) => plans.find_where(plan => plan.parcels.size <= limit) else (plans.size - 1)
+    :fewest => plans.size - 1
+  }
+}
+
+// What it says about the customer that they chose the plan at this position.
+pub fn Preference.of(plans: [Plan], position: Int) -> Preference {
+  if position == 0 { return :soonest }
+  if position == plans.size - 1 { return :fewest }
+  :at_most(plans[position].parcels.size)
+}
+
+// The days from the order to the doorstep, added up over every unit that's sent.
+pub fn total_wait(plan: Plan) -> Int {
+  plan.parcels.sum(parcel => parcel.unit_count() * (parcel.departure.arrives() - plan.order_day))
+}
