@@ -1,0 +1,184 @@
+// Prices an order once, as a whole, and then shares its discount, tax and delivery fee among the
+// parcels by the value of their goods. So the total is the same however the order is split.
+import ./catalog { Product, Usd }
+import ./parcel { Contents, Parcel, packed, units_in }
+import ./plan { Plan }
+
+pub type Amount = Usd
+  where 0 <= it <= 100_000, "Enter an amount from 0 to 100,000, in dollars and cents."
+
+pub type Rate = Decimal(3)
+pub type Percent = Rate where 0 <= it <= 100, "Enter a percentage from 0 to 100."
+
+pub type Discount = percent(Percent) | amount(Amount)
+
+pub data Terms { discount: Discount, tax_rate: Percent, delivery_fee: Amount }
+
+pub data Charge { goods: Usd, discount: Usd, tax: Usd, delivery: Usd }
+
+pub fn Charge.total(self) -> Usd {
+  claim result.units == cents_due(self)
+
+  @goods - @discount + @tax + @delivery
+}
+
+// `parcels` has a charge for each of the plan's parcels, in the same order.
+pub data Bill { order: Charge, parcels: List<Charge> }
+
+// 100%, in a Rate's units.
+const whole_rate = 100_000
+
+pub fn bill_for(plan: Plan, terms: Terms) -> Bill {
+  claim result.parcels.size == plan.parcels.size
+  claim adds_up(result)
+  claim result.order == order_charge(value_of_sent(plan), terms)
+
+  claim every i, charge in result.parcels {
+    charge.goods.units == cents_for(plan.parcels[i].contents) and is_fair(charge, result.order)
+  }
+
+  proof values_add_up(plan.parcels)
+  values = plan.parcels.map(parcel => value_of(parcel.contents).units)
+  share_out(order_charge(value_of_sent(plan), terms), values)
+}
+
+fn share_out(order: Charge, values: [Int]) -> Bill {
+  proved require is_sound(order) and order.goods.units == values.sum()
+  proved require values.all(value => value >= 0)
+  claim result.order == order and result.parcels.size == values.size
+  claim adds_up(result)
+  claim every i, charge in result.parcels {
+    charge.goods.units == values[i] and is_fair(charge, order)
+  }
+
+  discounts = share(order.discount, values)
+  taxes = share(order.tax, values)
+  fees = share(order.delivery, values)
+  var parcels = List<Charge>()
+  for i, value in values {
+    invariant parcels.size == i
+    invariant parcels.sum(charge => charge.goods.units) == values[..i].sum()
+    invariant parcels.sum(charge => charge.discount.units) == discounts[..i].sum(part => part.units)
+    invariant parcels.sum(charge => charge.tax.units) == taxes[..i].sum(part => part.units)
+    invariant parcels.sum(charge => charge.delivery.units) == fees[..i].sum(part => part.units)
+    invariant every at, charge in parcels {
+      charge.goods.units == values[at] and is_fair(charge, order)
+    }
+
+    goods = Usd.units(value)
+    parcels.push(Charge { goods, discount: discounts[i], tax: taxes[i], delivery: fees[i] })
+  }
+
+  proof totals_add_up(parcels)
+  Bill { order, parcels }
+}
+
+// A charge is never a refund, and nothing is charged where there are no goods.
+pub spec fn is_sound(charge: Charge) -> Bool {
+  0 <= charge.discount <= charge.goods
+    and charge.tax >= 0
+    and charge.delivery >= 0
+    and (charge.goods > 0 or (charge.tax == 0 and charge.delivery == 0))
+}
+
+// Each of a parcel's shares is less than a cent from its exact proportion.
+pub spec fn is_fair(parcel: Charge, order: Charge) -> Bool {
+  is_sound(parcel)
+    and is_near(parcel.discount, order.discount, parcel.goods.units, order.goods.units)
+    and is_near(parcel.tax, order.tax, parcel.goods.units, order.goods.units)
+    and is_near(parcel.delivery, order.delivery, parcel.goods.units, order.goods.units)
+}
+
+pub spec fn is_near(part: Usd, amount: Usd, weight: Int, whole: Int) -> Bool {
+  if amount == 0 { part == 0 } else { (part.units * whole - amount.units * weight).abs() < whole }
+}
+
+// The parcels' charges come to the order's total, and so does each of their parts.
+pub spec fn adds_up(bill: Bill) -> Bool {
+  bill.parcels.sum(charge => cents_due(charge)) == cents_due(bill.order)
+    and bill.parcels.sum(charge => charge.goods.units) == bill.order.goods.units
+    and bill.parcels.sum(charge => charge.discount.units) == bill.order.discount.units
+    and bill.parcels.sum(charge => charge.tax.units) == bill.order.tax.units
+    and bill.parcels.sum(charge => charge.delivery.units) == bill.order.delivery.units
+}
+
+pub spec fn cents_due(charge: Charge) -> Int {
+  charge.goods.units - charge.discount.units + charge.tax.units + charge.delivery.units
+}
+
+// The tax is on the goods after their discount, and not on delivery.
+pub fn order_charge(goods: Usd, terms: Terms) -> Charge {
+  require goods >= 0
+  claim result.goods == goods and 0 <= result.discount <= goods
+  claim result.tax >= 0 and result.delivery >= 0
+  claim if goods == 0 {
+    result == Charge { goods: 0, discount: 0, tax: 0, delivery: 0 }
+  }
+
+  discount: Usd = match terms.discount {
+    :percent(percent) => percent_of(goods, percent)
+    :amount(amount) => min(amount, goods)
+  }
+
+  delivery: Usd = if goods == 0 { 0 } else { terms.delivery_fee }
+  Charge { goods, discount, tax: percent_of(goods - discount, terms.tax_rate), delivery }
+}
+
+fn percent_of(amount: Usd, percent: Percent) -> Usd {
+  require amount >= 0
+  claim result.units == (amount.units * percent.units + whole_rate / 2) / whole_rate
+  claim 0 <= result <= amount
+
+  amount.mul_div(percent.units, whole_rate, :half_up) else panic("a part fits if the whole does")
+}
+
+fn share(amount: Usd, weights: [Int]) -> List<Usd> {
+  proved require amount >= 0 and weights.all(weight => weight >= 0)
+  proved require amount == 0 or weights.sum() > 0
+  claim result.size == weights.size and result.sum(part => part.units) == amount.units
+  claim every i, part in result {
+    part >= 0 and (amount.units > weights.sum() or part.units <= weights[i])
+  }
+
+  claim every i, part in result { weights[i] > 0 or part == 0 }
+  claim every i, part in result { is_near(part, amount, weights[i], weights.sum()) }
+
+  if amount == 0 { return List.filled(weights.size, Usd(0)) }
+  amount.split_by_weights(weights) else panic("there are goods to share it by")
+}
+
+// What the basket is worth without the units that are unavailable.
+pub fn value_of_sent(plan: Plan) -> Usd {
+  claim result >= 0
+  claim result.units
+    == Product.all.sum(product => product.price.units * packed(plan.parcels, product))
+
+  missing = plan.unavailable()
+  Usd.units(Product.all.sum(product => {
+    product.price.units * (plan.basket.ordered(product) - units_in(missing, product))
+  }))
+}
+
+fn value_of(contents: Contents) -> Usd {
+  claim result.units == cents_for(contents) and result >= 0
+
+  Usd.units(Product.all.sum(product => product.price.units * units_in(contents, product)))
+}
+
+pub spec fn cents_for(contents: Contents) -> Int {
+  Product.all.sum(product => product.price.units * units_in(contents, product))
+}
+
+// Adding up the goods by parcel gives the same as adding them up by product.
+proof fn values_add_up(parcels: [Parcel]) {
+  claim parcels.sum(parcel => cents_for(parcel.contents))
+    == Product.all.sum(product => product.price.units * packed(parcels, product))
+}
+
+proof fn totals_add_up(charges: [Charge]) {
+  claim charges.sum(charge => cents_due(charge))
+    == charges.sum(charge => charge.goods.units)
+      - charges.sum(charge => charge.discount.units)
+      + charges.sum(charge => charge.tax.units)
+      + charges.sum(charge => charge.delivery.units)
+}
