@@ -25,6 +25,14 @@ pub fn Stock.on_shelf(self, product: Product, warehouse: Warehouse) -> Count {
   @shelves.get((product, warehouse)) else 0
 }
 
+pub fn Stock.on_shelves(self, product: Product) -> Int {
+  Warehouse.all.sum(warehouse => @on_shelf(product, warehouse))
+}
+
+pub fn Stock.incoming(self, product: Product) -> Int {
+  @deliveries.filter(delivery => delivery.product == product).sum(delivery => delivery.quantity)
+}
+
 // How many units a warehouse has had by the end of `day`, counting those on its shelf.
 pub fn Stock.received_by(self, product: Product, warehouse: Warehouse, day: Int) -> Int {
   claim result == arrived(self, product, warehouse, day)
