@@ -8,6 +8,10 @@ pub type EnteredDate = time.Date where 2000 <= it.year <= 2099, "Enter a date fr
 
 pub fn date_of(day: Int) -> time.Date { time.Date.from_day_number(time.DayNumber(day)) }
 
+pub fn nearest_date(day: Int) -> EnteredDate { EnteredDate(date_of(day.clamp(10_957, 47_481))) }
+
+expect "{nearest_date(0)} {nearest_date(99_999)}" == "2000-01-01 2099-12-31"
+
 pub fn is_weekend(day: Int) -> Bool {
   // Day 0 was a Thursday.
   day.floor_mod(7) is 2 | 3

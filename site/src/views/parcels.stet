@@ -1,0 +1,80 @@
+// A card for each parcel, and one for whatever can't be sent.
+import icons { Icon }
+import ../desk
+import ../rules/catalog { Product, dollars }
+import ../rules/days { short_date }
+import ../rules/quote { Quote, Shipment }
+import ../rules/wording
+import ./parts { Picture, SetBadge }
+
+pub view Parcels(quote: Quote) {
+  <div class="parcels">
+    for shipment in quote.shipments { <ParcelCard quote={quote} shipment={shipment}/> }
+  </div>
+}
+
+view ParcelCard(quote: Quote, shipment: Shipment) {
+  from = shipment.parcel.departure
+
+  <article
+    class="parcel"
+    data-warehouse={from.warehouse.name}
+    aria-label="Parcel {shipment.number}"
+  >
+    <header>
+      <p class="origin">
+        <span>"Parcel {shipment.number} of {quote.shipments.size}"</span>
+        <span>"From {from.warehouse.label}"</span>
+      </p>
+      <h3>"Arrives {short_date(from.arrives())}"</h3>
+    </header>
+    <ul>
+      for product, quantity in shipment.parcel.contents key product {
+        <li>
+          <Picture product={product}/>
+          <div>
+            <span class="item">
+              "{wording.portion(quantity, quote.plan.basket.ordered(product))} {product.label}"
+            </span>
+            <StockNote day={quote.stocked_on(shipment, product)} order_day={quote.plan.order_day}/>
+            <SetBadge set={quote.plan.basket.set_of(product)}/>
+          </div>
+        </li>
+      }
+    </ul>
+    <footer>
+      <span><b class="ships">"Ships {short_date(from.day)}"</b>"Charged that day"</span>
+      <strong>{dollars(shipment.charge.total())}</strong>
+    </footer>
+  </article>
+}
+
+view StockNote(day: Int, order_day: Int) {
+  if day > order_day {
+    <small class="warning">"Stock due {short_date(day)}"</small>
+  } else {
+    <small class="muted">"On the shelf"</small>
+  }
+}
+
+pub view Unavailable(quote: Quote) {
+  if quote.shortages.is_empty() { return }
+
+  <section class="unavailable" aria-label="Unavailable">
+    <h3><Icon name={icons.package_x}/>"Unavailable, and not charged"</h3>
+    <ul>
+      for shortage in quote.shortages {
+        product = shortage.product
+        <li>
+          <Picture product={product}/>
+          <div>
+            <span class="item">
+              "{wording.portion(shortage.quantity, quote.plan.basket.ordered(product))} {product.label}"
+            </span>
+            <small>{wording.reason(shortage)}</small>
+          </div>
+        </li>
+      }
+    </ul>
+  </section>
+}
