@@ -46,3 +46,15 @@
 
 h2 { font-size: 1.3rem }
 hgroup p { color: var(--muted-foreground) }
+
+/* A narrow column of things to enter, beside a wide one of results. */
+.workspace { display: grid; gap: 18px; align-items: start; grid-template-columns: 340px minmax(0, 1fr) }
+.column { display: grid; gap: 16px; grid-template-columns: minmax(0, 1fr) }
+
+@media (max-width: 900px) {
+  .workspace { grid-template-columns: minmax(0, 1fr) }
+}
+
+@media (max-width: 520px) {
+  .panel { padding: 14px }
+}

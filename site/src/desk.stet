@@ -1,16 +1,27 @@
 // The order that's on the agent's desk, and all that follows from it.
 import locale
 import storage
+import extra/undo
 import ./rules/choices { plans_for }
 import ./rules/days { EnteredDate }
 import ./rules/examples { example_order }
+import ./rules/order { Order }
 import ./rules/quote { quote_for }
 
 const first_number = 10_482
 
 var opened_on = local_today()
 
-live saved = storage.slot("order", example_order(:listening, first_number, @opened_on))
+var history = undo.History<Order>.new(max_steps: 200)
+
+// The field that made the latest change, if more typing there should join that step of Undo.
+var last_field: Text? = none
+
+live saved = storage.slot(
+  "order",
+  example_order(:listening, first_number, @opened_on),
+  on.outside_change: forget_history(),
+)
 
 pub live order = @saved.value
 
@@ -22,6 +33,43 @@ pub live order_day = @order.day()
 pub live plans = plans_for(@basket, @stock, @order_day)
 pub live chosen = @order.preference.pick(@plans)
 pub live quote = quote_for(@plans[@chosen], @order.terms)
+
+pub live can_undo = @history.can_undo()
+pub live can_redo = @history.can_redo()
+
+// Changes the order and saves it. A run of changes from the same `field` is one step of Undo.
+pub fn change(make_change: pure fn(edit Order), field: Str? = none) {
+  before = @saved.change(it => {
+    was = copy it
+    make_change(edit it)
+    was
+  })
+
+  if before == @order { return }
+  if field is none or field != @last_field { @history.record(before) }
+  @last_field = field.map(name => Text(name))
+}
+
+pub fn undo_change() {
+  var restored = copy @order
+  if @history.undo(edit restored) { restore(restored) }
+}
+
+pub fn redo_change() {
+  var restored = copy @order
+  if @history.redo(edit restored) { restore(restored) }
+}
+
+fn restore(restored: Order) {
+  @saved.set(restored)
+  @last_field = none
+}
+
+// After another tab has changed the order, Undo here would erase that work.
+fn forget_history() {
+  @history.clear()
+  @last_field = none
+}
 
 // A device whose clock is far out gets the nearest date that an order can have.
 fn local_today() -> EnteredDate {

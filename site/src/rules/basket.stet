@@ -34,11 +34,19 @@ pub fn Basket.add(edit self, product: Product) {
   @lines[product] = Line { quantity, set: @set_of(product) }
 }
 
+pub fn Basket.set_quantity(edit self, product: Product, quantity: Quantity) {
+  if edit @lines.get(product) is some(line) { line.quantity = quantity }
+}
+
+pub fn Basket.mark(edit self, product: Product, set: SetMark?) {
+  if edit @lines.get(product) is some(line) { line.set = set }
+}
+
 pub fn Basket.remove(edit self, product: Product) { @lines.retain((other, _) => other != product) }
 
 // Lets the members of a set travel separately.
 pub fn Basket.split(edit self, set: SetMark) {
-  for product in @members(set) { @lines[product].set = none }
+  for product in @members(set) { @mark(product, none) }
 }
 
 test "adding a product again adds to its line, and removing one keeps the others in order" {

@@ -59,11 +59,19 @@ fn shortages_of(plan: Plan) -> List<Shortage> {
 
 fn cause_of(plan: Plan, product: Product) -> Cause {
   set = plan.basket.set_of(product) else return :out_of_stock
-  short = plan.basket.members(set).first_where(member => {
-    plan.stock.on_shelves(member) + plan.stock.incoming(member) < plan.basket.ordered(member)
-  })
+  short = plan.basket.members(set)
+    .first_where(member => { plan.stock.in_all(member) < plan.basket.ordered(member) })
 
   if short is some(member) { :set_is_short(set, member) } else { :set_is_scattered(set) }
+}
+
+// The sets that are unavailable, though some of their units could be sent on their own.
+pub fn Quote.sets_to_split(self) -> List<SetMark> {
+  SetMark.all.filter(set => {
+    @shortages.any(shortage => {
+      @plan.basket.set_of(shortage.product) == set and @plan.stock.in_all(shortage.product) > 0
+    })
+  })
 }
 
 // The day by which a shipment's units of a product are all at its warehouse. That's the day of the

@@ -25,13 +25,13 @@ pub fn Stock.on_shelf(self, product: Product, warehouse: Warehouse) -> Count {
   @shelves.get((product, warehouse)) else 0
 }
 
-pub fn Stock.on_shelves(self, product: Product) -> Int {
-  Warehouse.all.sum(warehouse => @on_shelf(product, warehouse))
+// The units at all of the warehouses by the end of `day`.
+pub fn Stock.in_all_by(self, product: Product, day: Int) -> Int {
+  Warehouse.all.sum(warehouse => @received_by(product, warehouse, day))
 }
 
-pub fn Stock.incoming(self, product: Product) -> Int {
-  @deliveries.filter(delivery => delivery.product == product).sum(delivery => delivery.quantity)
-}
+// The units that there will be once every delivery has come.
+pub fn Stock.in_all(self, product: Product) -> Int { @in_all_by(product, Int.max_value()) }
 
 // How many units a warehouse has had by the end of `day`, counting those on its shelf.
 pub fn Stock.received_by(self, product: Product, warehouse: Warehouse, day: Int) -> Int {

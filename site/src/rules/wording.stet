@@ -1,5 +1,7 @@
 // Sentences that the screens and the confirmation share.
-import ./quote { Quote, Shortage }
+import ./catalog { Product }
+import ./quote { Shortage }
+import ./stock { Stock }
 
 // "4 ×", or "4 of 6 ×" if the rest of the line is somewhere else.
 pub fn portion(quantity: Int, ordered: Int) -> Text {
@@ -20,3 +22,14 @@ pub fn reason(shortage: Shortage) -> Text {
 pub fn parcel_count(count: Int) -> Text { count.with_noun("parcel", "parcels") }
 
 pub fn item_count(count: Int) -> Text { count.with_noun("item", "items") }
+
+pub fn availability(stock: Stock, product: Product, day: Int) -> Text {
+  now = stock.in_all_by(product, day)
+  later = stock.in_all(product) - now
+  match (now, later) {
+    (0, 0) => "sold out"
+    (_, 0) => "{now.with_commas()} in stock"
+    (0, _) => "{later.with_commas()} on the way"
+    else => "{now.with_commas()} in stock, {later.with_commas()} on the way"
+  }
+}

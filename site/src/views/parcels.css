@@ -50,3 +50,4 @@ li small { margin-inline-end: 6px }
 .unavailable { display: grid; gap: 10px; padding: 14px 16px; border-radius: 14px; background: var(--destructive-soft) }
 .unavailable h3 { display: flex; gap: 8px; align-items: center; color: var(--destructive) }
 .unavailable ul { grid-template-columns: repeat(auto-fill, minmax(min(100%, 300px), 1fr)) }
+.remedies:empty { display: none }

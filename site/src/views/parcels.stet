@@ -1,6 +1,7 @@
 // A card for each parcel, and one for whatever can't be sent.
 import icons { Icon }
 import ../desk
+import ../rules/basket { SetMark }
 import ../rules/catalog { Product, dollars }
 import ../rules/days { short_date }
 import ../rules/quote { Quote, Shipment }
@@ -76,5 +77,12 @@ pub view Unavailable(quote: Quote) {
         </li>
       }
     </ul>
+    <div class="row remedies">
+      for set in quote.sets_to_split() {
+        <button class="small" on.click={split(set)}>"Let {set.label} travel separately"</button>
+      }
+    </div>
   </section>
 }
+
+fn split(set: SetMark) { desk.change(order => order.basket.split(set)) }

@@ -1,0 +1,89 @@
+import test_tabs { css, open_tab }
+import ./helpers { charges, enter, read_all }
+
+with test_tabs
+
+test "the basket lists each line with its stock and its price" {
+  tab = open_tab("/")
+  expect read_all(tab, "#basket-count") == ["14 items"]
+  expect read_all(tab, ".line-total")
+    == ["$249.00", "$179.00", "$83.97", "$75.00", "$64.00", "$42.00"]
+  expect read_all(tab, ".lines small") == [
+    "$249.00 · 5 in stock", "$89.50 · 1 in stock, 20 on the way", "$27.99 · 34 in stock",
+    "$12.50 · 44 in stock, 72 on the way", "$64.00 · 16 on the way", "$42.00 · sold out",
+  ]
+}
+
+test "a product that's added twice has one line, and joins a parcel" {
+  tab = open_tab("/")
+  enter(tab, "Add a product", " PLANT")
+  enter(tab, "Add a product", "clay")
+  expect tab.value("Quantity of Clay planter") == "2" and tab.value("Add a product") == ""
+  expect read_all(tab, ".parcel:first-child .item").last() == "2 × Clay planter"
+}
+
+test "a search that finds nothing says so, and adds nothing" {
+  tab = open_tab("/")
+  tab.type("Add a product", "piano")
+  expect tab.is_visible("The shop sells nothing by that name.")
+  tab.press("enter")
+  expect read_all(tab, "#basket-count") == ["14 items"]
+}
+
+test "ordering fewer mugs saves a parcel, and ordering too many records leaves some unavailable" {
+  tab = open_tab("/")
+  tab.click("One fewer Stoneware mug")
+  tab.click("One fewer Stoneware mug")
+  expect charges(tab).size == 3
+  enter(tab, "Quantity of Jazz record", "40")
+  expect read_all(tab, ".unavailable .item") == ["6 of 40 × Jazz record", "1 × Wall clock"]
+}
+
+test "a quantity that makes no sense isn't taken" {
+  tab = open_tab("/")
+  enter(tab, "Quantity of Jazz record", each("0", "-2", "1000", "1.5", "lots", ""))
+  tab.click("One more Desk lamp")
+  expect read_all(tab, "#basket-count") == ["15 items"]
+  expect tab.value("Quantity of Jazz record") == "3"
+}
+
+test "a step counts from a quantity that was only just typed" {
+  tab = open_tab("/")
+  tab.type("Quantity of Jazz record", "10")
+  tab.click("One more Jazz record")
+  expect tab.value("Quantity of Jazz record") == "11"
+}
+
+test "a set with a sold-out member is unavailable until it's split" {
+  tab = open_tab("/")
+  tab.type("Set for Wall clock", "Set A")
+  expect read_all(tab, ".unavailable small") == [
+    "Set A can't be completed: Wall clock is short.",
+    "Set A can't be completed: Wall clock is short.",
+    "There aren't enough to complete Set A.",
+  ]
+  tab.click("Let Set A travel separately")
+  expect read_all(tab, ".unavailable .item") == ["1 × Wall clock"]
+  expect tab.count(css(".parcel .set")) == 0
+}
+
+test "removing every line leaves a hint, and Undo brings them back one at a time" {
+  tab = open_tab("/")
+  expect tab.is_disabled("Undo")
+  for name in read_all(tab, ".lines b") { tab.click("Remove {name}") }
+  expect tab.is_visible("The basket is empty") and charges(tab).is_empty()
+  tab.click("Undo")
+  tab.press("ctrl+z")
+  expect read_all(tab, ".lines b") == ["Desk lamp", "Wall clock"]
+  tab.click("Redo")
+  expect read_all(tab, ".lines b") == ["Wall clock"]
+}
+
+test "two tabs work on one order, which outlasts a reload, and neither undoes the other's work" {
+  (first, second) = (open_tab("/"), open_tab("/"))
+  first.click("One more Jazz record")
+  second.click("One more Jazz record")
+  expect first.is_disabled("Undo") and second.is_enabled("Undo")
+  first.reload()
+  expect first.value("Quantity of Jazz record") == "5"
+}
