@@ -44,7 +44,8 @@
   background: var(--card);
 }
 
-h2 { font-size: 1.3rem }
+.panel > * { margin-block: 0 }
+h2 { margin: 0; font: 700 1.4rem/1.25 var(--font-heading) }
 hgroup p { color: var(--muted-foreground) }
 
 /* A narrow column of things to enter, beside a wide one of results. */

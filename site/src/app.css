@@ -1,6 +1,6 @@
 .app { max-width: 1440px; margin-inline: auto; padding: 0 20px 40px }
 header { display: flex; flex-wrap: wrap; gap: 8px 32px; align-items: center; padding-block: 14px }
-h1 { display: flex; gap: 10px; align-items: center; font-size: 1.45rem }
+h1 { margin: 0; display: flex; gap: 10px; align-items: center; font-size: 1.45rem }
 h1 img { width: 30px; height: 30px }
 main { padding: 0 }
 .tools { display: flex; gap: 4px; margin-inline-start: auto }

@@ -11,8 +11,8 @@ test "the first visit shows an order in four parcels, and a clock that's sold ou
   expect tab.texts(css(".origin span:last-child"))
     == ["From Columbus", "From Reno", "From Dallas", "From Columbus"]
   expect tab.texts(css(".parcel .item")) == [
-    "3 × Jazz record", "4 of 6 × Stoneware mug", "2 of 6 × Stoneware mug", "1 × Turntable",
-    "2 × Bookshelf speaker", "1 × Desk lamp",
+    "3 × Jazz record", "4 of 6 × Coffee mug", "2 of 6 × Coffee mug", "1 × Turntable",
+    "2 × Speaker", "1 × Desk lamp",
   ]
   expect tab.texts(css(".parcel small")) == [
     "On the shelf",

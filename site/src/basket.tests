@@ -32,8 +32,8 @@ test "a search that finds nothing says so, and adds nothing" {
 
 test "ordering fewer mugs saves a parcel, and ordering too many records leaves some unavailable" {
   tab = open_tab("/")
-  tab.click("One fewer Stoneware mug")
-  tab.click("One fewer Stoneware mug")
+  tab.click("One fewer Coffee mug")
+  tab.click("One fewer Coffee mug")
   expect charges(tab).size == 3
   enter(tab, "Quantity of Jazz record", "40")
   expect read_all(tab, ".unavailable .item") == ["6 of 40 × Jazz record", "1 × Wall clock"]

@@ -5,19 +5,19 @@ pub const shop_name = "Alder & Finch"
 pub type Usd = Decimal(2)
 pub type Price = Usd where 0.01 <= it <= 1_000
 
-pub table Product | label: Str          | price: Price {
-  turntable       | "Turntable"         | 249.00
-  speaker         | "Bookshelf speaker" | 89.50
-  record          | "Jazz record"       | 27.99
-  armchair        | "Reading armchair"  | 389.00
-  lamp            | "Desk lamp"         | 64.00
-  bulb            | "Amber bulb"        | 6.49
-  pot             | "Dutch oven"        | 119.95
-  bowl            | "Soup bowl"         | 14.25
-  mug             | "Stoneware mug"     | 12.50
-  glass           | "Wine glass"        | 9.75
-  clock           | "Wall clock"        | 42.00
-  planter         | "Clay planter"      | 23.40
+pub table Product | label: Str     | price: Price {
+  turntable       | "Turntable"    | 249.00
+  speaker         | "Speaker"      | 89.50
+  record          | "Jazz record"  | 27.99
+  armchair        | "Armchair"     | 389.00
+  lamp            | "Desk lamp"    | 64.00
+  bulb            | "Amber bulb"   | 6.49
+  pot             | "Dutch oven"   | 119.95
+  bowl            | "Soup bowl"    | 14.25
+  mug             | "Coffee mug"   | 12.50
+  glass           | "Wine glass"   | 9.75
+  clock           | "Wall clock"   | 42.00
+  planter         | "Clay planter" | 23.40
 }
 
 // `transit_days` is how many working days a parcel takes to reach the customer.

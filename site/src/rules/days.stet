@@ -37,10 +37,13 @@ pub fn working_days_after(start: Int, count: u8) -> Int {
   day
 }
 
+// As in "Mar 1".
+pub fn month_and_day(day: Int) -> Text { written("%b %-d", day) }
+
 // As in "Mon, Mar 1".
 pub fn short_date(day: Int) -> Text { written("%a, %b %-d", day) }
 
 // As in "Mon, Mar 1, 2027".
 pub fn full_date(day: Int) -> Text { written("%a, %b %-d, %Y", day) }
 
-pub fn written(pattern: Str, day: Int) -> Text { zone.format(pattern, date_of(day).start_of_day()) }
+fn written(pattern: Str, day: Int) -> Text { zone.format(pattern, date_of(day).start_of_day()) }

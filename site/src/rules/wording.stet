@@ -1,5 +1,8 @@
 // Sentences that the screens and the confirmation share.
 import ./catalog { Product }
+import ./choices { total_wait }
+import ./days { month_and_day }
+import ./plan { Plan }
 import ./quote { Shortage }
 import ./stock { Stock }
 
@@ -32,4 +35,21 @@ pub fn availability(stock: Stock, product: Product, day: Int) -> Text {
     (0, _) => "{later.with_commas()} on the way"
     else => "{now.with_commas()} in stock, {later.with_commas()} on the way"
   }
+}
+
+// As in "Mar 3 – Mar 16", for a plan that has a parcel.
+pub fn arrival_range(plan: Plan) -> Text {
+  first = plan.parcels[0].departure.arrives()
+  last = plan.parcels[plan.parcels.size - 1].departure.arrives()
+  if first == last {
+    month_and_day(first)
+  } else {
+    "{month_and_day(first)} – {month_and_day(last)}"
+  }
+}
+
+// The mean time from the order to the doorstep, for a plan that has a parcel.
+pub fn average_wait(plan: Plan) -> Text {
+  units = plan.parcels.sum(parcel => parcel.unit_count())
+  "{(F64(total_wait(plan)) / F64(units)).to_fixed(1)} days"
 }

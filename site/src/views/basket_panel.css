@@ -5,13 +5,15 @@ header { display: flex; justify-content: space-between; align-items: baseline }
 li { display: grid; grid-template-columns: auto 1fr auto; gap: 4px 10px; align-items: center; margin: 0; padding: 9px 0 }
 li + li { border-top: 1px solid var(--border) }
 .about { display: grid; line-height: 1.3 }
+li .about { grid-area: 1 / 2 / 2 / -1 }
 .about b { font-weight: 600 }
 
 .controls { grid-column: 2 / -1; display: flex; gap: 8px; align-items: center }
 .controls :is(button, input, select) { min-height: 28px; height: 28px; padding-block: 0 }
 .controls select { width: 92px }
 .in-set select { border-color: var(--primary-text); background-color: var(--selected); color: var(--primary-text) }
-.line-total { margin-inline-start: auto; font-weight: 600 }
+.remove { width: 28px; min-width: 28px; margin-inline-start: auto }
+.line-total { grid-area: 1 / 3; align-self: start; font-weight: 600; line-height: 1.3 }
 
 .stepper { display: flex; border: 1px solid var(--input); border-radius: var(--radius) }
 .stepper :is(button, input) { padding-inline: 0; border: 0; background: none; box-shadow: none }

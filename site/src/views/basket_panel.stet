@@ -64,9 +64,7 @@ view LineRow(product: Product, line: Line) {
   <li class.in-set={line.set is not none}>
     <Picture product={product}/>
     <About product={product}/>
-    <button class="ghost icon small" aria-label="Remove {product.label}" on.click={remove(product)}>
-      <Icon name={icons.x}/>
-    </button>
+    <span class="line-total number">{dollars(product.price * line.quantity)}</span>
     <div class="controls">
       <div class="stepper">
         <button
@@ -98,7 +96,13 @@ view LineRow(product: Product, line: Line) {
         <option value="">"No set"</option>
         for set in SetMark.all { <option value={set.name}>{set.label}</option> }
       </select>
-      <span class="line-total number">{dollars(product.price * line.quantity)}</span>
+      <button
+        class="ghost icon remove"
+        aria-label="Remove {product.label}"
+        on.click={remove(product)}
+      >
+        <Icon name={icons.trash_2}/>
+      </button>
     </div>
   </li>
 }

@@ -1,6 +1,10 @@
 // The screen on which an agent builds the basket, and sees what becomes of it.
 import icons { Icon }
 import ../desk
+import ../rules/catalog { dollars }
+import ../rules/scale { Scale }
+import ./plan_picker { PlanPicker }
+import ./timeline { Timeline }
 import ./basket_panel { BasketPanel }
 import ./parcels { Parcels, Unavailable }
 
@@ -14,9 +18,30 @@ pub view OrderScreen() {
           <h2>"The basket is empty"</h2>
           <p>"Add a product to see which parcel it comes in, when, and what that will charge."</p>
         </div>
+      } else if not desk.quote.shipments.is_empty() {
+        <Plans/>
       }
       <Parcels quote={desk.quote}/>
       <Unavailable quote={desk.quote}/>
     </div>
   </div>
+}
+
+view Plans() {
+  live scale = Scale.covering(desk.plans, desk.order_day)
+
+  <section class="panel" aria-label="Plans">
+    <hgroup>
+      <h2>"Sooner, or fewer parcels?"</h2>
+      <p id="plans-note">
+        if desk.plans.size == 1 {
+          "There's nothing to give up: the soonest plan also has the fewest parcels."
+        } else {
+          "The total is {dollars(desk.quote.order.total())} whichever you choose."
+        }
+      </p>
+    </hgroup>
+    <PlanPicker scale={@scale}/>
+    <Timeline quote={desk.quote} scale={@scale}/>
+  </section>
 }

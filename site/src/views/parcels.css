@@ -24,11 +24,11 @@
 
 .origin { display: flex; justify-content: space-between; gap: 8px; font-size: .75rem; font-weight: 600 }
 .origin span:last-child { color: var(--warehouse) }
-.parcel h3 { margin-top: 2px; font-size: 1.1rem }
+.parcel h3 { margin: 2px 0 0; font-size: 1.1rem }
 
 ul { display: grid; gap: 10px; align-content: start; margin: 0; padding: 0; list-style: none }
 .parcel ul { padding: 14px }
-li { display: flex; gap: 10px; align-items: center; margin: 0 }
+li { display: flex; gap: 10px; align-items: start; margin: 0 }
 li div { flex: 1; line-height: 1.35 }
 .item, .ships { display: block }
 li small { margin-inline-end: 6px }

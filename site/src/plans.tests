@@ -1,0 +1,73 @@
+import test_tabs { BrowserTab, css, open_tab }
+import ./helpers { charges, read_all }
+
+with test_tabs
+
+test "each plan says how many parcels it has, when they come and how long the wait is" {
+  tab = open_tab("/")
+  expect read_all(tab, ".plan .title") == ["Soonest", "In between", "In between", "Fewest parcels"]
+  expect read_all(tab, ".plan strong") == ["4 parcels", "3 parcels", "2 parcels", "1 parcel"]
+  expect read_all(tab, ".plan .range")
+    == ["Mar 3 – Mar 16", "Mar 3 – Mar 16", "Mar 3 – Mar 24", "Mar 24"]
+
+  // Thirteen units wait for 70, 86, 152 and 299 days in all.
+  expect read_all(tab, ".plan small") == [
+    "Average wait 5.4 days",
+    "Average wait 6.6 days",
+    "Average wait 11.7 days",
+    "Average wait 23.0 days",
+  ]
+}
+
+test "the fewest parcels come in one charge, for the same total" {
+  tab = open_tab("/")
+  expect read_all(tab, "#plans-note") == ["The total is $639.83 whichever you choose."]
+  tab.click("Fewest parcels: 1 parcel")
+  expect charges(tab) == ["$639.83"]
+  expect read_all(tab, ".parcel h3") == ["Arrives Wed, Mar 24"]
+  tab.click("Undo")
+  expect tab.is_checked("Soonest: 4 parcels") and charges(tab).size == 4
+}
+
+test "the customer's choice outlasts a change to the basket" {
+  tab = open_tab("/")
+  tab.click("In between: 3 parcels")
+  tab.click("Remove Desk lamp")
+  expect tab.is_checked("Soonest: 3 parcels")
+  tab.click("Undo")
+  expect tab.is_checked("In between: 3 parcels")
+}
+
+test "there's one plan if waiting wouldn't save a parcel, and none if nothing can be sent" {
+  tab = open_tab("/")
+  for name in ["Jazz record", "Coffee mug", "Desk lamp"] { tab.click("Remove {name}") }
+  expect tab.is_checked("Soonest and fewest: 1 parcel")
+  tab.type("Set for Wall clock", "Set A")
+  expect tab.count(css(".plan")) == 0 and tab.is_visible("Unavailable, and not charged")
+}
+
+// The days after the order on which each of these begins and ends, on a timeline of 24 days.
+fn spans(tab: BrowserTab, selector: Str) -> List<(Int, Int)> {
+  track = tab.bounding_box(css("li:first-child .track"))
+  tab.bounding_boxes(css(selector)).map(box => {
+    (start, end) = (box.x - track.x, box.x + box.width - track.x)
+    (
+      (start * 24.0 / track.width).to_int_clamped(-1, 99),
+      (end * 24.0 / track.width).to_int_clamped(-1, 99),
+    )
+  })
+}
+
+test "the timeline draws each parcel from the day that it leaves to the day that it comes" {
+  tab = open_tab("/")
+  expect spans(tab, ".moving") == [(0, 2), (0, 7), (4, 9), (11, 15)]
+  expect spans(tab, ".waiting") == [(0, 4), (0, 11)]
+  expect read_all(tab, ".waiting") == ["Waiting for Speaker", "Waiting for Desk lamp"]
+  expect read_all(tab, ".when") == ["Wed, Mar 3", "Mon, Mar 8", "Wed, Mar 10", "Tue, Mar 16"]
+  expect read_all(tab, ".axis span") == ["Mar 1", "Mar 8", "Mar 15", "Mar 22"]
+
+  line = tab.bounding_box(css(".plan:first-child .arrivals"))
+  boxes = tab.bounding_boxes(css(".plan:first-child i"))
+  middles = boxes.map(box => (box.x + box.width / 2.0 - line.x) * 24.0 / line.width)
+  expect middles.map(day => day.to_int_clamped(-1, 99)) == [2, 7, 9, 15]
+}

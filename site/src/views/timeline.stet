@@ -1,0 +1,52 @@
+// A row for each parcel, which shows it waiting for stock and then on the road.
+import icons { Icon }
+import ../rules/days { month_and_day, short_date }
+import ../rules/quote { Quote, Shipment }
+import ../rules/scale { Scale }
+
+pub view Timeline(quote: Quote, scale: Scale) {
+  <div class="timeline">
+    <div class="axis" aria-hidden="true">
+      for day in scale.ticks() {
+        <span style.left="{scale.middle_of(day)}%">{month_and_day(day)}</span>
+      }
+    </div>
+    <ol aria-label="What arrives when">
+      for shipment in quote.shipments {
+        <Journey quote={quote} shipment={shipment} scale={scale}/>
+      }
+    </ol>
+  </div>
+}
+
+view Journey(quote: Quote, shipment: Shipment, scale: Scale) {
+  from = shipment.parcel.departure
+
+  <li data-warehouse={from.warehouse.name}>
+    <span class="who"><b>"Parcel {shipment.number}"</b> " {from.warehouse.label}"</span>
+    <div class="track">
+      for day in scale.weekend_days() {
+        <i class="weekend" style.left="{scale.start_of(day)}%" style.width="{scale.width(1)}%"></i>
+      }
+      if quote.awaited(shipment) is some(product) {
+        <span
+          class="bar waiting"
+          data-tip="Waiting for {product.label}"
+          style.left="{scale.middle_of(scale.first)}%"
+          style.width="{scale.width(from.day - scale.first)}%"
+        >
+          <span>"Waiting for {product.label}"</span>
+        </span>
+      }
+      <span
+        class="bar moving"
+        data-tip="Leaves {from.warehouse.label} on {short_date(from.day)}"
+        style.left="{scale.middle_of(from.day)}%"
+        style.width="{scale.width(from.arrives() - from.day)}%"
+      >
+        <Icon name={icons.truck}/>
+      </span>
+    </div>
+    <span class="when">{short_date(from.arrives())}</span>
+  </li>
+}
