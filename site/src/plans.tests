@@ -29,6 +29,20 @@ test "the fewest parcels come in one charge, for the same total" {
   expect tab.is_checked("Soonest: 4 parcels") and charges(tab).size == 4
 }
 
+test "a plan with fewer parcels says what it holds back" {
+  tab = open_tab("/")
+  expect read_all(tab, ".delays span") == ["Everything that's available comes as soon as it can."]
+  tab.click("In between: 3 parcels")
+  expect read_all(tab, ".delays .badge") == ["2 × Coffee mug, 8 days later"]
+  tab.click("In between: 2 parcels")
+  expect read_all(tab, ".delays .badge") == [
+    "1 × Turntable, 14 days later",
+    "2 × Speaker, 14 days later",
+    "2 × Coffee mug, 16 days later",
+    "1 × Desk lamp, 8 days later",
+  ]
+}
+
 test "the customer's choice outlasts a change to the basket" {
   tab = open_tab("/")
   tab.click("In between: 3 parcels")

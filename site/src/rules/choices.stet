@@ -1,5 +1,6 @@
 // The plans that an agent chooses among.
 import ./basket { Basket }
+import ./catalog { Product }
 import ./parcel { Departure }
 import ./plan { Plan }
 import ./search
@@ -54,4 +55,27 @@ pub fn Preference.of(plans: [Plan], position: Int) -> Preference {
 // The days from the order to the doorstep, added up over every unit that's sent.
 pub fn total_wait(plan: Plan) -> Int {
   plan.parcels.sum(parcel => parcel.unit_count() * (parcel.departure.arrives() - plan.order_day))
+}
+
+// Some units of a product, which come this many days later than they could.
+pub data Delay { product: Product, quantity: Int, days: Int }
+
+// What a plan holds back, compared with the soonest plan for the same basket.
+pub fn delays(plan: Plan, soonest: Plan) -> List<Delay> {
+  var found = List<Delay>()
+  for product, _ in plan.basket.lines {
+    earliest = arrivals_by_unit(soonest, product)
+    var units_by_delay = Map<Int, Int>()
+    for unit, day in arrivals_by_unit(plan, product) {
+      if day > earliest[unit] { units_by_delay.increment(day - earliest[unit]) }
+    }
+
+    for days, quantity in units_by_delay { found.push(Delay { product, quantity, days }) }
+  }
+
+  found
+}
+
+fn arrivals_by_unit(plan: Plan, product: Product) -> List<Int> {
+  plan.parcels.flat_map(parcel => List.filled(parcel.units(product), parcel.departure.arrives()))
 }

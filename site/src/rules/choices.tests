@@ -27,6 +27,15 @@ test "each plan with one parcel fewer holds back whatever costs the least waitin
   expect three_waves().map(total_wait) == [28, 30, 66]
 }
 
+test "a plan's delays account for all of its extra waiting" (seed: u32) {
+  (basket, stock, order_day) = random_shop(seed)
+  plans = plans_for(basket, stock, order_day)
+  for plan in plans {
+    extra = delays(plan, plans[0]).sum(delay => delay.quantity * delay.days)
+    expect extra == total_wait(plan) - total_wait(plans[0])
+  }
+}
+
 test "a preference picks the plan that it was made from, or the nearest" {
   plans = three_waves()
   position = each(0..3)

@@ -1,6 +1,6 @@
 // Sentences that the screens and the confirmation share.
 import ./catalog { Product }
-import ./choices { total_wait }
+import ./choices { Delay, total_wait }
 import ./days { month_and_day }
 import ./plan { Plan }
 import ./quote { Shortage }
@@ -52,4 +52,8 @@ pub fn arrival_range(plan: Plan) -> Text {
 pub fn average_wait(plan: Plan) -> Text {
   units = plan.parcels.sum(parcel => parcel.unit_count())
   "{(F64(total_wait(plan)) / F64(units)).to_fixed(1)} days"
+}
+
+pub fn delay(held: Delay) -> Text {
+  "{held.quantity} × {held.product.label}, {held.days.with_noun("day", "days")} later"
 }

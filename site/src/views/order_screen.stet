@@ -2,7 +2,9 @@
 import icons { Icon }
 import ../desk
 import ../rules/catalog { dollars }
+import ../rules/choices
 import ../rules/scale { Scale }
+import ../rules/wording
 import ./plan_picker { PlanPicker }
 import ./timeline { Timeline }
 import ./basket_panel { BasketPanel }
@@ -29,6 +31,7 @@ pub view OrderScreen() {
 
 view Plans() {
   live scale = Scale.covering(desk.plans, desk.order_day)
+  live delays = choices.delays(desk.quote.plan, desk.plans[0])
 
   <section class="panel" aria-label="Plans">
     <hgroup>
@@ -43,5 +46,13 @@ view Plans() {
     </hgroup>
     <PlanPicker scale={@scale}/>
     <Timeline quote={desk.quote} scale={@scale}/>
+    <p class="row delays" role="status">
+      if @delays.is_empty() {
+        <span class="muted">"Everything that's available comes as soon as it can."</span>
+      } else {
+        <span class="muted">"Held back to save parcels:"</span>
+        for i, delay in @delays key i { <span class="badge warning">{wording.delay(delay)}</span> }
+      }
+    </p>
   </section>
 }

@@ -1,0 +1,1 @@
+.delays { --gap: 6px; font-size: .85rem }
