@@ -19,8 +19,8 @@ test "the first visit shows an order in four parcels, and a clock that's sold ou
     "On the shelf",
     "On the shelf",
     "On the shelf",
-    "Stock due Fri, Mar 5",
-    "Stock due Fri, Mar 12",
+    "Stock due Mar 5",
+    "Stock due Mar 12",
   ]
   expect tab.texts(css(".parcel footer strong")) == ["$131.68", "$24.58", "$420.67", "$62.90"]
   expect tab.texts(css(".unavailable .item")) == ["1 × Wall clock"]

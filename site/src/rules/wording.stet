@@ -1,5 +1,6 @@
 // Sentences that the screens and the confirmation share.
-import ./catalog { Product }
+import ./bill { Charge }
+import ./catalog { Product, Usd, dollars }
 import ./choices { Delay, total_wait }
 import ./days { month_and_day }
 import ./plan { Plan }
@@ -56,4 +57,18 @@ pub fn average_wait(plan: Plan) -> Text {
 
 pub fn delay(held: Delay) -> Text {
   "{held.quantity} × {held.product.label}, {held.days.with_noun("day", "days")} later"
+}
+
+pub fn deduction(amount: Usd) -> Text {
+  if amount == 0 { dollars(amount) } else { "-{dollars(amount)}" }
+}
+
+// The parts of a charge, each with its label.
+pub fn breakdown(charge: Charge) -> List<(Text, Text)> {
+  [
+    ("Goods", dollars(charge.goods)),
+    ("Discount", deduction(charge.discount)),
+    ("Tax", dollars(charge.tax)),
+    ("Delivery", dollars(charge.delivery)),
+  ]
 }

@@ -8,11 +8,12 @@ import ../rules/wording
 import ./plan_picker { PlanPicker }
 import ./timeline { Timeline }
 import ./basket_panel { BasketPanel }
+import ./charges { Ledger, TermsPanel }
 import ./parcels { Parcels, Unavailable }
 
 pub view OrderScreen() {
   <div class="workspace">
-    <div class="column"><BasketPanel/></div>
+    <div class="column"><BasketPanel/><TermsPanel/></div>
     <div class="column">
       if desk.basket.lines.is_empty() {
         <div class="empty">
@@ -25,6 +26,7 @@ pub view OrderScreen() {
       }
       <Parcels quote={desk.quote}/>
       <Unavailable quote={desk.quote}/>
+      if not desk.quote.shipments.is_empty() { <Ledger quote={desk.quote}/> }
     </div>
   </div>
 }

@@ -1,4 +1,4 @@
-.parcels { display: grid; gap: 14px; grid-template-columns: repeat(auto-fill, minmax(205px, 1fr)) }
+.parcels { display: grid; gap: 14px; grid-template-columns: repeat(auto-fit, minmax(205px, 1fr)) }
 .parcels:empty { display: none }
 
 .parcel {
@@ -27,17 +27,19 @@
 .parcel h3 { margin: 2px 0 0; font-size: 1.1rem }
 
 ul { display: grid; gap: 10px; align-content: start; margin: 0; padding: 0; list-style: none }
-.parcel ul { padding: 14px }
+.parcel ul { padding: 14px; grid-template-columns: repeat(auto-fill, minmax(min(100%, 190px), 1fr)) }
 li { display: flex; gap: 10px; align-items: start; margin: 0 }
 li div { flex: 1; line-height: 1.35 }
 .item, .ships { display: block }
 li small { margin-inline-end: 6px }
+.parcel :is(small, .ships) { font-size: .75rem; white-space: nowrap }
 
 .parcel footer {
   display: flex;
+  flex-wrap: wrap;
   justify-content: space-between;
   align-items: end;
-  gap: 8px;
+  gap: 0 4px;
   padding: 10px 14px 12px;
   border-top: 1px dashed var(--input);
   font-size: .75rem;
@@ -45,7 +47,7 @@ li small { margin-inline-end: 6px }
 }
 
 .parcel footer :is(b, strong) { color: var(--foreground) }
-.parcel footer strong { font-size: 1.15rem; font-variant-numeric: tabular-nums }
+.parcel footer strong { font-size: 1.1rem; font-variant-numeric: tabular-nums }
 
 .unavailable { display: grid; gap: 10px; padding: 14px 16px; border-radius: 14px; background: var(--destructive-soft) }
 .unavailable h3 { display: flex; gap: 8px; align-items: center; color: var(--destructive) }

@@ -3,7 +3,7 @@ import icons { Icon }
 import ../desk
 import ../rules/basket { SetMark }
 import ../rules/catalog { Product, dollars }
-import ../rules/days { short_date }
+import ../rules/days { month_and_day, short_date }
 import ../rules/quote { Quote, Shipment }
 import ../rules/wording
 import ./parts { Picture, SetBadge }
@@ -52,7 +52,7 @@ view ParcelCard(quote: Quote, shipment: Shipment) {
 
 view StockNote(day: Int, order_day: Int) {
   if day > order_day {
-    <small class="warning">"Stock due {short_date(day)}"</small>
+    <small class="warning">"Stock due {month_and_day(day)}"</small>
   } else {
     <small class="muted">"On the shelf"</small>
   }

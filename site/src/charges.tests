@@ -1,0 +1,51 @@
+// The figures here were worked out apart from the page, in exact fractions.
+import test_tabs { BrowserTab, open_tab }
+import ./helpers { charges, enter, read_all }
+
+with test_tabs
+
+fn ledger(tab: BrowserTab) -> List<Text> {
+  read_all(tab, ".ledger td span").chunks(6).map(cells => cells.join(" "))
+}
+
+test "the ledger shows each parcel's shares, which add up to the order's" {
+  tab = open_tab("/")
+  expect ledger(tab) == [
+    "Parcel 1 $133.97 -$13.40 $8.44 $2.67 $131.68",
+    "Parcel 2 $25.00 -$2.50 $1.58 $0.50 $24.58",
+    "Parcel 3 $428.00 -$42.80 $26.96 $8.51 $420.67",
+    "Parcel 4 $64.00 -$6.40 $4.03 $1.27 $62.90",
+    "Whole order $650.97 -$65.10 $41.01 $12.95 $639.83",
+  ]
+  expect read_all(tab, ".totals dd") == ["$650.97", "-$65.10", "$41.01", "$12.95", "$639.83"]
+}
+
+test "a new discount, tax rate and delivery fee are shared out again" {
+  tab = open_tab("/")
+  tab.type("Taken as", "Dollars off")
+  expect read_all(tab, ".totals dd")[1] == "-$10.00"
+  enter(tab, "Discount", "25")
+  enter(tab, "Tax rate (%)", "8.875")
+  enter(tab, "Delivery fee ($)", "5")
+  expect charges(tab) == ["$141.29", "$26.37", "$451.37", "$67.49"]
+  expect read_all(tab, ".totals dd") == ["$650.97", "-$25.00", "$55.55", "$5.00", "$686.52"]
+}
+
+test "a discount that's larger than the goods leaves only the delivery fee, and isn't a percentage" {
+  tab = open_tab("/")
+  tab.type("Taken as", "Dollars off")
+  enter(tab, "Discount", "700")
+  expect charges(tab) == ["$2.67", "$0.50", "$8.51", "$1.27"]
+  expect tab.is_visible("The discount stops at the price of the goods.")
+  tab.type("Taken as", "Percent off")
+  expect read_all(tab, ".totals dd")[1] == "$0.00"
+}
+
+test "a figure that makes no sense changes nothing" {
+  tab = open_tab("/")
+  for field in ["Discount", "Tax rate (%)", "Delivery fee ($)"] {
+    for text in ["-1", "100001", "0.0001", "ten"] { enter(tab, field, text) }
+  }
+
+  expect read_all(tab, ".total dd") == ["$639.83"] and tab.is_disabled("Undo")
+}
