@@ -44,6 +44,8 @@
   background: var(--card);
 }
 
+.panel :is(tr, th) { --row-background: var(--card) }
+.panel th { background: var(--card) }
 .panel > * { margin-block: 0 }
 h2 { margin: 0; font: 700 1.4rem/1.25 var(--font-heading) }
 hgroup p { color: var(--muted-foreground) }

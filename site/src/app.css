@@ -3,6 +3,8 @@ header { display: flex; flex-wrap: wrap; gap: 8px 32px; align-items: center; pad
 h1 { margin: 0; display: flex; gap: 10px; align-items: center; font-size: 1.45rem }
 h1 img { width: 30px; height: 30px }
 main { padding: 0 }
+main :global([role=tabpanel]) { margin: 0; padding: 0 }
+.screens { margin: 0; border: 0; box-shadow: none }
 .tools { display: flex; gap: 4px; margin-inline-start: auto }
 
 @media (max-width: 520px) {

@@ -1,9 +1,17 @@
 // An order confirmation builder, which divides a basket into parcels by warehouse and stock date.
 import icons { Icon }
 import widgets/shortcuts { Command }
+import widgets/tabs
+import widgets/toasts
 import widgets/tooltips
 import ./desk
 import ./views/order_screen { OrderScreen }
+import ./views/stock_screen { StockScreen }
+
+table Screen | label: Str | icon: icons.Drawing {
+  order      | "Order"    | icons.shopping_basket
+  stock      | "Stock"    | icons.warehouse
+}
 
 type Shortcut = undo | redo
 
@@ -11,6 +19,8 @@ const commands = [
   Command { id: Shortcut.undo, label: "Undo", keys: "mod+z" },
   Command { id: Shortcut.redo, label: "Redo", keys: "mod+shift+z" },
 ]
+
+var screen = Screen.order
 
 view Page() {
   var listener = shortcuts.Listener()
@@ -24,9 +34,27 @@ view Page() {
   >
     <header>
       <h1><img src="/icon.svg" alt=""/>"One Order, Several Parcels"</h1>
+      <tabs.Tabs
+        id="screens"
+        class="screens"
+        aria-label="Screens"
+        items={Screen.all}
+        selected={@screen}
+        on.select={@screen = value}
+      >
+        view label(tab) { <Icon name={tab.icon}/>{tab.label} }
+      </tabs.Tabs>
       <Tools/>
     </header>
-    <main><OrderScreen/></main>
+    <main>
+      <tabs.Panel id="screens">
+        match @screen {
+          :order => <OrderScreen/>
+          :stock => <StockScreen/>
+        }
+      </tabs.Panel>
+    </main>
+    <toasts.ToastList/>
     <tooltips.Tooltips/>
   </div>
 }

@@ -55,6 +55,10 @@ pub spec fn arrived(stock: Stock, product: Product, warehouse: Warehouse, day: I
   })
 }
 
+pub fn Stock.delivery(self, id: Int) -> edit Delivery? {
+  @deliveries.first_where(delivery => delivery.id == id)
+}
+
 pub fn Stock.add_delivery(
   edit self,
   product: Product,

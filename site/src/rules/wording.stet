@@ -4,7 +4,7 @@ import ./catalog { Product, Usd, dollars }
 import ./choices { Delay, total_wait }
 import ./days { month_and_day }
 import ./plan { Plan }
-import ./quote { Shortage }
+import ./quote { Quote, Shortage }
 import ./stock { Stock }
 
 // "4 ×", or "4 of 6 ×" if the rest of the line is somewhere else.
@@ -71,4 +71,13 @@ pub fn breakdown(charge: Charge) -> List<(Text, Text)> {
     ("Tax", dollars(charge.tax)),
     ("Delivery", dollars(charge.delivery)),
   ]
+}
+
+// The whole order in a line, as in "2 parcels, arriving Mar 3 – Mar 16. 1 item unavailable."
+pub fn outcome(quote: Quote) -> Text {
+  if quote.plan.basket.lines.is_empty() { return "the basket is empty." }
+  if quote.shipments.is_empty() { return "nothing in the basket can be sent." }
+  sent = "{parcel_count(quote.shipments.size)}, arriving {arrival_range(quote.plan)}."
+  missing = quote.shortages.sum(shortage => shortage.quantity)
+  if missing == 0 { sent } else { "{sent} {item_count(missing)} unavailable." }
 }

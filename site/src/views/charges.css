@@ -8,6 +8,5 @@
 .total { margin-top: 4px; padding-top: 8px; border-top: 1px solid var(--border); font-size: 1.15rem }
 .total :is(dt, dd) { color: var(--foreground); font-weight: 700 }
 
-.ledger { --background: var(--card) }
 .ledger :global(td:last-child) { font-weight: 600 }
 .ledger :global(tr:has(.whole-order)) { --row-background: var(--secondary); font-weight: 700 }

@@ -1,0 +1,79 @@
+import test_tabs { BrowserTab, css, open_tab, role }
+import ./helpers { enter, read_all }
+
+with test_tabs
+
+fn open_stock() -> BrowserTab {
+  tab = open_tab("/")
+  tab.click(role(:tab, "Stock"))
+  tab
+}
+
+fn outcome(tab: BrowserTab) -> Text {
+  read_all(tab, ".outcome p")[0].strip_prefix("With this stock: ")
+    else panic("that's how it begins")
+}
+
+test "the shelves and the deliveries are listed, with what they mean for the order" {
+  tab = open_stock()
+  counts = ["Columbus", "Dallas", "Reno"].map(warehouse => tab.value("Coffee mug in {warehouse}"))
+  expect counts == ["4", "0", "40"]
+  expect read_all(tab, ".ordered")[..3] == ["1 in the basket", "2 in the basket", "3 in the basket"]
+  expect tab.count(css(".deliveries .units")) == 8
+  expect tab.value("Due date of Speaker to Dallas") == "2027-03-05"
+  expect tab.value("Units of Speaker to Dallas") == "12"
+  expect outcome(tab) == "4 parcels, arriving Mar 3 – Mar 16. 1 item unavailable."
+}
+
+test "filling shelves saves parcels, and the made-up stock can be restored" {
+  tab = open_stock()
+  enter(tab, "Coffee mug in Columbus", "6")
+  enter(tab, "Wall clock in Columbus", "1")
+  expect outcome(tab) == "3 parcels, arriving Mar 3 – Mar 16."
+  tab.click("Restore the made-up stock")
+  expect tab.value("Coffee mug in Columbus") == "4"
+}
+
+test "a late delivery moves its parcel, and Undo takes back the whole date" {
+  tab = open_stock()
+  tab.type("Due date of Desk lamp to Columbus", "2027-03-01")
+  tab.type("Due date of Desk lamp to Columbus", "2027-03-13")
+  expect outcome(tab) == "4 parcels, arriving Mar 3 – Mar 17. 1 item unavailable."
+  tab.click("Undo")
+  expect tab.value("Due date of Desk lamp to Columbus") == "2027-03-12" and tab.is_disabled("Undo")
+}
+
+test "a delivery can be added, cut and canceled" {
+  tab = open_stock()
+  tab.type(css("#new-product"), "Wall clock")
+  tab.type(css("#new-warehouse"), "Reno")
+  tab.type(css("#new-due"), "2027-04-01")
+  tab.click("Add delivery")
+  expect outcome(tab) == "5 parcels, arriving Mar 3 – Apr 8."
+  enter(tab, "Units of Wall clock to Reno", "3")
+  tab.click(role(:tab, "Order"))
+  expect read_all(tab, ".lines small").last() == "$42.00 · 3 on the way"
+  tab.click(role(:tab, "Stock"))
+  tab.click("Cancel Wall clock to Reno")
+  expect outcome(tab) == "4 parcels, arriving Mar 3 – Mar 16. 1 item unavailable."
+}
+
+test "a half-filled form, a half-typed year and a negative count change nothing" {
+  tab = open_stock()
+  for units in ["", "0"] { enter(tab, css("#new-units"), units) }
+  tab.type(css("#new-units"), "5")
+  tab.type(css("#new-due"), "")
+  tab.click("Add delivery")
+  tab.type("Due date of Speaker to Dallas", "0202-03-05")
+  enter(tab, "Coffee mug in Reno", "-1")
+  expect tab.is_disabled("Undo")
+}
+
+test "after sorting, a change still goes to the delivery that it's typed in" {
+  tab = open_stock()
+  tab.click(role(:button, "Product"))
+  expect read_all(tab, ".deliveries td:first-child")[..3]
+    == ["Armchair", "Coffee mug", "Coffee mug"]
+  tab.click("Cancel Desk lamp to Columbus")
+  expect outcome(tab) == "4 parcels, arriving Mar 3 – Mar 24. 1 item unavailable."
+}

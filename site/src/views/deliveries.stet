@@ -1,0 +1,131 @@
+// The deliveries that suppliers will bring, and a form that adds one.
+import fields
+import icons { Icon }
+import extra/data_table { Query, column }
+import widgets/toasts
+import ../desk
+import ../rules/catalog { Product, Warehouse }
+import ../rules/days { EnteredDate }
+import ../rules/stock { Delivery, DeliverySize }
+
+data DeliveryRow {
+  id: Int,
+  product: Text,
+  warehouse: Text,
+  due: EnteredDate,
+  quantity: DeliverySize,
+}
+
+DeliveryRow is fields.Fields
+
+fn row_for(delivery: Delivery) -> DeliveryRow {
+  DeliveryRow {
+    id: delivery.id,
+    product: delivery.product.label,
+    warehouse: delivery.warehouse.label,
+    due: delivery.due,
+    quantity: delivery.quantity,
+  }
+}
+
+pub view Deliveries() {
+  var sort = ""
+  live rows = desk.stock.deliveries.map(row_for)
+  live columns = [
+    column("product", "Product"), column("warehouse", "To"), column("due", "Due"),
+    column("quantity", "Units"), data_table.actions_column("Cancel"),
+  ]
+  live query = Query { sort: @sort, page_size: max(@rows.size, 1) }
+  live table =
+    data_table.table(@rows, row => "{row.id}", @columns, @query, on.query: @sort = value.sort)
+
+  <section class="panel deliveries" aria-label="On the way">
+    <hgroup>
+      <h2>"On the way"</h2>
+      <p>"Stock can ship on the day that it's due, or on Monday if that's at the weekend."</p>
+    </hgroup>
+    <data_table.Table table={@table} label="Incoming deliveries" empty="Nothing is on the way.">
+      view cell(row, field) { <Cell row={row} field={field}/> }
+    </data_table.Table>
+    <NewDelivery/>
+  </section>
+}
+
+view Cell(row: DeliveryRow, field: Str) {
+  name = "{row.product} to {row.warehouse}"
+
+  match field {
+    "product" => "{row.product}"
+    "warehouse" => "{row.warehouse}"
+    "due" => <input
+      type="date"
+      aria-label="Due date of {name}"
+      value={row.due}
+      on.change={reschedule(row.id, value)}
+    />
+    "quantity" => <input
+      class="units"
+      inputmode="numeric"
+      aria-label="Units of {name}"
+      value={row.quantity}
+      on.change={resize(row.id, value)}
+    />
+    else => <button class="ghost icon small" aria-label="Cancel {name}" on.click={cancel(row.id)}>
+      <Icon name={icons.trash_2}/>
+    </button>
+  }
+}
+
+view NewDelivery() {
+  var product = Product.clock
+  var warehouse = Warehouse.columbus
+  var due: EnteredDate? = days.nearest_date(desk.order_day + 7)
+  var quantity: DeliverySize? = 10
+
+  fn submit() {
+    add(@product, @warehouse, @due else return, @quantity else return)
+  }
+
+  <form aria-label="New delivery" on.submit={submit()}>
+    <label>
+      "Product"
+      <select id="new-product" value={edit @product}>
+        for choice in Product.all { <option value={choice.name}>{choice.label}</option> }
+      </select>
+    </label>
+    <label>
+      "To"
+      <select id="new-warehouse" value={edit @warehouse}>
+        for choice in Warehouse.all { <option value={choice.name}>{choice.label}</option> }
+      </select>
+    </label>
+    <label>"Due" <input id="new-due" type="date" required value={edit @due}/></label>
+    <label>
+      "Units" <input id="new-units" inputmode="numeric" required value={edit @quantity}/>
+    </label>
+    <button class="primary"><Icon name={icons.plus}/>"Add delivery"</button>
+  </form>
+}
+
+fn add(product: Product, warehouse: Warehouse, due: EnteredDate, quantity: DeliverySize) {
+  desk.change(order => order.stock.add_delivery(product, warehouse, due, quantity))
+  toasts.show("Added {quantity} × {product.label} for {warehouse.label}.")
+}
+
+// A date field reports each part as it's typed, so those changes make one step of Undo.
+fn reschedule(id: Int, due: EnteredDate) {
+  desk.change(
+    order => if edit order.stock.delivery(id) is some(found) { found.due = due },
+    field: "due {id}",
+  )
+}
+
+fn resize(id: Int, quantity: DeliverySize) {
+  desk.change(order => if edit order.stock.delivery(id) is some(found) {
+    found.quantity = quantity
+  })
+}
+
+fn cancel(id: Int) {
+  desk.change(order => order.stock.deliveries.retain(delivery => delivery.id != id))
+}

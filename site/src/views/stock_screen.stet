@@ -1,0 +1,90 @@
+// The screen on which an agent changes what the warehouses hold, and what's on its way to them.
+import fields
+import icons { Icon }
+import extra/data_table
+import ../desk
+import ../rules/catalog { Product, Warehouse }
+import ../rules/examples { example_stock }
+import ../rules/stock { Count }
+import ../rules/wording
+import ./deliveries { Deliveries }
+import ./parts { Picture }
+
+pub view StockScreen() {
+  <div class="column">
+    <div class="outcome">
+      <p role="status"><b>"With this stock: "</b>{wording.outcome(desk.quote)}</p>
+      <button
+        class="small"
+        on.click={desk.change(order => order.stock = example_stock(order.date))}
+      >
+        <Icon name={icons.rotate_ccw}/>"Restore the made-up stock"
+      </button>
+    </div>
+    <div class="halves"><Shelves/><Deliveries/></div>
+  </div>
+}
+
+data ShelfRow { product: Product }
+
+ShelfRow is fields.Fields
+
+view Shelves() {
+  live columns = [data_table.column("product", "Product", sortable: false)]
+    + Warehouse.all.map(warehouse => {
+      data_table.column(warehouse.name, warehouse.label, numeric: true, has_data: false)
+    })
+
+  live rows = Product.all.map(product => ShelfRow { product })
+  live table = data_table.table(@rows, row => row.product.name, @columns)
+
+  <section class="panel shelves" aria-label="On the shelves">
+    <hgroup>
+      <h2>"On the shelves"</h2>
+      <p>"Working days to the customer: {transit_times()}."</p>
+    </hgroup>
+    <data_table.Table table={@table} label="Units on the shelves" cards={false}>
+      view cell(row, field) {
+        if Warehouse.from_name(field) is some(warehouse) {
+          <ShelfField product={row.product} warehouse={warehouse}/>
+        } else {
+          <ProductName product={row.product}/>
+        }
+      }
+    </data_table.Table>
+  </section>
+}
+
+fn transit_times() -> Text {
+  Warehouse.all.map(warehouse => "{warehouse.transit_days} from {warehouse.label}").join(", ")
+}
+
+view ProductName(product: Product) {
+  ordered = desk.basket.ordered(product)
+
+  <span class="product">
+    <Picture product={product}/>
+    <span>
+      {product.label}
+      if ordered > 0 { <small class="ordered">"{ordered} in the basket"</small> }
+    </span>
+  </span>
+}
+
+view ShelfField(product: Product, warehouse: Warehouse) {
+  count = desk.stock.on_shelf(product, warehouse)
+
+  <input
+    class="count"
+    class.stocked={count > 0}
+    data-warehouse={warehouse.name}
+    inputmode="numeric"
+    aria-label="{product.label} in {warehouse.label}"
+    value={count}
+    on.change={set_count(product, warehouse, value)}
+  />
+}
+
+fn set_count(product: Product, warehouse: Warehouse, count: Count) {
+  desk.change(order => order.stock.shelves[(product, warehouse)] = count)
+}
