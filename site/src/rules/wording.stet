@@ -65,8 +65,11 @@ pub fn deduction(amount: Usd) -> Text {
 
 // The parts of a charge, each with its label.
 pub fn breakdown(charge: Charge) -> List<(Text, Text)> {
+  [(Text("Goods"), dollars(charge.goods))] + shares(charge)
+}
+
+pub fn shares(charge: Charge) -> List<(Text, Text)> {
   [
-    ("Goods", dollars(charge.goods)),
     ("Discount", deduction(charge.discount)),
     ("Tax", dollars(charge.tax)),
     ("Delivery", dollars(charge.delivery)),

@@ -1,0 +1,117 @@
+// The confirmation's words and figures. The printed sheet and the plain text both lay out one
+// Letter, so they can't tell the customer different things.
+import ./catalog { Product, dollars }
+import ./days { full_date }
+import ./order { Order }
+import ./quote { Quote, Shipment }
+import ./wording
+
+pub data Entry { key label: Text, detail: Text }
+
+pub data ParcelSection {
+  key title: Text,
+  arrives: Text,
+  notes: List<Text>,
+  items: List<Entry>,
+  shares: List<Entry>,
+  charge: Entry,
+}
+
+pub data Letter {
+  reference: Text,
+  date: Text,
+  recipient: List<Text>,
+  headline: Text,
+  opening: Text,
+  parcels: List<ParcelSection>,
+  unavailable: List<Entry>,
+  totals: List<Entry>,
+  total: Entry,
+  footnotes: List<Text>,
+}
+
+pub fn letter_for(order: Order, quote: Quote) -> Letter {
+  lines = [order.customer] + order.address.lines().map(line => Text(line))
+
+  Letter {
+    reference: order.reference(),
+    date: full_date(order.day()),
+    recipient: lines.map(line => Text(line.trim())).filter(line => not line.is_empty()),
+    headline: headline(quote),
+    opening: opening(quote),
+    parcels: quote.shipments.map(shipment => section(quote, shipment)),
+    unavailable: quote.shortages.map(shortage => {
+      Entry {
+        label: item(quote, shortage.product, shortage.quantity),
+        detail: wording.reason(shortage),
+      }
+    }),
+    totals: entries(wording.breakdown(quote.order)),
+    total: Entry { label: "Order total", detail: dollars(quote.order.total()) },
+    footnotes: footnotes(quote),
+  }
+}
+
+fn headline(quote: Quote) -> Text {
+  if quote.plan.basket.lines.is_empty() { return "There's nothing in this order yet" }
+  if quote.shipments.is_empty() { return "We're sorry, we can't send this order" }
+  "Your order is coming in {wording.parcel_count(quote.shipments.size)}"
+}
+
+// A parcel that costs nothing doesn't show on the customer's statement, so it isn't counted.
+fn opening(quote: Quote) -> Text {
+  total = dollars(quote.order.total())
+  charges = match quote.shipments.count(shipment => shipment.charge.total() > 0) {
+    0 => "Your card won't be charged."
+    1 => "We charge for a parcel when it ships, so you'll see one charge of {total} on your card."
+    count => "We charge for each parcel when it ships, so you'll see {count} charges on your card. Together they come to {total}."
+  }
+
+  missing = quote.shortages.sum(shortage => shortage.quantity)
+  if missing == 0 or quote.shipments.is_empty() { return charges }
+  "{charges} We're sorry that we can't send {wording.item_count(missing)}, listed below."
+}
+
+fn section(quote: Quote, shipment: Shipment) -> ParcelSection {
+  from = shipment.parcel.departure
+  var notes: List<Text> = ["Ships from {from.warehouse.label} on {full_date(from.day)}."]
+  if quote.awaited(shipment) is some(product) { notes.push("Waiting for stock: {product.label}.") }
+
+  ParcelSection {
+    title: "Parcel {shipment.number} of {quote.shipments.size}",
+    arrives: "Arrives {full_date(from.arrives())}",
+    notes,
+    items: shipment.parcel.contents.map((product, quantity) => {
+      Entry { label: item(quote, product, quantity), detail: dollars(product.price * quantity) }
+    }),
+    shares: entries(wording.shares(shipment.charge)),
+    charge: Entry {
+      label: "Charged on {full_date(from.day)}",
+      detail: dollars(shipment.charge.total()),
+    },
+  }
+}
+
+fn item(quote: Quote, product: Product, quantity: Int) -> Text {
+  name = "{wording.portion(quantity, quote.plan.basket.ordered(product))} {product.label}"
+  if quote.plan.basket.set_of(product) is some(set) { "{name} ({set.label})" } else { name }
+}
+
+fn entries(pairs: [(Text, Text)]) -> List<Entry> {
+  pairs.map(((label, detail)) => Entry { label, detail })
+}
+
+fn footnotes(quote: Quote) -> List<Text> {
+  var notes = List<Text>()
+  if quote.shipments.size > 1 {
+    notes.push(
+      "Extra parcels cost you nothing. The order's discount, tax and delivery fee are shared among them by the value of their goods."
+    )
+  }
+
+  if quote.plan.basket.lines.any((_, line) => line.set is not none) {
+    notes.push("Items in the same set travel together.")
+  }
+
+  notes
+}

@@ -1,0 +1,55 @@
+// The confirmation as text, to paste into an email or a chat.
+import ./catalog { shop_name }
+import ./letter { Entry, Letter }
+
+const width = 52
+
+pub fn plain_text(letter: Letter) -> Text {
+  var blocks: List<List<Text>> = [[shop_name, "Order {letter.reference}, placed {letter.date}"]]
+  blocks.push(["{letter.headline}."] + wrapped(letter.opening))
+  if not letter.recipient.is_empty() {
+    blocks.push([Text("Deliver to:")] + letter.recipient.map(line => "  {line}"))
+  }
+
+  for parcel in letter.parcels {
+    figures = (parcel.items + parcel.shares + [parcel.charge]).map(figure_line)
+    blocks.push(heading(parcel.title) + ["{parcel.arrives}."] + parcel.notes + figures)
+  }
+
+  if not letter.unavailable.is_empty() {
+    blocks.push(
+      heading("Unavailable, and not charged") + letter.unavailable.flat_map(shortage_lines)
+    )
+  }
+
+  blocks.push(heading("Whole order") + (letter.totals + [letter.total]).map(figure_line))
+  for note in letter.footnotes { blocks.push(wrapped(note)) }
+  blocks.map(lines => lines.join("\n")).join("\n\n") + "\n"
+}
+
+fn heading(title: Str) -> List<Text> { [title.upper_ascii(), "-".repeat(width)] }
+
+fn figure_line(entry: Entry) -> Text {
+  label = "  {in_ascii(entry.label)} "
+  label + entry.detail.pad_start(max(width - label.size, 0))
+}
+
+fn shortage_lines(entry: Entry) -> List<Text> {
+  ["  {in_ascii(entry.label)}"] + wrapped(entry.detail, indent: "    ")
+}
+
+// Some mail and chat systems garble a multiplication sign.
+fn in_ascii(label: Str) -> Text { label.replace("×", "x") }
+
+fn wrapped(sentence: Str, indent: Str = "") -> List<Text> {
+  var lines = List<Text>()
+  for word in sentence.words() {
+    if edit lines.last() is some(line) and line.size + 1 + word.size <= width {
+      line.add(" {word}")
+    } else {
+      lines.push("{indent}{word}")
+    }
+  }
+
+  lines
+}
