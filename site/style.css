@@ -61,3 +61,5 @@ hgroup p { color: var(--muted-foreground) }
 @media (max-width: 520px) {
   .panel { padding: 14px }
 }
+
+@page { margin: 14mm }

@@ -11,3 +11,11 @@ main :global([role=tabpanel]) { margin: 0; padding: 0 }
   .app { padding-inline: 12px }
   h1 { font-size: 1.3rem }
 }
+
+.printout { display: none }
+
+@media print {
+  .app { max-width: none; padding: 0 }
+  header, main { display: none }
+  .printout { display: block }
+}

@@ -5,12 +5,15 @@ import widgets/tabs
 import widgets/toasts
 import widgets/tooltips
 import ./desk
+import ./views/confirmation_screen { ConfirmationScreen }
+import ./views/sheet { Sheet }
 import ./views/order_screen { OrderScreen }
 import ./views/stock_screen { StockScreen }
 
-table Screen | label: Str | icon: icons.Drawing {
-  order      | "Order"    | icons.shopping_basket
-  stock      | "Stock"    | icons.warehouse
+table Screen   | label: Str     | icon: icons.Drawing {
+  order        | "Order"        | icons.shopping_basket
+  stock        | "Stock"        | icons.warehouse
+  confirmation | "Confirmation" | icons.receipt_text
 }
 
 type Shortcut = undo | redo
@@ -51,9 +54,12 @@ view Page() {
         match @screen {
           :order => <OrderScreen/>
           :stock => <StockScreen/>
+          :confirmation => <ConfirmationScreen/>
         }
       </tabs.Panel>
     </main>
+    // Printing gives the confirmation, whichever screen is open.
+    <div class="printout"><Sheet letter={desk.letter}/></div>
     <toasts.ToastList/>
     <tooltips.Tooltips/>
   </div>

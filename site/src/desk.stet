@@ -5,6 +5,7 @@ import extra/undo
 import ./rules/choices { plans_for }
 import ./rules/days { EnteredDate }
 import ./rules/examples { example_order }
+import ./rules/letter { letter_for }
 import ./rules/order { Order }
 import ./rules/quote { quote_for }
 
@@ -33,6 +34,7 @@ pub live order_day = @order.day()
 pub live plans = plans_for(@basket, @stock, @order_day)
 pub live chosen = @order.preference.pick(@plans)
 pub live quote = quote_for(@plans[@chosen], @order.terms)
+pub live letter = letter_for(@order, @quote)
 
 pub live can_undo = @history.can_undo()
 pub live can_redo = @history.can_redo()
@@ -49,6 +51,8 @@ pub fn change(make_change: pure fn(edit Order), field: Str? = none) {
   if field is none or field != @last_field { @history.record(before) }
   @last_field = field.map(name => Text(name))
 }
+
+pub fn set_date(date: EnteredDate) { change(it => it.date = date, field: "date") }
 
 pub fn undo_change() {
   var restored = copy @order

@@ -1,0 +1,74 @@
+import test_tabs { BrowserTab, css, open_tab, role }
+import ./helpers { read_all }
+
+with test_tabs
+
+fn open_confirmation(plan: Str) -> BrowserTab {
+  tab = open_tab("/")
+  tab.click(plan)
+  tab.click(role(:tab, "Confirmation"))
+  tab
+}
+
+fn figures(tab: BrowserTab, section: Str) -> List<Text> {
+  read_all(tab, "{section} :is(dt, dd)").chunks(2).map(pair => pair.join(" "))
+}
+
+test "the sheet gives the chosen plan's dates, contents and charges" {
+  tab = open_confirmation("In between: 2 parcels")
+  expect read_all(tab, ".sheet h2") == ["Your order is coming in 2 parcels"]
+  expect read_all(tab, ".arrives") == ["Arrives Wed, Mar 3, 2027", "Arrives Wed, Mar 24, 2027"]
+  expect read_all(tab, ".part .note") == [
+    "Ships from Columbus on Mon, Mar 1, 2027.",
+    "Ships from Reno on Wed, Mar 17, 2027.",
+    "Waiting for stock: Desk lamp.",
+  ]
+  expect figures(tab, ".part") == [
+    "3 × Jazz record $83.97", "4 of 6 × Coffee mug $50.00",
+    "Discount -$13.40", "Tax $8.44", "Delivery $2.67", "Charged on Mon, Mar 1, 2027 $131.68",
+    "1 × Turntable (Set A) $249.00", "2 × Speaker (Set A) $179.00", "2 of 6 × Coffee mug $25.00",
+    "1 × Desk lamp $64.00",
+    "Discount -$51.70", "Tax $32.57", "Delivery $10.28", "Charged on Wed, Mar 17, 2027 $508.15",
+  ]
+  expect read_all(tab, ".missing b") == ["1 × Wall clock"]
+  expect figures(tab, ".whole")
+    == ["Goods $650.97", "Discount -$65.10", "Tax $41.01", "Delivery $12.95", "Order total $639.83"]
+}
+
+test "the text that's copied or downloaded is up to date" {
+  tab = open_confirmation("Fewest parcels: 1 parcel")
+  tab.type("Name", "Zoë <b>")
+  tab.click("Copy code")
+  tab.click("Download")
+  [file] = tab.downloads() else panic("there's one file")
+  expect file.name == "AF-10482.txt" and tab.copied() == file.text()
+  expect file.text().contains("one charge of $639.83") and file.text().contains("  Zoë <b>\n")
+}
+
+test "typing in one field is one step of Undo, and a blank address is left out" {
+  tab = open_confirmation("Soonest: 4 parcels")
+  for name in ["A", "Ad", "Ada"] { tab.type("Name", name) }
+  tab.type("Address", "")
+  expect read_all(tab, "address span") == ["Ada"]
+  tab.click("Undo")
+  tab.click("Undo")
+  expect read_all(tab, "address span")
+    == ["Maya Okafor", "418 Juniper Street", "Pittsburgh, PA 15222"]
+  expect tab.is_disabled("Undo")
+}
+
+test "an order on a later Saturday finds more stock, and ships on Monday" {
+  tab = open_confirmation("Soonest: 4 parcels")
+  tab.type("Order date", "2027-03-13")
+  expect read_all(tab, ".part .note")
+    == ["Ships from Columbus on Mon, Mar 15, 2027.", "Ships from Dallas on Mon, Mar 15, 2027."]
+}
+
+test "printing from any screen gives the sheet alone" {
+  tab = open_tab("/")
+  tab.click(role(:tab, each("Order", "Confirmation")))
+  expect tab.is_visible("Undo")
+  tab.set_printing(true)
+  expect read_all(tab, "h1, h2") == ["Your order is coming in 4 parcels"]
+  expect not tab.is_visible("Undo") and read_all(tab, ".arrives").size == 4
+}

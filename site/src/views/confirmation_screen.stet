@@ -1,0 +1,59 @@
+// The screen on which an agent addresses the confirmation, and prints or copies it.
+import browser
+import icons { Icon }
+import extra/code_view
+import extra/viewer_parts
+import ../desk
+import ../rules/plain_text { plain_text }
+import ./sheet { Sheet }
+
+pub view ConfirmationScreen() {
+  <div class="confirmation">
+    <CustomerPanel/>
+    <div class="preview"><Sheet letter={desk.letter}/></div>
+    <PlainText/>
+  </div>
+}
+
+view CustomerPanel() {
+  <section class="panel" aria-label="Customer">
+    <h2>"Customer"</h2>
+    <div class="pair">
+      <label>
+        "Name" <input autocomplete="off" value={desk.order.customer} on.input={set_name(value)}/>
+      </label>
+      <label>
+        "Order date" <input type="date" value={desk.order.date} on.change={desk.set_date(value)}/>
+      </label>
+    </div>
+    <label>
+      "Address"
+      <textarea rows="2" value={desk.order.address} on.input={set_address(value)}></textarea>
+    </label>
+    <button class="primary" on.click={Window.print()}>
+      <Icon name={icons.printer}/>"Print the confirmation"
+    </button>
+  </section>
+}
+
+fn set_name(name: Str) { desk.change(order => order.customer = name, field: "name") }
+
+fn set_address(address: Str) {
+  desk.change(order => order.address = address, field: "address")
+}
+
+view PlainText() {
+  live text = plain_text(desk.letter)
+  live file_name = "{desk.order.reference()}.txt"
+
+  <section class="panel plain-text" aria-label="Plain text">
+    <hgroup><h2>"Plain text"</h2><p>"The same confirmation, for an email or a chat."</p></hgroup>
+    <code_view.Code text={@text} title={@file_name} line_numbers={false}>
+      view buttons() {
+        <viewer_parts.Button on.click={Files.download(File([@text], @file_name))}>
+          "Download"
+        </viewer_parts.Button>
+      }
+    </code_view.Code>
+  </section>
+}

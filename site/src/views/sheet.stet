@@ -1,0 +1,59 @@
+// The confirmation as a sheet of paper.
+import ../rules/catalog { shop_name }
+import ../rules/letter { Entry, Letter, ParcelSection }
+
+pub view Sheet(letter: Letter) {
+  <article class="sheet light" aria-label="Printable confirmation">
+    <header>
+      <p class="shop">{shop_name}</p>
+      <p class="reference"><b>"Order {letter.reference}"</b> <span>"Placed {letter.date}"</span></p>
+    </header>
+    <div class="opening">
+      <div><h2>{letter.headline}</h2><p>{letter.opening}</p></div>
+      if not letter.recipient.is_empty() {
+        <address>
+          <h3>"Deliver to"</h3>
+          for i, line in letter.recipient key i { <span>{line}</span> }
+        </address>
+      }
+    </div>
+    for parcel in letter.parcels { <ParcelPart parcel={parcel}/> }
+    if not letter.unavailable.is_empty() {
+      <section class="missing">
+        <h3>"Unavailable, and not charged"</h3>
+        <ul>
+          for entry in letter.unavailable {
+            <li><b>{entry.label}</b> <span>{entry.detail}</span></li>
+          }
+        </ul>
+      </section>
+    }
+    <section class="whole">
+      <div>
+        <h3>"Whole order"</h3>
+        for note in letter.footnotes { <p class="note">{note}</p> }
+      </div>
+      <dl>
+        for entry in letter.totals { <Figure entry={entry}/> }
+        <Figure entry={letter.total} class="sum"/>
+      </dl>
+    </section>
+  </article>
+}
+
+view ParcelPart(parcel: ParcelSection) {
+  <section class="part">
+    <div>
+      <h3>{parcel.title}</h3>
+      <p class="arrives">{parcel.arrives}</p>
+      for note in parcel.notes { <p class="note">{note}</p> }
+    </div>
+    <dl>
+      for entry in parcel.items { <Figure entry={entry}/> }
+      for entry in parcel.shares { <Figure entry={entry} class="share"/> }
+      <Figure entry={parcel.charge} class="sum"/>
+    </dl>
+  </section>
+}
+
+view Figure(entry: Entry, ...div) {<div ...><dt>{entry.label}</dt><dd>{entry.detail}</dd></div>}
