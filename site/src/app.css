@@ -5,11 +5,12 @@ h1 img { width: 30px; height: 30px }
 main { padding: 0 }
 main :global([role=tabpanel]) { margin: 0; padding: 0 }
 .screens { margin: 0; border: 0; box-shadow: none }
-.tools { display: flex; gap: 4px; margin-inline-start: auto }
 
 @media (max-width: 520px) {
   .app { padding-inline: 12px }
-  h1 { font-size: 1.3rem }
+  header { column-gap: 4px }
+  h1 { flex: 1; font-size: 1.1rem; line-height: 1.1 }
+  .screens { order: 1; flex-basis: 100% }
 }
 
 .printout { display: none }

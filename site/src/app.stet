@@ -9,6 +9,7 @@ import ./views/confirmation_screen { ConfirmationScreen }
 import ./views/sheet { Sheet }
 import ./views/order_screen { OrderScreen }
 import ./views/stock_screen { StockScreen }
+import ./views/toolbar { StaleDate, Toolbar }
 
 table Screen   | label: Str     | icon: icons.Drawing {
   order        | "Order"        | icons.shopping_basket
@@ -25,6 +26,11 @@ const commands = [
 
 var screen = Screen.order
 
+fn show_confirmation() {
+  @screen = :confirmation
+  Window.scroll_to("top")
+}
+
 view Page() {
   var listener = shortcuts.Listener()
 
@@ -35,7 +41,7 @@ view Page() {
       :redo => desk.redo_change()
     }}
   >
-    <header>
+    <header id="top">
       <h1><img src="/icon.svg" alt=""/>"One Order, Several Parcels"</h1>
       <tabs.Tabs
         id="screens"
@@ -47,12 +53,13 @@ view Page() {
       >
         view label(tab) { <Icon name={tab.icon}/>{tab.label} }
       </tabs.Tabs>
-      <Tools/>
+      <Toolbar on.start={@screen = :order}/>
     </header>
     <main>
+      <StaleDate/>
       <tabs.Panel id="screens">
         match @screen {
-          :order => <OrderScreen/>
+          :order => <OrderScreen on.confirm={show_confirmation()}/>
           :stock => <StockScreen/>
           :confirmation => <ConfirmationScreen/>
         }
@@ -62,28 +69,5 @@ view Page() {
     <div class="printout"><Sheet letter={desk.letter}/></div>
     <toasts.ToastList/>
     <tooltips.Tooltips/>
-  </div>
-}
-
-view Tools() {
-  <div class="tools">
-    <button
-      class="ghost icon"
-      aria-label="Undo"
-      data-tip="Undo"
-      disabled={not desk.can_undo}
-      on.click={desk.undo_change()}
-    >
-      <Icon name={icons.undo_2}/>
-    </button>
-    <button
-      class="ghost icon"
-      aria-label="Redo"
-      data-tip="Redo"
-      disabled={not desk.can_redo}
-      on.click={desk.redo_change()}
-    >
-      <Icon name={icons.redo_2}/>
-    </button>
   </div>
 }

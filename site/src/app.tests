@@ -1,4 +1,5 @@
-import test_tabs { css, open_tab }
+import test_tabs { css, open_tab, role, wait }
+import ./helpers { charges, enter, read_all }
 
 with test_tabs
 
@@ -25,4 +26,73 @@ test "the first visit shows an order in four parcels, and a clock that's sold ou
   expect tab.texts(css(".parcel footer strong")) == ["$131.68", "$24.58", "$420.67", "$62.90"]
   expect tab.texts(css(".unavailable .item")) == ["1 × Wall clock"]
   expect tab.texts(css(".unavailable small")) == ["Out of stock, with no more on the way."]
+}
+
+test "an agent takes a new order from an empty basket to its confirmation" {
+  tab = open_tab("/")
+  tab.click("New order")
+  tab.click("Empty basket")
+  expect tab.is_visible("The basket is empty")
+  for product in ["oven", "record"] { enter(tab, "Add a product", product) }
+  expect read_all(tab, ".plan strong") == ["2 parcels", "1 parcel"]
+  tab.click("Fewest parcels: 1 parcel")
+  tab.click("See the confirmation")
+  expect read_all(tab, ".reference b") == ["Order AF-10483"] and tab.value("Name") == ""
+
+  // The last customer's discount has gone, and 7% of $147.94 is $10.36.
+  expect read_all(tab, ".whole dd") == ["$147.94", "$0.00", "$10.36", "$12.95", "$171.25"]
+}
+
+test "an example opens on the order screen, and Undo brings back the last order" {
+  tab = open_tab("/")
+  tab.click(role(:tab, "Stock"))
+  tab.click("New order")
+  tab.click("Example: A set that no warehouse has all of")
+  expect read_all(tab, ".unavailable small")[0]
+    == "Set A has to travel together, and no one warehouse has all of it."
+  tab.click("Undo")
+  expect charges(tab) == ["$131.68", "$24.58", "$420.67", "$62.90"]
+}
+
+test "an order that's left overnight keeps its dates until it's planned from today" {
+  tab = open_tab("/")
+  expect not tab.is_visible("Plan from today")
+  wait(24h)
+  expect read_all(tab, ".ships")[0] == "Ships Mon, Mar 1"
+  tab.click("Plan from today")
+  expect read_all(tab, ".ships")[0] == "Ships Tue, Mar 2" and not tab.is_visible("Plan from today")
+}
+
+test "a saved order that can't be read gives way to the example" {
+  tab = open_tab("/")
+  tab.click("One more Jazz record")
+  saved = tab.stored(:local, "order") else panic("it was saved")
+  tab.store(:local, "order", saved.replace(`"quantity":4`, `"quantity":-4`))
+  tab.reload()
+  expect tab.value("Quantity of Jazz record") == "3"
+}
+
+test "the page still works when the browser can't save" {
+  tab = open_tab("/")
+  tab.set_storage_full(true)
+  tab.click("One more Jazz record")
+  tab.click("One more Jazz record")
+  tab.click("Undo")
+  expect tab.value("Quantity of Jazz record") == "4"
+}
+
+test "every screen fits a phone" {
+  tab = open_tab("/")
+  tab.resize(360, 740)
+  for screen in ["Order", "Stock", "Confirmation"] {
+    tab.click(role(:tab, screen))
+    expect not tab.overflows_horizontally(css("html"))
+  }
+}
+
+test "random clicking and typing never breaks a screen" {
+  set_time_limit(120s)
+  tab = open_tab("/")
+  tab.click(role(:tab, each("Order", "Stock", "Confirmation")))
+  tab.run_random_steps(50)
 }

@@ -4,14 +4,15 @@ import storage
 import extra/undo
 import ./rules/choices { plans_for }
 import ./rules/days { EnteredDate }
-import ./rules/examples { example_order }
+import ./rules/examples { Example, example_order }
 import ./rules/letter { letter_for }
 import ./rules/order { Order }
 import ./rules/quote { quote_for }
 
 const first_number = 10_482
 
-var opened_on = local_today()
+pub var today = local_today()
+var opened_on = @today
 
 var history = undo.History<Order>.new(max_steps: 200)
 
@@ -54,6 +55,17 @@ pub fn change(make_change: pure fn(edit Order), field: Str? = none) {
 
 pub fn set_date(date: EnteredDate) { change(it => it.date = date, field: "date") }
 
+pub fn start_order(example: Example?) {
+  date = @today
+  change(it => {
+    it = if example is some(chosen) {
+      example_order(chosen, it.next_number(), date)
+    } else {
+      it.next(date)
+    }
+  })
+}
+
 pub fn undo_change() {
   var restored = copy @order
   if @history.undo(edit restored) { restore(restored) }
@@ -73,6 +85,13 @@ fn restore(restored: Order) {
 fn forget_history() {
   @history.clear()
   @last_field = none
+}
+
+task follow_calendar {
+  loop {
+    await sleep(1m)
+    @today = local_today()
+  }
 }
 
 // A device whose clock is far out gets the nearest date that an order can have.

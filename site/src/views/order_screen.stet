@@ -11,7 +11,7 @@ import ./basket_panel { BasketPanel }
 import ./charges { Ledger, TermsPanel }
 import ./parcels { Parcels, Unavailable }
 
-pub view OrderScreen() {
+pub view OrderScreen(on.confirm) {
   <div class="workspace">
     <div class="column"><BasketPanel/><TermsPanel/></div>
     <div class="column">
@@ -22,7 +22,7 @@ pub view OrderScreen() {
           <p>"Add a product to see which parcel it comes in, when, and what that will charge."</p>
         </div>
       } else if not desk.quote.shipments.is_empty() {
-        <Plans/>
+        <Plans on.confirm={on.confirm()}/>
       }
       <Parcels quote={desk.quote}/>
       <Unavailable quote={desk.quote}/>
@@ -31,21 +31,26 @@ pub view OrderScreen() {
   </div>
 }
 
-view Plans() {
+view Plans(on.confirm) {
   live scale = Scale.covering(desk.plans, desk.order_day)
   live delays = choices.delays(desk.quote.plan, desk.plans[0])
 
   <section class="panel" aria-label="Plans">
-    <hgroup>
-      <h2>"Sooner, or fewer parcels?"</h2>
-      <p id="plans-note">
-        if desk.plans.size == 1 {
-          "There's nothing to give up: the soonest plan also has the fewest parcels."
-        } else {
-          "The total is {dollars(desk.quote.order.total())} whichever you choose."
-        }
-      </p>
-    </hgroup>
+    <header>
+      <hgroup>
+        <h2>"Sooner, or fewer parcels?"</h2>
+        <p id="plans-note">
+          if desk.plans.size == 1 {
+            "There's nothing to give up: the soonest plan also has the fewest parcels."
+          } else {
+            "The total is {dollars(desk.quote.order.total())} whichever you choose."
+          }
+        </p>
+      </hgroup>
+      <button class="primary" on.click={on.confirm()}>
+        "See the confirmation"<Icon name={icons.arrow_right}/>
+      </button>
+    </header>
     <PlanPicker scale={@scale}/>
     <Timeline quote={desk.quote} scale={@scale}/>
     <p class="row delays" role="status">

@@ -1,0 +1,58 @@
+// What applies to the order as a whole: Undo, starting another, and a date that has gone by.
+import icons { Icon }
+import widgets/menus
+import widgets/toasts
+import ../desk
+import ../rules/days { full_date }
+import ../rules/examples { Example }
+
+pub view Toolbar(on.start) {
+  fn start(example: Example?) {
+    desk.start_order(example)
+    toasts.show("Started order {desk.order.reference()}. Undo brings back the last one.")
+    on.start()
+  }
+
+  <div class="row toolbar">
+    <button
+      class="ghost icon"
+      aria-label="Undo"
+      data-tip="Undo"
+      disabled={not desk.can_undo}
+      on.click={desk.undo_change()}
+    >
+      <Icon name={icons.undo_2}/>
+    </button>
+    <button
+      class="ghost icon"
+      aria-label="Redo"
+      data-tip="Redo"
+      disabled={not desk.can_redo}
+      on.click={desk.redo_change()}
+    >
+      <Icon name={icons.redo_2}/>
+    </button>
+    <menus.Menu aria-label="New order">
+      view label() {
+        <Icon name={icons.plus}/><span class="wide-only">"New order"</span>
+      }
+      <menus.MenuItem on.click={start(none)}>"Empty basket"</menus.MenuItem>
+      <hr/>
+      for example in Example.all {
+        <menus.MenuItem on.click={start(example)}>"Example: {example.title}"</menus.MenuItem>
+      }
+    </menus.Menu>
+  </div>
+}
+
+// An order keeps its date, so that its confirmation doesn't change overnight.
+pub view StaleDate() {
+  if desk.order.date >= desk.today { return }
+
+  <div class="alert warning stale" role="status">
+    <span>
+      "This order is dated {full_date(desk.order_day)}, so its parcels are planned from then."
+    </span>
+    <button class="small" on.click={desk.set_date(desk.today)}>"Plan from today"</button>
+  </div>
+}
