@@ -59,6 +59,13 @@ test "with nothing to send there's one plan, which has no parcels" {
   expect plans_for(basket, Stock {}, monday).map(outline) == [""]
 }
 
+test "forty deliveries on different days give a plan for each number of parcels" {
+  lots = List.filled_by(40, i => (Product.all[i % 12], Warehouse.all[i % 3], 1 + i % 5, 7 * i))
+  basket = basket_of(Product.all.map(product => (product, Quantity(999), none)))
+  counts = plans_for(basket, stock_of(lots), monday).map(plan => plan.parcels.size)
+  expect counts == List.filled_by(38, i => 40 - i)
+}
+
 // A small shop in which products compete for the same few days and warehouses.
 fn random_shop(seed: u32) -> (Basket, Stock, Int) {
   var rng = random.new(seed), lines = List<(Product, Quantity, SetMark?)>()

@@ -26,7 +26,7 @@ pub fn Order.reference(self) -> Text { "AF-{@number.zero_pad(5)}" }
 pub fn Order.next_number(self) -> OrderNumber { @number % 99_999 + 1 }
 
 // An empty order for the next customer, with the same stock, tax rate and delivery fee.
-pub fn Order.next(self, today: EnteredDate) -> Order {
+pub fn Order.next(take self, today: EnteredDate) -> Order {
   terms = Terms { ..@terms, discount: :percent(0) }
   Order { number: @next_number(), date: today, stock: @stock, terms }
 }

@@ -10,8 +10,14 @@ import ./days
 import ./parcel { Departure }
 import ./stock { Stock }
 
+// A list of departures. Many routes begin alike, so they share their beginnings.
+type Trail = start | step(Frozen<Trail>, Departure)
+
 // `wait` adds up the days from the order to the doorstep, over every unit.
-data Route { departures: List<Departure>, wait: Int }
+data Route { trail: Frozen<Trail>, wait: Int }
+
+// The best route that's known for each number of parcels.
+type Routes = Map<Int, Route>
 
 // A possible departure, and the units of each product that its warehouse has received by then.
 data Candidate { departure: Departure, received: List<Int> }
@@ -19,15 +25,16 @@ data Candidate { departure: Departure, received: List<Int> }
 // For each warehouse, the position among the candidates of its latest parcel.
 type Latest = List<Int?>
 
-data Progress { delivered: Int, routes: List<Route> }
+data Progress { delivered: Int, routes: Routes = Map() }
 
 // Lists the ways to deliver all that can be delivered, from the soonest to the one with the fewest
 // parcels. Each has the least waiting for its number of parcels.
 pub fn best_departures(basket: Basket, stock: Stock, order_day: Int) -> List<List<Departure>> {
   candidates = candidates_for(basket, stock, order_day)
   var reached = Map<Latest, Progress>()
-  start = Route { departures: [], wait: 0 }
-  reached[Warehouse.all.map(_ => none)] = Progress { delivered: 0, routes: [start] }
+  var start = Progress { delivered: 0 }
+  start.routes[0] = Route { trail: Frozen.of(Trail.start), wait: 0 }
+  reached[Warehouse.all.map(_ => none)] = start
   for position in 0..candidates.size {
     for latest, progress in extend(reached, basket, candidates, position, order_day) {
       reached[latest] = progress
@@ -35,13 +42,15 @@ pub fn best_departures(basket: Basket, stock: Stock, order_day: Int) -> List<Lis
   }
 
   most = reached.map((_, progress) => progress.delivered).max() else panic("there's the start")
-  var best = List<Route>()
+  var best = Routes()
   for _, progress in reached {
     if progress.delivered < most { continue }
-    for route in progress.routes { keep_if_unbeaten(edit best, route) }
+    for count, route in progress.routes {
+      if is_better(route.wait, best.get(count)) { best[count] = route }
+    }
   }
 
-  best.sorted_by(route => route.wait).map(route => route.departures)
+  worth_offering(best).map(route => route.trail.departures())
 }
 
 // A parcel is only worth sending on the first working day, or as soon as a delivery has come.
@@ -84,10 +93,15 @@ fn extend(
     delivered = extended.get(latest)?.delivered else deliverable(basket, candidates, latest)
     if delivered == progress.delivered { continue }
 
-    edit next = extended.get_or_insert(latest, Progress { delivered, routes: [] })
-    for route in progress.routes {
+    edit next = extended.get_or_insert(latest, Progress { delivered })
+    for count, route in progress.routes {
       wait = route.wait + (delivered - progress.delivered) * days_waited
-      keep_if_unbeaten(edit next.routes, Route { departures: route.departures + [departure], wait })
+      if is_better(wait, next.routes.get(count + 1)) {
+        next.routes[count + 1] = Route {
+          trail: Frozen.of(Trail.step(route.trail, departure)),
+          wait,
+        }
+      }
     }
   }
 
@@ -115,12 +129,23 @@ fn has_whole_set(candidate: Candidate, basket: Basket, set: SetMark) -> Bool {
 }
 
 // In a tie the route that was found first stays, and that's the one that finishes first.
-fn keep_if_unbeaten(edit routes: List<Route>, take route: Route) {
-  if routes.any(other => other.is_as_good_as(route)) { return }
-  routes.retain(other => not route.is_as_good_as(other))
-  routes.push(route)
+fn is_better(wait: Int, known: read Route?) -> Bool {
+  if known is some(route) { wait < route.wait } else { true }
 }
 
-fn Route.is_as_good_as(self, other: Route) -> Bool {
-  @departures.size <= other.departures.size and @wait <= other.wait
+// Leaves out any route that has more parcels than another, and no less waiting.
+fn worth_offering(routes: Routes) -> List<Route> {
+  var offered = List<Route>()
+  for count in routes.keys().sorted() {
+    if is_better(routes[count].wait, offered.last()) { offered.push(routes[count]) }
+  }
+
+  offered.reversed()
+}
+
+fn Trail.departures(self) -> List<Departure> {
+  match self {
+    :start => []
+    :step(before, departure) => before.departures() + [departure]
+  }
 }
