@@ -43,6 +43,15 @@ test "a late delivery moves its parcel, and Undo takes back the whole date" {
   expect tab.value("Due date of Desk lamp to Columbus") == "2027-03-12" and tab.is_disabled("Undo")
 }
 
+test "a date that's far ahead is shown with its year" {
+  tab = open_stock()
+  tab.type(css("#new-due"), "2099-12-31")
+  tab.click("Add delivery")
+  expect outcome(tab) == "5 parcels, arriving Mar 3 – Jan 4, 2100."
+  tab.click(role(:tab, "Order"))
+  expect read_all(tab, ".parcel h3").last() == "Arrives Mon, Jan 4, 2100"
+}
+
 test "a delivery can be added, cut and canceled" {
   tab = open_stock()
   tab.type(css("#new-product"), "Wall clock")

@@ -37,11 +37,15 @@ pub fn working_days_after(start: Int, count: u8) -> Int {
   day
 }
 
-// As in "Mar 1".
-pub fn month_and_day(day: Int) -> Text { written("%b %-d", day) }
+// As in "Mar 1". The year is added if the day is so far after `since` that it could be mistaken.
+pub fn month_and_day(day: Int, since: Int) -> Text {
+  written(if day - since > 180 { "%b %-d, %Y" } else { "%b %-d" }, day)
+}
 
 // As in "Mon, Mar 1".
-pub fn short_date(day: Int) -> Text { written("%a, %b %-d", day) }
+pub fn short_date(day: Int, since: Int) -> Text {
+  "{written("%a", day)}, {month_and_day(day, since)}"
+}
 
 // As in "Mon, Mar 1, 2027".
 pub fn full_date(day: Int) -> Text { written("%a, %b %-d, %Y", day) }

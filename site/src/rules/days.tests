@@ -1,7 +1,8 @@
 const friday = 20_882
 
 test "a day is written with its weekday" {
-  expect short_date(friday) == "Fri, Mar 5"
+  expect short_date(friday, friday) == "Fri, Mar 5"
+  expect short_date(friday + 364, friday) == "Fri, Mar 3, 2028"
   expect full_date(friday + 3) == "Mon, Mar 8, 2027"
 }
 

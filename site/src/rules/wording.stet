@@ -40,13 +40,9 @@ pub fn availability(stock: Stock, product: Product, day: Int) -> Text {
 
 // As in "Mar 3 – Mar 16", for a plan that has a parcel.
 pub fn arrival_range(plan: Plan) -> Text {
-  first = plan.parcels[0].departure.arrives()
-  last = plan.parcels[plan.parcels.size - 1].departure.arrives()
-  if first == last {
-    month_and_day(first)
-  } else {
-    "{month_and_day(first)} – {month_and_day(last)}"
-  }
+  arrivals = plan.parcels.map(parcel => month_and_day(parcel.departure.arrives(), plan.order_day))
+  (first, last) = (arrivals[0], arrivals[arrivals.size - 1])
+  if first == last { first } else { "{first} – {last}" }
 }
 
 // The mean time from the order to the doorstep, for a plan that has a parcel.

@@ -16,6 +16,7 @@ pub view Parcels(quote: Quote) {
 
 view ParcelCard(quote: Quote, shipment: Shipment) {
   from = shipment.parcel.departure
+  order_day = quote.plan.order_day
 
   <article
     class="parcel"
@@ -27,7 +28,7 @@ view ParcelCard(quote: Quote, shipment: Shipment) {
         <span>"Parcel {shipment.number} of {quote.shipments.size}"</span>
         <span>"From {from.warehouse.label}"</span>
       </p>
-      <h3>"Arrives {short_date(from.arrives())}"</h3>
+      <h3>"Arrives {short_date(from.arrives(), order_day)}"</h3>
     </header>
     <ul>
       for product, quantity in shipment.parcel.contents key product {
@@ -37,14 +38,14 @@ view ParcelCard(quote: Quote, shipment: Shipment) {
             <span class="item">
               "{wording.portion(quantity, quote.plan.basket.ordered(product))} {product.label}"
             </span>
-            <StockNote day={quote.stocked_on(shipment, product)} order_day={quote.plan.order_day}/>
+            <StockNote day={quote.stocked_on(shipment, product)} order_day={order_day}/>
             <SetBadge set={quote.plan.basket.set_of(product)}/>
           </div>
         </li>
       }
     </ul>
     <footer>
-      <span><b class="ships">"Ships {short_date(from.day)}"</b>"Charged that day"</span>
+      <span><b class="ships">"Ships {short_date(from.day, order_day)}"</b>"Charged that day"</span>
       <strong>{dollars(shipment.charge.total())}</strong>
     </footer>
   </article>
@@ -52,7 +53,7 @@ view ParcelCard(quote: Quote, shipment: Shipment) {
 
 view StockNote(day: Int, order_day: Int) {
   if day > order_day {
-    <small class="warning">"Stock due {month_and_day(day)}"</small>
+    <small class="warning">"Stock due {month_and_day(day, order_day)}"</small>
   } else {
     <small class="muted">"On the shelf"</small>
   }

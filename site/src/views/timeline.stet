@@ -8,7 +8,7 @@ pub view Timeline(quote: Quote, scale: Scale) {
   <div class="timeline">
     <div class="axis" aria-hidden="true">
       for day in scale.ticks() {
-        <span style.left="{scale.middle_of(day)}%">{month_and_day(day)}</span>
+        <span style.left="{scale.middle_of(day)}%">{month_and_day(day, scale.first)}</span>
       }
     </div>
     <ol aria-label="What arrives when">
@@ -40,13 +40,13 @@ view Journey(quote: Quote, shipment: Shipment, scale: Scale) {
       }
       <span
         class="bar moving"
-        data-tip="Leaves {from.warehouse.label} on {short_date(from.day)}"
+        data-tip="Leaves {from.warehouse.label} on {short_date(from.day, scale.first)}"
         style.left="{scale.middle_of(from.day)}%"
         style.width="{scale.width(from.arrives() - from.day)}%"
       >
         <Icon name={icons.truck}/>
       </span>
     </div>
-    <span class="when">{short_date(from.arrives())}</span>
+    <span class="when">{short_date(from.arrives(), scale.first)}</span>
   </li>
 }
