@@ -63,3 +63,5 @@ hgroup p { color: var(--muted-foreground) }
 }
 
 @page { margin: 14mm }
+
+.product-option { padding-block: 3px }

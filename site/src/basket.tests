@@ -37,6 +37,10 @@ test "ordering fewer mugs saves a parcel, and ordering too many records leaves s
   expect charges(tab).size == 3
   enter(tab, "Quantity of Jazz record", "40")
   expect read_all(tab, ".unavailable .item") == ["6 of 40 × Jazz record", "1 × Wall clock"]
+  expect read_all(tab, ".short") == [
+    "6 unavailable. Out of stock, with no more on the way.",
+    "1 unavailable. Out of stock, with no more on the way.",
+  ]
 }
 
 test "a quantity that makes no sense isn't taken" {

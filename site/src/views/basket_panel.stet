@@ -43,6 +43,7 @@ view ProductSearch() {
     text={@typed}
     options={@found}
     mode={:auto_highlight}
+    option_class="product-option"
     no_options="The shop sells nothing by that name."
     on.input={@typed = value}
     on.pick={add(value)}
@@ -104,6 +105,11 @@ view LineRow(product: Product, line: Line) {
         <Icon name={icons.trash_2}/>
       </button>
     </div>
+    if desk.quote.shortages.first_where(shortage => shortage.product == product) is some(shortage) {
+      <span class="short danger">
+        "{shortage.quantity} unavailable. {wording.reason(shortage)}"
+      </span>
+    }
   </li>
 }
 

@@ -16,7 +16,7 @@ pub view OrderScreen(on.confirm) {
     <div class="column"><BasketPanel/><TermsPanel/></div>
     <div class="column">
       if desk.basket.lines.is_empty() {
-        <div class="empty">
+        <div class="empty nothing-yet">
           <Icon name={icons.package_open}/>
           <h2>"The basket is empty"</h2>
           <p>"Add a product to see which parcel it comes in, when, and what that will charge."</p>

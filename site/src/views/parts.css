@@ -10,4 +10,4 @@
 }
 
 .picture :global(svg) { width: 20px; height: 20px }
-.set { background: var(--selected); color: var(--primary-text) }
+.set { padding: 0 5px; gap: 2px; font-size: .7rem; background: var(--selected); color: var(--primary-text) }

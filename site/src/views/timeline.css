@@ -23,7 +23,8 @@ li:last-child .track { border-bottom: 1px solid var(--border) }
   font-size: .75rem;
 }
 
-.waiting span { overflow: hidden; padding-inline: 8px; text-overflow: ellipsis; white-space: nowrap }
+.waiting :global(svg) { flex: none; width: 12px; margin-inline-start: 6px }
+.waiting > span { overflow: hidden; padding-inline: 4px; text-overflow: ellipsis; white-space: nowrap }
 
 @media (prefers-reduced-motion: no-preference) {
   .bar { transition: left .3s, width .3s, background-color .3s }

@@ -35,7 +35,8 @@ view Journey(quote: Quote, shipment: Shipment, scale: Scale) {
           style.left="{scale.middle_of(scale.first)}%"
           style.width="{scale.width(from.day - scale.first)}%"
         >
-          <span>"Waiting for {product.label}"</span>
+          <Icon name={icons.hourglass}/>
+          <span><span class="sr-only">"Waiting for "</span>{product.label}</span>
         </span>
       }
       <span
