@@ -49,3 +49,10 @@ test "a figure that makes no sense changes nothing" {
 
   expect read_all(tab, ".total dd") == ["$639.83"] and tab.is_disabled("Undo")
 }
+
+test "a percentage that's turned down is put back, with a hint" {
+  tab = open_tab("/")
+  enter(tab, "Tax rate (%)", "101")
+  expect tab.value("Tax rate (%)") == "7"
+  expect tab.is_visible("Enter a percentage from 0 to 100, such as 8.25.")
+}

@@ -1,32 +1,33 @@
 // A field for a percentage. A plain one would show 10% as "10.000", which reads like ten thousand.
+import widgets/toasts
 import ../rules/bill { Percent, Rate }
 
-data Typed { percent: Percent }
-
-Typed is Shown {
-  fn text(self) -> Text {
-    var digits = "{@percent}"
-    while digits.ends_with("0") { digits.truncate(digits.size - 1) }
-    digits.strip_suffix(".") else digits
-  }
-}
-
-Typed is FromText {
-  is_number = true
-  misfit = "must be a percentage from 0 to 100, with up to three decimals"
-
-  fn read(text: Str) -> Typed? {
-    Typed { percent: try Percent.of(try Rate.read(text.strip_suffix("%") else text)) }
-  }
-}
-
 pub view PercentField(percent: Percent, on.set: Percent) {
-  <input inputmode="decimal" value={Typed { percent }} on.change={on.set(value.percent)}/>
+  fn accept(typed: Str) {
+    if read_percent(typed) is some(entered) {
+      on.set(entered)
+    } else {
+      toasts.show("Enter a percentage from 0 to 100, such as 8.25.", kind: :error)
+    }
+  }
+
+  <input inputmode="decimal" value={write_percent(percent)} on.change={accept(value)}/>
+}
+
+fn write_percent(percent: Percent) -> Text {
+  var digits = "{percent}"
+  while digits.ends_with("0") { digits.truncate(digits.size - 1) }
+  digits.strip_suffix(".") else digits
+}
+
+// Some phones' number pads have only a comma for the decimal mark.
+fn read_percent(typed: Str) -> Percent? {
+  Percent.of(try Rate.read(typed.replace("%", "").replace(",", ".").trim()))
 }
 
 test "a percentage reads back as it's shown" (percent: Percent) {
-  expect Typed.read("{Typed { percent }}")?.percent == percent
+  expect read_percent(write_percent(percent)) == percent
 }
 
-expect "{Typed { percent: 0 }} {Typed { percent: 100 }} {Typed { percent: 8.25 }}" == "0 100 8.25"
-expect Typed.read("15%")?.percent == Percent(15)
+expect "{write_percent(0)} {write_percent(100)} {write_percent(8.25)}" == "0 100 8.25"
+expect read_percent(each("7.5%", " 7,5 %")) == Percent(7.5)
