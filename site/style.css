@@ -64,4 +64,8 @@ hgroup p { color: var(--muted-foreground) }
 
 @page { margin: 14mm }
 
+@media print {
+  html, body { background: white; color-scheme: light }
+}
+
 .product-option { padding-block: 3px }
