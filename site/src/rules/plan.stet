@@ -17,7 +17,8 @@ pub type Plan {
   claim is_within_stock(@parcels, @stock)
   claim every parcel in @parcels { keeps_sets_whole(parcel.contents, @basket) }
   claim every parcel in @parcels { not parcel.contents.is_empty() }
-  claim every parcel in @parcels { can_leave_on(parcel.departure.day, @order_day) }
+  claim every parcel in @parcels { parcel.departure.day >= @order_day }
+  claim every parcel in @parcels { not days.is_weekend(parcel.departure.day) }
 
 // There's no day by which a warehouse has shipped more than it has received.
 pub spec fn is_within_stock(parcels: [Parcel], stock: Stock) -> Bool {
@@ -77,6 +78,13 @@ pub fn Plan.unavailable(self) -> Contents {
 
   var missing = Contents()
   for product, _ in @basket.lines {
+    // Without this, the prover has to search a long time for it.
+    invariant every other: Product {
+      is_done = @basket.lines.has(other) and not _rest.has(other)
+      units_in(missing, other)
+        == if is_done { @basket.ordered(other) - packed(@parcels, other) } else { 0 }
+    }
+
     if Quantity.of(@unpacked(product)) is some(quantity) { missing[product] = quantity }
   }
 

@@ -1,8 +1,10 @@
 // A plan with its prices. Every screen and both forms of the confirmation are drawn from one Quote.
 import ./basket { SetMark }
-import ./bill { Charge, Terms, bill_for, cents_due }
-import ./catalog { Product, Warehouse }
-import ./parcel { Departure, Parcel, packed }
+import ./bill {
+  Charge, Terms, bill_for, cents_due, cents_for, is_fair, order_charge, value_of_sent,
+}
+import ./catalog { Product }
+import ./parcel { Parcel, packed }
 import ./plan { Plan }
 
 pub data Shipment { key number: Int, parcel: Parcel, charge: Charge }
@@ -27,9 +29,19 @@ pub fn quote_for(plan: Plan, terms: Terms) -> Quote {
       == plan.basket.ordered(product)
   }
 
+  claim every shortage in result.shortages { shortage.quantity > 0 }
+
   // The parcels' charges add up to the order's total, and none of them is a refund.
   claim result.shipments.sum(shipment => cents_due(shipment.charge)) == cents_due(result.order)
   claim every shipment in result.shipments { cents_due(shipment.charge) >= 0 }
+
+  // The total is for the units that are sent. Each parcel pays for its own, and a fair share of the
+  // rest.
+  claim result.order == order_charge(value_of_sent(plan), terms)
+  claim every shipment in result.shipments {
+    shipment.charge.goods.units == cents_for(shipment.parcel.contents)
+      and is_fair(shipment.charge, result.order)
+  }
 
   priced = bill_for(plan, terms)
   var shipments = List<Shipment>()
@@ -48,6 +60,8 @@ fn shortages_of(plan: Plan) -> List<Shortage> {
   claim every product: Product {
     packed(plan.parcels, product) + lacking(result, product) == plan.basket.ordered(product)
   }
+
+  claim every shortage in result { shortage.quantity > 0 }
 
   var shortages = List<Shortage>()
   for product, quantity in plan.unavailable() {
