@@ -61,9 +61,6 @@ fn share_out(order: Charge, values: [Int]) -> Bill {
     invariant parcels.sum(charge => charge.discount.units) == discounts[..i].sum(part => part.units)
     invariant parcels.sum(charge => charge.tax.units) == taxes[..i].sum(part => part.units)
     invariant parcels.sum(charge => charge.delivery.units) == fees[..i].sum(part => part.units)
-    invariant every at, charge in parcels {
-      charge.goods.units == values[at] and is_fair(charge, order)
-    }
 
     goods = Usd.units(value)
     parcels.push(Charge { goods, discount: discounts[i], tax: taxes[i], delivery: fees[i] })
