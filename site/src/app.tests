@@ -24,6 +24,7 @@ test "the first visit shows an order in four parcels, and a clock that's sold ou
     "Stock due Mar 12",
   ]
   expect tab.texts(css(".parcel footer strong")) == ["$131.68", "$24.58", "$420.67", "$62.90"]
+  expect tab.texts(css(".parcel:nth-child(3) .set")) == ["Set A", "Set A"]
   expect tab.texts(css(".unavailable .item")) == ["1 × Wall clock"]
   expect tab.texts(css(".unavailable small")) == ["Out of stock, with no more on the way."]
 }

@@ -69,6 +69,10 @@ test "a set with a sold-out member is unavailable until it's split" {
   tab.click("Let Set A travel separately")
   expect read_all(tab, ".unavailable .item") == ["1 × Wall clock"]
   expect tab.count(css(".parcel .set")) == 0
+
+  // Splitting isn't offered where it wouldn't help.
+  tab.type("Set for Wall clock", "Set A")
+  expect not tab.is_visible("Let Set A travel separately")
 }
 
 test "removing every line leaves a hint, and Undo brings them back one at a time" {

@@ -1,5 +1,5 @@
 import test_tabs { BrowserTab, css, open_tab }
-import ./helpers { charges, read_all }
+import ./helpers { charges, enter, read_all }
 
 with test_tabs
 
@@ -52,6 +52,14 @@ test "the customer's choice outlasts a change to the basket" {
   expect tab.is_checked("In between: 3 parcels")
 }
 
+test "a customer who wants the fewest parcels gets fewer still once that's possible" {
+  tab = open_tab("/")
+  enter(tab, "Add a product", "planter")
+  tab.click("Fewest parcels: 2 parcels")
+  tab.click("Remove Clay planter")
+  expect tab.is_checked("Fewest parcels: 1 parcel")
+}
+
 test "there's one plan if waiting wouldn't save a parcel, and none if nothing can be sent" {
   tab = open_tab("/")
   for name in ["Jazz record", "Coffee mug", "Desk lamp"] { tab.click("Remove {name}") }
@@ -72,6 +80,14 @@ fn spans(tab: BrowserTab, selector: Str) -> List<(Int, Int)> {
   })
 }
 
+// The day that's under the middle of each of the marks along a line.
+fn middles(tab: BrowserTab, line: Str, mark: Str) -> List<Int> {
+  whole = tab.bounding_box(css(line))
+  tab.bounding_boxes(css("{line} {mark}")).map(box => {
+    ((box.x + box.width / 2.0 - whole.x) * 24.0 / whole.width).to_int_clamped(-1, 99)
+  })
+}
+
 test "the timeline draws each parcel from the day that it leaves to the day that it comes" {
   tab = open_tab("/")
   expect spans(tab, ".moving") == [(0, 2), (0, 7), (4, 9), (11, 15)]
@@ -79,9 +95,7 @@ test "the timeline draws each parcel from the day that it leaves to the day that
   expect read_all(tab, ".waiting") == ["Waiting for Speaker", "Waiting for Desk lamp"]
   expect read_all(tab, ".when") == ["Wed, Mar 3", "Mon, Mar 8", "Wed, Mar 10", "Tue, Mar 16"]
   expect read_all(tab, ".axis span") == ["Mar 1", "Mar 8", "Mar 15", "Mar 22"]
-
-  line = tab.bounding_box(css(".plan:first-child .arrivals"))
-  boxes = tab.bounding_boxes(css(".plan:first-child i"))
-  middles = boxes.map(box => (box.x + box.width / 2.0 - line.x) * 24.0 / line.width)
-  expect middles.map(day => day.to_int_clamped(-1, 99)) == [2, 7, 9, 15]
+  expect middles(tab, ".axis", "span") == [0, 7, 14, 21]
+  expect middles(tab, "li:first-child .track", ".weekend") == [5, 6, 12, 13, 19, 20]
+  expect middles(tab, ".plan:first-child .arrivals", "i") == [2, 7, 9, 15]
 }
