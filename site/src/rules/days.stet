@@ -29,12 +29,30 @@ pub fn first_working_day(day: Int) -> Int {
   }
 }
 
+// The day on which something ends, if it takes the `count` working days that follow `start`.
 pub fn working_days_after(start: Int, count: u8) -> Int {
   claim result >= start + count
+  claim working_days_in(start, result) == count
+  claim if count == 0 { result == start } else { not is_weekend(result) }
 
   var day = start
-  for _ in 0..count { day = first_working_day(day + 1) }
+  for done in 0..count {
+    invariant working_days_in(start, day) == done
+
+    day = first_working_day(day + 1)
+  }
+
   day
+}
+
+// How many working days there are after `start`, up to and including `end`. Day 4 was a Monday.
+pub spec fn working_days_in(start: Int, end: Int) -> Int {
+  range_list(start + 1, end + 1).count(day => (day - 4).floor_mod(7) < 5)
+}
+
+// The weekend that the other claims speak of is the calendar's.
+pub proof fn weekend_is_saturday_and_sunday(date: time.Date) {
+  claim is_weekend(date.day_number()) == (date.weekday() >= 6)
 }
 
 // As in "Mar 1". The year is added if the day is so far after `since` that it could be mistaken.

@@ -8,7 +8,14 @@ pub type Contents = Map<Product, Quantity>
 // Where a parcel leaves from, and on which day.
 pub data Departure { warehouse: Warehouse, day: Int }
 
-pub fn Departure.arrives(self) -> Int { days.working_days_after(@day, @warehouse.transit_days) }
+pub fn Departure.arrives(self) -> Int {
+  claim days.working_days_in(@day, result) == @warehouse.transit_days
+
+  // Nobody is told to expect a parcel at the weekend, or before it has left.
+  claim not days.is_weekend(result) and @day < result
+
+  days.working_days_after(@day, @warehouse.transit_days)
+}
 
 pub data Parcel { departure: Departure, contents: Contents }
 
