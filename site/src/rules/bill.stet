@@ -32,6 +32,7 @@ pub fn bill_for(plan: Plan, terms: Terms) -> Bill {
   claim result.parcels.size == plan.parcels.size
   claim adds_up(result)
   claim result.order == order_charge(value_of_sent(plan), terms)
+  claim follows_terms(result.order, terms)
 
   claim every i, charge in result.parcels {
     charge.goods.units == cents_for(plan.parcels[i].contents) and is_fair(charge, result.order)
@@ -103,9 +104,29 @@ pub spec fn cents_due(charge: Charge) -> Int {
   charge.goods.units - charge.discount.units + charge.tax.units + charge.delivery.units
 }
 
+// An order's discount, tax and delivery fee are those that were agreed for its goods.
+pub spec fn follows_terms(order: Charge, terms: Terms) -> Bool {
+  is_discount_right = match terms.discount {
+    :percent(percent) => is_rounded(order.discount.units, order.goods.units, percent)
+    :amount(amount) => order.discount == if amount <= order.goods { amount } else { order.goods }
+  }
+
+  is_discount_right
+    and is_rounded(order.tax.units, order.goods.units - order.discount.units, terms.tax_rate)
+    and order.delivery == if order.goods == 0 { 0 } else { terms.delivery_fee }
+}
+
+// `part` is that percentage of `whole` to the nearest cent, and half a cent goes up.
+pub spec fn is_rounded(part: Int, whole: Int, percent: Percent) -> Bool {
+  // A Percent's units are thousandths, so this is in hundred-thousandths of a cent.
+  excess = part * 100_000 - whole * percent.units
+  -50_000 < excess <= 50_000
+}
+
 // The tax is on the goods after their discount, and not on delivery.
 pub fn order_charge(goods: Usd, terms: Terms) -> Charge {
   require goods >= 0
+  claim follows_terms(result, terms)
   claim result.goods == goods and 0 <= result.discount <= goods
   claim result.tax >= 0 and result.delivery >= 0
   claim if goods == 0 {

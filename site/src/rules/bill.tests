@@ -22,6 +22,11 @@ test "the odd cents go to the first of equal parcels, and what's unavailable isn
   expect bill.order.total() == 46.53
 }
 
+test "an odd cent goes to the largest remainder, and not to the first or the dearest parcel" {
+  // The exact shares are 1.1, 2.8 and 6.1 cents.
+  expect share(0.10, [11, 28, 61]) == [0.01, 0.03, 0.06]
+}
+
 test "the total is the same in every plan" (any_terms: Terms) {
   plans = three_mugs()
   total = bill_for(plans[0], any_terms).order.total()

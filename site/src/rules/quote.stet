@@ -1,7 +1,8 @@
 // A plan with its prices. Every screen and both forms of the confirmation are drawn from one Quote.
 import ./basket { SetMark }
 import ./bill {
-  Charge, Terms, bill_for, cents_due, cents_for, is_fair, order_charge, value_of_sent,
+  Bill, Charge, Terms, adds_up, bill_for, cents_due, cents_for, follows_terms, is_fair,
+  order_charge, value_of_sent,
 }
 import ./catalog { Product }
 import ./parcel { Parcel, packed }
@@ -34,10 +35,12 @@ pub fn quote_for(plan: Plan, terms: Terms) -> Quote {
   // The parcels' charges add up to the order's total, and none of them is a refund.
   claim result.shipments.sum(shipment => cents_due(shipment.charge)) == cents_due(result.order)
   claim every shipment in result.shipments { cents_due(shipment.charge) >= 0 }
+  claim adds_up(Bill { order: result.order, parcels: result.shipments.map(it => it.charge) })
 
   // The total is for the units that are sent. Each parcel pays for its own, and a fair share of the
   // rest.
   claim result.order == order_charge(value_of_sent(plan), terms)
+  claim follows_terms(result.order, terms)
   claim every shipment in result.shipments {
     shipment.charge.goods.units == cents_for(shipment.parcel.contents)
       and is_fair(shipment.charge, result.order)
