@@ -1,7 +1,7 @@
 // The plans that an agent chooses among.
 import ./basket { Basket }
 import ./catalog { Product }
-import ./parcel { Departure }
+import ./parcel { Departure, arrival, packed }
 import ./plan { Plan }
 import ./search
 import ./stock { Stock }
@@ -76,6 +76,20 @@ pub fn delays(plan: Plan, soonest: Plan) -> List<Delay> {
   found
 }
 
+// The day on which each unit comes, soonest first, so that two plans can be compared unit by unit.
 fn arrivals_by_unit(plan: Plan, product: Product) -> List<Int> {
-  plan.parcels.flat_map(parcel => List.filled(parcel.units(product), parcel.departure.arrives()))
+  claim result.size == packed(plan.parcels, product)
+  claim every later in 0..result.size {
+    every earlier in 0..later { result[earlier] <= result[later] }
+  }
+
+  var arrivals = List<Int>()
+  for at, parcel in plan.parcels {
+    invariant arrivals.size == packed(plan.parcels[..at], product)
+    invariant every day in arrivals { at > 0 and day <= arrival(plan.parcels[at - 1].departure) }
+
+    arrivals.grow_by(parcel.units(product), parcel.departure.arrives())
+  }
+
+  arrivals
 }

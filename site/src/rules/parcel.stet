@@ -10,11 +10,20 @@ pub data Departure { warehouse: Warehouse, day: Int }
 
 pub fn Departure.arrives(self) -> Int {
   claim days.working_days_in(@day, result) == @warehouse.transit_days
+  claim result == arrival(self)
 
   // Nobody is told to expect a parcel at the weekend, or before it has left.
   claim not days.is_weekend(result) and @day < result
 
   days.working_days_after(@day, @warehouse.transit_days)
+}
+
+// The same day as a formula, which is easier for a proof to compare. Each weekend on the way adds
+// two days, and a journey that starts at the weekend ends when one from Friday would.
+pub spec fn arrival(departure: Departure) -> Int {
+  since_monday = (departure.day - 4).floor_mod(7)
+  steps = min(since_monday, 4) + departure.warehouse.transit_days
+  departure.day - since_monday + steps + 2 * (steps / 5)
 }
 
 pub data Parcel { departure: Departure, contents: Contents }

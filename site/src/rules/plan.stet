@@ -3,7 +3,7 @@
 import ./basket { Basket, Quantity, SetMark }
 import ./catalog { Product, Warehouse }
 import ./days
-import ./parcel { Contents, Departure, Parcel, packed, shipped, units_in }
+import ./parcel { Contents, Departure, Parcel, arrival, packed, shipped, units_in }
 import ./stock { Stock, arrived }
 
 pub type Plan {
@@ -19,6 +19,12 @@ pub type Plan {
   claim every parcel in @parcels { not parcel.contents.is_empty() }
   claim every parcel in @parcels { parcel.departure.day >= @order_day }
   claim every parcel in @parcels { not days.is_weekend(parcel.departure.day) }
+  // The parcels are in the order that they arrive.
+  claim every later in 0..@parcels.size {
+    every earlier in 0..later {
+      arrival(@parcels[earlier].departure) <= arrival(@parcels[later].departure)
+    }
+  }
 
 // There's no day by which a warehouse has shipped more than it has received.
 pub spec fn is_within_stock(parcels: [Parcel], stock: Stock) -> Bool {
@@ -42,10 +48,23 @@ pub spec fn keeps_sets_whole(contents: Contents, basket: Basket) -> Bool {
   }
 }
 
-fn can_leave_on(day: Int, order_day: Int) -> Bool { day >= order_day and not days.is_weekend(day) }
-
 pub fn Plan.new(basket: Basket, stock: Stock, order_day: Int) -> Plan {
   Plan { basket, stock, order_day, parcels: [] }
+}
+
+// A parcel can leave on any working day since the order, unless it would overtake an earlier one.
+pub spec fn can_follow(parcels: [Parcel], departure: Departure, order_day: Int) -> Bool {
+  departure.day >= order_day
+    and not days.is_weekend(departure.day)
+    and every parcel in parcels { arrival(parcel.departure) <= arrival(departure) }
+}
+
+fn Plan.can_send(self, departure: Departure) -> Bool {
+  claim result == can_follow(@parcels, departure, @order_day)
+
+  if departure.day < @order_day or days.is_weekend(departure.day) { return false }
+  last = @parcels.last() else return true
+  last.departure.arrives() <= departure.arrives()
 }
 
 // Sends a parcel with all that's still to go and is ready at that warehouse, if there's any.
@@ -55,19 +74,29 @@ pub fn Plan.send(edit self, departure: Departure) {
 
   // Outside a set, a unit is only left behind if the warehouse has none to spare.
   claim every product: Product {
-    if can_leave_on(departure.day, @order_day) and @basket.set_of(product) is none {
+    if can_follow(old @parcels, departure, @order_day) and @basket.set_of(product) is none {
       packed(@parcels, product) == @basket.ordered(product)
         or taken(@parcels, product, departure.warehouse)
           >= arrived(@stock, product, departure.warehouse, departure.day)
     }
   }
 
-  if not can_leave_on(departure.day, @order_day) { return }
+  if not @can_send(departure) { return }
   contents = @contents_for(departure)
   if contents.is_empty() { return }
   parcel = Parcel { departure, contents }
   proof stays_within_stock(@parcels, parcel, @stock)
   @parcels.push(parcel)
+}
+
+// The days on which the first and the last parcel come.
+pub fn Plan.arrival_span(self) -> (Int, Int) {
+  require not @parcels.is_empty()
+  claim every parcel in @parcels { result.0 <= arrival(parcel.departure) <= result.1 }
+  claim any parcel in @parcels { arrival(parcel.departure) == result.0 }
+  claim any parcel in @parcels { arrival(parcel.departure) == result.1 }
+
+  (@parcels[0].departure.arrives(), @parcels[@parcels.size - 1].departure.arrives())
 }
 
 // The units that no parcel carries.

@@ -14,8 +14,8 @@ fn packing_list(plan: Plan) -> List<Text> { plan.parcels.map(parcel => listed(pa
 
 test "a line is spread over parcels as its stock comes, and the rest is unavailable" {
   stock = stock_of([(:mug, :reno, 2, 0), (:mug, :reno, 3, 2), (:mug, :dallas, 1, 0)])
-  plan = sent(basket_of([(:mug, 10, none)]), stock, [(:reno, 1), (:reno, 2), (:dallas, 0)])
-  expect packing_list(plan) == ["2 mug", "3 mug", "1 mug"]
+  plan = sent(basket_of([(:mug, 10, none)]), stock, [(:dallas, 0), (:reno, 1), (:reno, 2)])
+  expect packing_list(plan) == ["1 mug", "2 mug", "3 mug"]
   expect listed(plan.unavailable()) == "4 mug"
 }
 
@@ -47,4 +47,11 @@ test "an earlier parcel doesn't take the stock that a later one was given" {
   stock = stock_of([(:mug, :reno, 2, 0), (:mug, :reno, 1, 3)])
   plan = sent(basket_of([(:mug, 5, none)]), stock, [(:reno, 3), (:reno, 0)])
   expect packing_list(plan) == ["3 mug"]
+}
+
+test "a parcel is turned down if it would come before the last one, but not if it comes with it" {
+  stock = stock_of([(:mug, :dallas, 1, 0), (:mug, :columbus, 1, 0)])
+  basket = basket_of([(:mug, 2, none)])
+  expect packing_list(sent(basket, stock, [(:dallas, 0), (:columbus, 0)])) == ["1 mug"]
+  expect packing_list(sent(basket, stock, [(:dallas, 0), (:columbus, 1)])) == ["1 mug", "1 mug"]
 }

@@ -40,9 +40,9 @@ pub fn availability(stock: Stock, product: Product, day: Int) -> Text {
 
 // As in "Mar 3 – Mar 16", for a plan that has a parcel.
 pub fn arrival_range(plan: Plan) -> Text {
-  arrivals = plan.parcels.map(parcel => month_and_day(parcel.departure.arrives(), plan.order_day))
-  (first, last) = (arrivals[0], arrivals[arrivals.size - 1])
-  if first == last { first } else { "{first} – {last}" }
+  (first, last) = plan.arrival_span()
+  from = month_and_day(first, plan.order_day)
+  if first == last { from } else { "{from} – {month_and_day(last, plan.order_day)}" }
 }
 
 // The mean time from the order to the doorstep, for a plan that has a parcel.
