@@ -5,6 +5,7 @@ import ./catalog { Product, Warehouse }
 import ./days
 import ./parcel { Contents, Departure, Parcel, arrival, packed, shipped, units_in }
 import ./stock { Stock, arrived }
+import ./supply { has_whole_set, shippable }
 
 pub type Plan {
   pub readonly basket: Basket,
@@ -24,6 +25,10 @@ pub type Plan {
     every earlier in 0..later {
       arrival(@parcels[earlier].departure) <= arrival(@parcels[later].departure)
     }
+  }
+  // Each parcel takes all that it can of what the earlier ones left.
+  claim every at, parcel in @parcels {
+    leaves_nothing_behind(@parcels[..at + 1], parcel.departure, @basket, @stock)
   }
 
 // There's no day by which a warehouse has shipped more than it has received.
@@ -45,6 +50,21 @@ pub spec fn keeps_sets_whole(contents: Contents, basket: Basket) -> Bool {
         units_in(contents, other) == other_line.quantity
       }
     }
+  }
+}
+
+// If these parcels lack any of a line, the warehouse has shipped all of it that it could by that
+// day.
+pub spec fn leaves_nothing_behind(
+  parcels: [Parcel],
+  from: Departure,
+  basket: Basket,
+  stock: Stock,
+) -> Bool {
+  every product: Product {
+    packed(parcels, product) == basket.ordered(product)
+      or shipped(parcels, product, from.warehouse, from.day)
+        >= shippable(basket, stock, product, from.warehouse, from.day)
   }
 }
 
@@ -72,16 +92,16 @@ pub fn Plan.send(edit self, departure: Departure) {
   claim identical(@basket, old @basket) and identical(@stock, old @stock)
   claim @order_day == old @order_day
 
-  // Outside a set, a unit is only left behind if the warehouse has none to spare.
-  claim every product: Product {
-    if can_follow(old @parcels, departure, @order_day) and @basket.set_of(product) is none {
-      packed(@parcels, product) == @basket.ordered(product)
-        or taken(@parcels, product, departure.warehouse)
-          >= arrived(@stock, product, departure.warehouse, departure.day)
-    }
+  claim @parcels.size <= old @parcels.size + 1 and @parcels[..old @parcels.size] == old @parcels
+  claim every parcel in @parcels[old @parcels.size..] { parcel.departure == departure }
+
+  // That holds even if there was nothing to send.
+  claim if can_follow(old @parcels, departure, @order_day) {
+    leaves_nothing_behind(@parcels, departure, @basket, @stock)
   }
 
   if not @can_send(departure) { return }
+  proof earlier_parcels_have_left(@parcels, departure)
   contents = @contents_for(departure)
   if contents.is_empty() { return }
   parcel = Parcel { departure, contents }
@@ -146,6 +166,14 @@ fn Plan.contents_for(self, departure: Departure) -> Contents {
 // How many units of a product go in the next parcel.
 fn Plan.load(self, product: Product, departure: Departure) -> Int {
   claim 0 <= result <= @ready(product, departure)
+  claim result + packed(@parcels, product) == @basket.ordered(product)
+    or result + taken(@parcels, product, departure.warehouse)
+      >= shippable(@basket, @stock, product, departure.warehouse, departure.day)
+
+  proof sets_go_at_once(@parcels, @basket)
+  prove every other: Product {
+    0 <= taken(@parcels, other, departure.warehouse) <= packed(@parcels, other)
+  }
 
   if @basket.set_of(product) is some(set) and not @is_set_ready(set, departure) { return 0 }
   @ready(product, departure)
@@ -210,6 +238,30 @@ proof fn stays_within_stock(parcels: [Parcel], parcel: Parcel, stock: Stock) {
       if from.day <= day {
         arrived(stock, product, from.warehouse, from.day)
           <= arrived(stock, product, from.warehouse, day)
+      }
+    }
+  }
+}
+
+// Parcels from one warehouse arrive in the order that they leave.
+proof fn earlier_parcels_have_left(parcels: [Parcel], next: Departure) {
+  require not days.is_weekend(next.day)
+  require every parcel in parcels {
+    not days.is_weekend(parcel.departure.day) and arrival(parcel.departure) <= arrival(next)
+  }
+
+  claim every product: Product {
+    shipped(parcels, product, next.warehouse, next.day) == taken(parcels, product, next.warehouse)
+  }
+}
+
+// Once any unit of a set is packed, all of it is.
+proof fn sets_go_at_once(parcels: [Parcel], basket: Basket) {
+  require every parcel in parcels { keeps_sets_whole(parcel.contents, basket) }
+  claim every product, line in basket.lines {
+    every other, other_line in basket.lines {
+      if line.set is not none and line.set == other_line.set and packed(parcels, product) > 0 {
+        packed(parcels, other) >= other_line.quantity
       }
     }
   }
