@@ -1,17 +1,21 @@
 // The plans that an agent chooses among.
 import ./basket { Basket }
-import ./catalog { Product }
-import ./parcel { Departure, arrival, packed }
-import ./plan { Plan }
+import ./catalog { Product, Warehouse }
+import ./parcel { Departure, arrival, is_timetable, packed, shipped, taken }
+import ./plan { Plan, none_sends_more }
 import ./search
 import ./stock { Stock }
+import ./supply { are_enough, sendable, within_reach }
 
 // What the customer asked for. It outlasts a change to the basket, which changes the plans.
 pub type Preference = soonest | at_most(parcels: Int) | fewest
 
 // The plans worth offering, from the soonest to the one with the fewest parcels.
 pub fn plans_for(basket: Basket, stock: Stock, order_day: Int) -> List<Plan> {
-  claim every plan in result { is_for(plan, basket, stock, order_day) }
+  claim not result.is_empty()
+  claim every plan in result {
+    is_for(plan, basket, stock, order_day) and withholds_nothing(plan)
+  }
 
   var plans = List<Plan>()
   for departures in search.best_departures(basket, stock, order_day) {
@@ -25,11 +29,47 @@ pub spec fn is_for(plan: Plan, basket: Basket, stock: Stock, order_day: Int) -> 
   identical(plan.basket, basket) and identical(plan.stock, stock) and plan.order_day == order_day
 }
 
+// A unit is only unavailable if there'll never be the stock to send it.
+pub spec fn withholds_nothing(plan: Plan) -> Bool {
+  every product: Product {
+    packed(plan.parcels, product) == sendable(plan.basket, plan.stock, product)
+  }
+}
+
 fn follow(departures: [Departure], basket: Basket, stock: Stock, order_day: Int) -> Plan {
-  claim is_for(result, basket, stock, order_day)
+  proved require is_timetable(departures, order_day) and are_enough(departures, basket, stock)
+  claim is_for(result, basket, stock, order_day) and withholds_nothing(result)
 
   var plan = Plan(basket, stock, order_day)
-  for departure in departures { plan.send(departure) }
+  for at, departure in departures {
+    invariant is_for(plan, basket, stock, order_day)
+    invariant every parcel in plan.parcels {
+      at > 0 and arrival(parcel.departure) <= arrival(departures[at - 1])
+    }
+
+    invariant every product: Product {
+      every warehouse: Warehouse {
+        packed(plan.parcels, product) == basket.ordered(product)
+          or taken(plan.parcels, product, warehouse)
+            >= within_reach(departures[..at], basket, stock, product, warehouse)
+      }
+    }
+
+    plan.send(departure)
+    prove every product: Product {
+      shipped(plan.parcels, product, departure.warehouse, departure.day)
+        <= taken(plan.parcels, product, departure.warehouse)
+    }
+  }
+
+  prove every product: Product {
+    packed(plan.parcels, product) == sendable(basket, stock, product)
+  } by {
+    none_sends_more(plan, product)
+    prove packed(plan.parcels, product)
+      == Warehouse.all.sum(warehouse => taken(plan.parcels, product, warehouse))
+  }
+
   plan
 }
 

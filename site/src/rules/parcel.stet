@@ -26,6 +26,15 @@ pub spec fn arrival(departure: Departure) -> Int {
   departure.day - since_monday + steps + 2 * (steps / 5)
 }
 
+// These leave on working days since the order, and none overtakes one that's listed before it.
+pub spec fn is_timetable(departures: [Departure], order_day: Int) -> Bool {
+  every at, departure in departures {
+    departure.day >= order_day
+      and not days.is_weekend(departure.day)
+      and every earlier in 0..at { arrival(departures[earlier]) <= arrival(departure) }
+  }
+}
+
 pub data Parcel { departure: Departure, contents: Contents }
 
 pub fn units_in(contents: Contents, product: Product) -> Int { contents.get(product) else 0 }
@@ -43,5 +52,14 @@ pub spec fn shipped(parcels: [Parcel], product: Product, warehouse: Warehouse, d
   parcels.sum(parcel => {
     has_left = parcel.departure.warehouse == warehouse and parcel.departure.day <= day
     if has_left { parcel.units(product) } else { 0 }
+  })
+}
+
+// How many units leave a warehouse in all.
+pub spec fn taken(parcels: [Parcel], product: Product, warehouse: Warehouse) -> Int {
+  parcels.sum(parcel => if parcel.departure.warehouse == warehouse {
+    parcel.units(product)
+  } else {
+    0
   })
 }

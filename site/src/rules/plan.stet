@@ -3,9 +3,9 @@
 import ./basket { Basket, Quantity, SetMark }
 import ./catalog { Product, Warehouse }
 import ./days
-import ./parcel { Contents, Departure, Parcel, arrival, packed, shipped, units_in }
+import ./parcel { Contents, Departure, Parcel, arrival, packed, shipped, taken, units_in }
 import ./stock { Stock, arrived }
-import ./supply { has_whole_set, shippable }
+import ./supply { has_whole_set, sendable, shippable }
 
 pub type Plan {
   pub readonly basket: Basket,
@@ -92,8 +92,10 @@ pub fn Plan.send(edit self, departure: Departure) {
   claim identical(@basket, old @basket) and identical(@stock, old @stock)
   claim @order_day == old @order_day
 
-  claim @parcels.size <= old @parcels.size + 1 and @parcels[..old @parcels.size] == old @parcels
-  claim every parcel in @parcels[old @parcels.size..] { parcel.departure == departure }
+  claim identical(@parcels, old @parcels)
+    or (@parcels.last() is some(sent)
+      and sent.departure == departure
+      and identical(@parcels, old @parcels + [sent]))
 
   // That holds even if there was nothing to send.
   claim if can_follow(old @parcels, departure, @order_day) {
@@ -205,14 +207,6 @@ fn Plan.unpacked(self, product: Product) -> Int {
   @basket.ordered(product) - @parcels.sum(parcel => parcel.units(product))
 }
 
-spec fn taken(parcels: [Parcel], product: Product, warehouse: Warehouse) -> Int {
-  parcels.sum(parcel => if parcel.departure.warehouse == warehouse {
-    parcel.units(product)
-  } else {
-    0
-  })
-}
-
 // A parcel that takes only spare stock can't cause a shortage on a later day, since stock only
 // grows.
 proof fn stays_within_stock(parcels: [Parcel], parcel: Parcel, stock: Stock) {
@@ -238,6 +232,26 @@ proof fn stays_within_stock(parcels: [Parcel], parcel: Parcel, stock: Stock) {
       if from.day <= day {
         arrived(stock, product, from.warehouse, from.day)
           <= arrived(stock, product, from.warehouse, day)
+      }
+    }
+  }
+}
+
+// No plan at all sends more than `sendable`, so one that sends that much withholds nothing.
+pub proof fn none_sends_more(plan: Plan, product: Product) {
+  claim packed(plan.parcels, product) <= sendable(plan.basket, plan.stock, product)
+
+  spec end = Int.max_value()
+  prove packed(plan.parcels, product)
+    == Warehouse.all.sum(warehouse => shipped(plan.parcels, product, warehouse, end))
+  if plan.basket.set_of(product) is some(set) {
+    prove every parcel in plan.parcels {
+      if parcel.units(product) > 0 {
+        has_whole_set(plan.basket, plan.stock, set, parcel.departure.warehouse, end)
+      }
+    } by {
+      prove every other: Product {
+        parcel.units(other) <= shipped(plan.parcels, other, parcel.departure.warehouse, end)
       }
     }
   }
