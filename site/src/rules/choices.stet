@@ -78,6 +78,14 @@ pub fn Preference.pick(self, plans: [Plan]) -> Int {
   require not plans.is_empty()
   claim 0 <= result < plans.size
 
+  // It passes over only plans that have too many parcels, and has too many only if they all do.
+  claim match self {
+    :soonest => result == 0
+    :fewest => result == plans.size - 1
+    :at_most(limit) => (every plan in plans[..result] { plan.parcels.size > limit })
+      and (plans[result].parcels.size <= limit or result == plans.size - 1)
+  }
+
   match self {
     :soonest => 0
     :at_most(limit) => plans.find_where(plan => plan.parcels.size <= limit) else (plans.size - 1)
