@@ -23,6 +23,8 @@ pub fn Basket.ordered(self, product: Product) -> Int { @lines.get(product)?.quan
 pub fn Basket.set_of(self, product: Product) -> SetMark? { (try @lines.get(product)).set }
 
 pub fn Basket.members(self, set: SetMark) -> List<Product> {
+  claim every product: Product { result.has(product) == (@set_of(product) == set) }
+
   @lines.keys().filter(product => @set_of(product) == set)
 }
 

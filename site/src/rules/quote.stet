@@ -1,12 +1,15 @@
 // A plan with its prices. Every screen and both forms of the confirmation are drawn from one Quote.
-import ./basket { SetMark }
+import ./basket { Basket, SetMark }
 import ./bill {
   Bill, Charge, Terms, adds_up, bill_for, cents_due, cents_for, follows_terms, is_fair,
   order_charge, value_of_sent,
 }
-import ./catalog { Product }
-import ./parcel { Parcel, packed }
+import ./catalog { Product, Warehouse }
+import ./choices { plans_for, withholds_nothing }
+import ./parcel { Parcel, packed, shipped }
 import ./plan { Plan }
+import ./stock { Stock, arrived, ever_arrives }
+import ./supply { has_whole_set, sendable }
 
 pub data Shipment { key number: Int, parcel: Parcel, charge: Charge }
 
@@ -31,6 +34,9 @@ pub fn quote_for(plan: Plan, terms: Terms) -> Quote {
   }
 
   claim every shortage in result.shortages { shortage.quantity > 0 }
+  claim if withholds_nothing(plan) {
+    every shortage in result.shortages { is_true(shortage, plan.basket, plan.stock) }
+  }
 
   // The parcels' charges add up to the order's total, and none of them is a refund.
   claim result.shipments.sum(shipment => cents_due(shipment.charge)) == cents_due(result.order)
@@ -55,6 +61,38 @@ pub fn quote_for(plan: Plan, terms: Terms) -> Quote {
   Quote { plan, shipments, shortages: shortages_of(plan), order: priced.order }
 }
 
+// Whichever plan is chosen, the customer pays the same.
+pub proof fn total_is_the_same(basket: Basket, stock: Stock, order_day: Int, terms: Terms) {
+  claim if plans_for(basket, stock, order_day) returns plans {
+    every plan in plans {
+      if quote_for(plan, terms) returns quote and quote_for(plans[0], terms) returns soonest {
+        quote.order == soonest.order
+      }
+    }
+  }
+}
+
+// The cause that's given for a shortage is borne out by the stock, and accounts for its quantity.
+pub spec fn is_true(shortage: Shortage, basket: Basket, stock: Stock) -> Bool {
+  (ordered, its_set) = (basket.ordered(shortage.product), basket.set_of(shortage.product))
+  match shortage.cause {
+    :out_of_stock =>
+      its_set is none and shortage.quantity == ordered - ever_arrives(stock, shortage.product)
+    :set_is_short(set, member) => its_set == set
+      and shortage.quantity == ordered
+      and basket.set_of(member) == set
+      and ever_arrives(stock, member) < basket.ordered(member)
+    :set_is_scattered(set) => its_set == set
+      and shortage.quantity == ordered
+      and (every member, line in basket.lines {
+        line.set != set or ever_arrives(stock, member) >= line.quantity
+      })
+      and every warehouse: Warehouse {
+        not has_whole_set(basket, stock, set, warehouse, Int.max_value())
+      }
+  }
+}
+
 pub spec fn lacking(shortages: [Shortage], product: Product) -> Int {
   shortages.sum(shortage => if shortage.product == product { shortage.quantity } else { 0 })
 }
@@ -65,6 +103,9 @@ fn shortages_of(plan: Plan) -> List<Shortage> {
   }
 
   claim every shortage in result { shortage.quantity > 0 }
+  claim if withholds_nothing(plan) {
+    every shortage in result { is_true(shortage, plan.basket, plan.stock) }
+  }
 
   var shortages = List<Shortage>()
   for product, quantity in plan.unavailable() {
@@ -75,6 +116,13 @@ fn shortages_of(plan: Plan) -> List<Shortage> {
 }
 
 fn cause_of(plan: Plan, product: Product) -> Cause {
+  claim every quantity: Int {
+    if quantity > 0
+        and quantity == plan.basket.ordered(product) - sendable(plan.basket, plan.stock, product) {
+      is_true(Shortage { product, quantity, cause: result }, plan.basket, plan.stock)
+    }
+  }
+
   set = plan.basket.set_of(product) else return :out_of_stock
   short = plan.basket.members(set)
     .first_where(member => { plan.stock.in_all(member) < plan.basket.ordered(member) })
@@ -94,6 +142,11 @@ pub fn Quote.sets_to_split(self) -> List<SetMark> {
 // The day by which a shipment's units of a product are all at its warehouse. That's the day of the
 // order if they're there already. Earlier parcels from that warehouse have first call on its stock.
 pub fn Quote.stocked_on(self, shipment: Shipment, product: Product) -> Int {
+  spec warehouse = shipment.parcel.departure.warehouse
+  spec sent = shipped(@plan.parcels, product, warehouse, shipment.parcel.departure.day)
+  claim @plan.order_day <= result and arrived(@plan.stock, product, warehouse, result) >= sent
+  claim result == @plan.order_day or arrived(@plan.stock, product, warehouse, result - 1) < sent
+
   from = shipment.parcel.departure
   needed = @plan.parcels.sum(parcel => {
     has_left = parcel.departure.warehouse == from.warehouse and parcel.departure.day <= from.day
@@ -102,8 +155,22 @@ pub fn Quote.stocked_on(self, shipment: Shipment, product: Product) -> Int {
 
   changes =
     [@plan.order_day] + @plan.stock.deliveries.map(delivery => max(delivery.day(), @plan.order_day))
-  changes.filter(day => @plan.stock.received_by(product, from.warehouse, day) >= needed).min()
+  first = changes
+      .filter(day => @plan.stock.received_by(product, from.warehouse, day) >= needed)
+      .min()
     else panic("a plan ships only stock that has arrived")
+
+  // Nothing comes between the change before that one and the day before it.
+  spec previous = changes.filter(day => day < first).max() else @plan.order_day
+  prove every at, delivery in @plan.stock.deliveries {
+    first == @plan.order_day or (changes[at + 1] < first) == (delivery.due.day_number() <= previous)
+  }
+
+  proof if first > @plan.order_day {
+    stock.is_steady(@plan.stock, product, warehouse, previous, first - 1)
+  }
+
+  first
 }
 
 // The product whose stock comes last, if a shipment has to wait for any.

@@ -31,7 +31,11 @@ pub fn Stock.in_all_by(self, product: Product, day: Int) -> Int {
 }
 
 // The units that there will be once every delivery has come.
-pub fn Stock.in_all(self, product: Product) -> Int { @in_all_by(product, Int.max_value()) }
+pub fn Stock.in_all(self, product: Product) -> Int {
+  claim result == ever_arrives(self, product)
+
+  @in_all_by(product, Int.max_value())
+}
 
 // How many units a warehouse has had by the end of `day`, counting those on its shelf.
 pub fn Stock.received_by(self, product: Product, warehouse: Warehouse, day: Int) -> Int {
@@ -53,6 +57,19 @@ pub spec fn arrived(stock: Stock, product: Product, warehouse: Warehouse, day: I
     is_here = delivery.warehouse == warehouse and delivery.due.day_number() <= day
     if is_here and delivery.product == product { Int(delivery.quantity) } else { 0 }
   })
+}
+
+pub spec fn ever_arrives(stock: Stock, product: Product) -> Int {
+  Warehouse.all.sum(warehouse => arrived(stock, product, warehouse, Int.max_value()))
+}
+
+// The stock is the same on two days, if no delivery is due between them.
+pub proof fn is_steady(stock: Stock, product: Product, warehouse: Warehouse, day: Int, later: Int) {
+  require every delivery in stock.deliveries {
+    (delivery.due.day_number() <= day) == (delivery.due.day_number() <= later)
+  }
+
+  claim arrived(stock, product, warehouse, day) == arrived(stock, product, warehouse, later)
 }
 
 pub fn Stock.delivery(self, id: Int) -> edit Delivery? {
