@@ -2,7 +2,7 @@ import random
 import ./basket { Quantity, SetMark }
 import ./catalog { Product, Warehouse }
 import ./days
-import ./helpers { basket_of, monday, stock_of }
+import ./helpers { basket_of, monday, random_order, stock_of }
 
 fn outline(plan: Plan) -> Text {
   plan.parcels
@@ -28,7 +28,7 @@ test "each plan with one parcel fewer holds back whatever costs the least waitin
 }
 
 test "a plan's delays account for all of its extra waiting" (seed: u32) {
-  (basket, stock, order_day) = random_shop(seed)
+  (basket, stock, order_day) = either_shop(seed)
   plans = plans_for(basket, stock, order_day)
   for plan in plans {
     extra = delays(plan, plans[0]).sum(delay => delay.quantity * delay.days)
@@ -82,6 +82,13 @@ fn random_shop(seed: u32) -> (Basket, Stock, Int) {
   (basket_of(lines), stock_of(lots), monday + rng.below(7))
 }
 
+// That shop, or one with up to twelve products and hundreds of each.
+fn either_shop(seed: u32) -> (Basket, Stock, Int) {
+  if each(true, false) { return random_shop(seed) }
+  order = random_order(seed, max_deliveries: 6)
+  (order.basket, order.stock, order.day())
+}
+
 // Packs every subset of the days on which a warehouse's stock changes.
 fn every_plan(basket: Basket, stock: Stock, order_day: Int) -> List<Plan> {
   stocked = Warehouse.all.map(warehouse => (warehouse, order_day))
@@ -105,7 +112,7 @@ fn units_sent(plan: Plan) -> Int { plan.parcels.sum(parcel => parcel.unit_count(
 
 test "the plans on offer are exactly those that no other plan beats" (seed: u32) {
   set_time_limit(120s)
-  (basket, stock, order_day) = random_shop(seed)
+  (basket, stock, order_day) = either_shop(seed)
   all = every_plan(basket, stock, order_day)
   most = all.map(units_sent).max() else 0
   scores =
@@ -147,7 +154,7 @@ test "in the first plan no unit could come sooner, and in all of them none is wi
   seed: u32,
 ) {
   set_time_limit(120s)
-  (basket, stock, order_day) = random_shop(seed)
+  (basket, stock, order_day) = either_shop(seed)
   plans = plans_for(basket, stock, order_day)
   for product, line in basket.lines {
     for day in order_day..order_day + 25 {
@@ -156,7 +163,7 @@ test "in the first plan no unit could come sooner, and in all of them none is wi
         == possible_by(basket, stock, order_day, product, day)
     }
 
-    missing = line.quantity - possible_by(basket, stock, order_day, product, order_day + 40)
+    missing = line.quantity - possible_by(basket, stock, order_day, product, order_day + 420)
     expect plans.all(plan => (plan.unavailable().get(product) else 0) == missing)
   }
 }

@@ -1,7 +1,11 @@
-// Short ways to write a basket and a stock in a test.
+// Short ways to write a basket and a stock in a test, and a way to draw a whole order.
+import random
 import ./basket { Basket, Line, Quantity, SetMark }
-import ./catalog { Product, Warehouse }
+import ./bill { Amount, Discount, Percent, Rate, Terms }
+import ./catalog { Product, Usd, Warehouse }
+import ./choices { Preference }
 import ./days { EnteredDate }
+import ./order { Order, OrderNumber }
 import ./stock { Count, DeliverySize, Stock }
 
 // March 1, 2027, which is also the day that a test's clock starts on.
@@ -24,4 +28,47 @@ pub fn stock_of(lots: [(Product, Warehouse, Int, Int)]) -> Stock {
   }
 
   stock
+}
+
+// An order of any products, in ones or in hundreds, whose stock is about enough. It's placed on any
+// day of a year, and its deliveries may be overdue, close together or a year away.
+pub fn random_order(seed: u32, max_deliveries: Int = 16) -> Order {
+  var rng = random.new(seed), products = Product.all.list()
+  rng.shuffle(edit products)
+  (order_day, scale) = (monday + rng.below(365), [3, 12, 999][rng.below(3)])
+  var lines = List<(Product, Quantity, SetMark?)>(), lots = List<(Product, Warehouse, Int, Int)>()
+  for product in products[..1 + rng.below(products.size)] {
+    lines.push((product, Quantity(1 + rng.below(scale)), SetMark.all.get(rng.below(10))))
+    for warehouse in Warehouse.all {
+      if rng.below(2) == 0 { lots.push((product, warehouse, rng.below(scale + 1), 0)) }
+    }
+  }
+
+  for _ in 0..rng.below(max_deliveries + 1) {
+    // One in a few is of something that may not have been ordered.
+    product = products[rng.below(min(lines.size + 1, products.size))]
+    wait = if rng.below(8) == 0 { rng.below(400) } else { rng.below(20) - 3 }
+    lots.push((product, Warehouse.all[rng.below(3)], 1 + rng.below(scale), order_day - monday + wait))
+  }
+
+  discounts: List<Discount> = [
+    :percent(0),
+    :percent(100),
+    :percent(Percent(Rate.units(rng.below(100_001)))),
+    :amount(Amount(Usd.units(rng.below(50_000)))),
+  ]
+  preferences: List<Preference> = [:soonest, :at_most(rng.below(6)), :fewest]
+
+  Order {
+    number: OrderNumber(1 + rng.below(99_999)),
+    date: days.nearest_date(order_day),
+    basket: basket_of(lines),
+    stock: stock_of(lots),
+    terms: Terms {
+      discount: discounts[rng.below(4)],
+      tax_rate: Percent(Rate.units(rng.below(15_000))),
+      delivery_fee: Amount(Usd.units([0, 2, rng.below(3_000)][rng.below(3)])),
+    },
+    preference: preferences[rng.below(3)],
+  }
 }
