@@ -48,7 +48,9 @@ pub fn random_order(seed: u32, max_deliveries: Int = 16) -> Order {
     // One in a few is of something that may not have been ordered.
     product = products[rng.below(min(lines.size + 1, products.size))]
     wait = if rng.below(8) == 0 { rng.below(400) } else { rng.below(20) - 3 }
-    lots.push((product, Warehouse.all[rng.below(3)], 1 + rng.below(scale), order_day - monday + wait))
+    lots.push(
+      (product, Warehouse.all[rng.below(3)], 1 + rng.below(scale), order_day - monday + wait)
+    )
   }
 
   discounts: List<Discount> = [
