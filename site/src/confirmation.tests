@@ -1,5 +1,9 @@
 import test_tabs { BrowserTab, css, open_tab, role }
-import ./helpers { read_all }
+import ./helpers { open_order, read_all }
+import ./rules/helpers as drawn { random_order }
+import ./rules/letter { Entry, Letter, ParcelSection }
+import ./rules/plain_text { plain_text }
+import ./rules/reader { expect_true_to }
 
 with test_tabs
 
@@ -71,4 +75,50 @@ test "printing from any screen gives the sheet alone" {
   tab.set_printing(true)
   expect read_all(tab, "h1, h2") == ["Your order is coming in 4 parcels"]
   expect not tab.is_visible("Undo") and read_all(tab, ".arrives").size == 4
+}
+
+fn entries(tab: BrowserTab, selector: Str) -> List<Entry> {
+  read_all(tab, "{selector} > *").chunks(2).map(pair => Entry { label: pair[0], detail: pair[1] })
+}
+
+fn read_part(tab: BrowserTab, part: Str) -> ParcelSection {
+  ParcelSection {
+    title: read_all(tab, "{part} h3").join(""),
+    arrives: read_all(tab, "{part} .arrives").join(""),
+    notes: read_all(tab, "{part} .note"),
+    items: entries(tab, "{part} dl > :not(.share, .sum)"),
+    shares: entries(tab, "{part} .share"),
+    charge: entries(tab, "{part} .sum")[0],
+  }
+}
+
+// All that's on the sheet that shows.
+fn read_sheet(tab: BrowserTab) -> Letter {
+  Letter {
+    reference: read_all(tab, ".reference b").join("").replace("Order ", ""),
+    date: read_all(tab, ".reference span").join("").replace("Placed ", ""),
+    recipient: read_all(tab, "address span"),
+    headline: read_all(tab, ".sheet h2").join(""),
+    opening: read_all(tab, ".opening p").join(""),
+    parcels: List.filled_by(
+      read_all(tab, ".part").size,
+      i => read_part(tab, ".part:nth-of-type({i + 1})"),
+    ),
+    unavailable: entries(tab, ".missing li"),
+    totals: entries(tab, ".whole dl > :not(.sum)"),
+    total: entries(tab, ".whole .sum")[0],
+    footnotes: read_all(tab, ".whole .note"),
+  }
+}
+
+// A page is slow to read, so this draws only a few orders. The plain text's test draws thousands.
+test "the sheet of a drawn order has the right figures, and the text that's copied has the same" {
+  set_time_limit(120s)
+  order = random_order(u32(each(0..16)))
+  tab = open_order(order)
+  tab.click(role(:tab, "Confirmation"))
+  sheet = read_sheet(tab)
+  expect_true_to(order, sheet)
+  tab.click("Copy code")
+  expect tab.copied() == plain_text(sheet)
 }

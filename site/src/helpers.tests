@@ -1,5 +1,15 @@
 // Ways to read the page, which the page tests share.
-import test_tabs { BrowserTab, css }
+import json
+import test_tabs { BrowserTab, css, open_tab }
+import ./rules/order { Order }
+
+// Opens the page on an order that was saved earlier.
+pub fn open_order(order: Order) -> BrowserTab {
+  tab = open_tab("/")
+  tab.store(:local, "order", json.encode(order))
+  tab.reload()
+  tab
+}
 
 pub fn read_all(tab: BrowserTab, selector: Str) -> List<Text> { tab.texts(css(selector)) }
 

@@ -1,5 +1,6 @@
-import test_tabs { BrowserTab, css, open_tab }
-import ./helpers { charges, enter, read_all }
+import test_tabs { BrowserTab, css, open_tab, role }
+import ./helpers { charges, enter, open_order, read_all }
+import ./rules/helpers as drawn { random_order }
 
 with test_tabs
 
@@ -98,4 +99,35 @@ test "the timeline draws each parcel from the day that it leaves to the day that
   expect middles(tab, ".axis", "span") == [0, 7, 14, 21]
   expect middles(tab, "li:first-child .track", ".weekend") == [5, 6, 12, 13, 19, 20]
   expect middles(tab, ".plan:first-child .arrivals", "i") == [2, 7, 9, 15]
+}
+
+// The order screen leaves out a year that's near, and shows a set apart from its item.
+fn in_brief(tab: BrowserTab, selector: Str) -> List<Text> {
+  read_all(tab, selector).map(text => Text(text.cut_text(", 202").0.cut_text(" (Set").0))
+}
+
+test "each plan of a drawn order has the same total, and its cards agree with its confirmation" {
+  set_time_limit(120s)
+  tab = open_order(random_order(u32(each(0..8))))
+  (total, missing) = (read_all(tab, ".total dd"), read_all(tab, ".unavailable .item"))
+  counts = read_all(tab, ".plan strong")
+  expect not counts.is_empty()
+  for i, count in counts {
+    tab.click(css(".plan:nth-child({i + 1}) input"))
+    items = read_all(tab, ".parcel .item")
+    amounts = charges(tab)
+    arrivals = in_brief(tab, ".parcel h3")
+    departures = in_brief(tab, ".parcel .ships")
+    expect amounts.size.with_noun("parcel", "parcels") == count
+    expect read_all(tab, ".ledger td:last-child span") == amounts + total
+    expect read_all(tab, ".total dd") == total and read_all(tab, ".unavailable .item") == missing
+
+    tab.click("See the confirmation")
+    expect in_brief(tab, ".part dl > :not(.share, .sum) dt") == items
+    expect read_all(tab, ".sum dd") == amounts + total and in_brief(tab, ".missing b") == missing
+    expect in_brief(tab, ".arrives") == arrivals
+    expect in_brief(tab, ".part .sum dt")
+      == departures.map(text => text.replace("Ships", "Charged on"))
+    tab.click(role(:tab, "Order"))
+  }
 }
