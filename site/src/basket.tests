@@ -1,5 +1,5 @@
 import test_tabs { css, open_tab }
-import ./helpers { charges, enter, read_all }
+import ./helpers { charges, enter, messages, read_all }
 
 with test_tabs
 
@@ -43,12 +43,20 @@ test "ordering fewer mugs saves a parcel, and ordering too many records leaves s
   ]
 }
 
-test "a quantity that makes no sense isn't taken" {
+test "a quantity that makes no sense isn't taken, and the agent is told what would be" {
   tab = open_tab("/")
   enter(tab, "Quantity of Jazz record", each("0", "-2", "1000", "1.5", "lots", ""))
+  expect messages(tab) == ["Enter a whole number from 1 to 999."]
   tab.click("One more Desk lamp")
   expect read_all(tab, "#basket-count") == ["15 items"]
   expect tab.value("Quantity of Jazz record") == "3"
+}
+
+test "the smallest and the largest quantity are taken without a word" {
+  tab = open_tab("/")
+  (typed, count) = each(("1", "12 items"), (" 999 ", "1,010 items"))
+  enter(tab, "Quantity of Jazz record", typed)
+  expect read_all(tab, "#basket-count") == [count] and messages(tab).is_empty()
 }
 
 test "a step counts from a quantity that was only just typed" {

@@ -1,6 +1,6 @@
 // The figures here were worked out apart from the page, in exact fractions.
 import test_tabs { BrowserTab, open_tab }
-import ./helpers { charges, enter, read_all }
+import ./helpers { charges, enter, messages, read_all }
 
 with test_tabs
 
@@ -55,4 +55,20 @@ test "a percentage that's turned down is put back, with a hint" {
   enter(tab, "Tax rate (%)", "101")
   expect tab.value("Tax rate (%)") == "7"
   expect tab.is_visible("Enter a percentage from 0 to 100, such as 8.25.")
+}
+
+test "a fee or a discount in dollars that's turned down is put back, with a hint" {
+  tab = open_tab("/")
+  tab.type("Taken as", "Dollars off")
+  (field, before) = each(("Delivery fee ($)", "12.95"), ("Discount", "10.00"))
+  enter(tab, field, each("$5", "100000.01", "0.001", ""))
+  expect tab.value(field) == before
+  expect messages(tab)
+    == ["Enter an amount from 0 to 100,000, in dollars and cents. For example, 12.95."]
+}
+
+test "the largest fee is taken, with its comma" {
+  tab = open_tab("/")
+  enter(tab, "Delivery fee ($)", "100,000")
+  expect read_all(tab, ".totals dd")[3] == "$100,000.00" and messages(tab).is_empty()
 }

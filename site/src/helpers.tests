@@ -18,4 +18,10 @@ pub fn enter(tab: BrowserTab, field: Str, text: Str) {
   tab.press("enter")
 }
 
+// All that the page is telling the agent, in toasts, in notices or beside a form's fields.
+pub fn messages(tab: BrowserTab) -> List<Text> {
+  read_all(tab, ".toast, #notices, .field-error")
+    .map(text => text.replace(" ×", "").replace(" Dismiss", ""))
+}
+
 pub fn charges(tab: BrowserTab) -> List<Text> { read_all(tab, ".parcel footer strong") }

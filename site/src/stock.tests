@@ -1,5 +1,5 @@
 import test_tabs { BrowserTab, css, open_tab, role }
-import ./helpers { enter, read_all }
+import ./helpers { enter, messages, read_all }
 
 with test_tabs
 
@@ -76,6 +76,15 @@ test "a half-filled form, a half-typed year and a negative count change nothing"
   tab.type("Due date of Speaker to Dallas", "0202-03-05")
   enter(tab, "Coffee mug in Reno", "-1")
   expect tab.is_disabled("Undo")
+}
+
+test "a count that's turned down is put back, with a hint" {
+  tab = open_stock()
+  (field, before, least) =
+    each(("Coffee mug in Reno", "40", 0), ("Units of Speaker to Dallas", "12", 1))
+  enter(tab, field, each("10000", "{least - 1}", "some"))
+  expect tab.value(field) == before and tab.is_disabled("Undo")
+  expect messages(tab) == ["Enter a whole number from {least} to 9,999."]
 }
 
 test "after sorting, a change still goes to the delivery that it's typed in" {

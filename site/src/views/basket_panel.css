@@ -11,18 +11,18 @@ li .about { grid-area: 1 / 2 / 2 / -1 }
 .short { grid-column: 2 / -1; font-size: .8rem; line-height: 1.3 }
 
 .controls { grid-column: 2 / -1; display: flex; gap: 8px; align-items: center }
-.controls :is(button, input, select) { min-height: 28px; height: 28px; padding-block: 0 }
+.controls :global(:is(button, input, select)) { min-height: 28px; height: 28px; padding-block: 0 }
 .controls select { width: 92px }
 .in-set select { border-color: var(--primary-text); background-color: var(--selected); color: var(--primary-text) }
 .remove { width: 28px; min-width: 28px; margin-inline-start: auto }
 .line-total { grid-area: 1 / 3; align-self: start; font-weight: 600; line-height: 1.3 }
 
 .stepper { display: flex; border: 1px solid var(--input); border-radius: var(--radius) }
-.stepper :is(button, input) { padding-inline: 0; border: 0; background: none; box-shadow: none }
+.stepper :global(:is(button, input)) { padding-inline: 0; border: 0; background: none; box-shadow: none }
 .stepper button { width: 28px }
-.stepper input { width: 36px; text-align: center }
+.stepper :global(input) { width: 36px; text-align: center }
 
 @media (pointer: coarse) {
-  .controls :is(button, input, select) { height: 38px }
+  .controls :global(:is(button, input, select)) { height: 38px }
   .stepper button { width: 36px }
 }

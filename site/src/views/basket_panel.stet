@@ -6,6 +6,7 @@ import ../desk
 import ../rules/basket { Line, Quantity, SetMark }
 import ../rules/catalog { Product, dollars }
 import ../rules/wording
+import ./number_fields { QuantityField }
 import ./parts { Picture }
 
 pub view BasketPanel() {
@@ -75,11 +76,10 @@ view LineRow(product: Product, line: Line) {
         >
           <Icon name={icons.minus}/>
         </button>
-        <input
-          inputmode="numeric"
+        <QuantityField
           aria-label="Quantity of {product.label}"
-          value={line.quantity}
-          on.change={set_quantity(product, value)}
+          quantity={line.quantity}
+          on.set={set_quantity(product, value)}
         />
         <button
           aria-label="One more {product.label}"

@@ -6,7 +6,7 @@ import ../rules/bill { Amount, Charge, Discount, Percent }
 import ../rules/catalog { Usd, dollars }
 import ../rules/quote { Quote }
 import ../rules/wording
-import ./percent_field { PercentField }
+import ./number_fields { AmountField, PercentField }
 
 type DiscountKind = percent | amount
 
@@ -33,10 +33,9 @@ pub view TermsPanel() {
       </label>
       <label>
         "Delivery fee ($)"
-        <input
-          inputmode="decimal"
-          value={terms.delivery_fee}
-          on.change={desk.change(order => order.terms.delivery_fee = value)}
+        <AmountField
+          amount={terms.delivery_fee}
+          on.set={desk.change(order => order.terms.delivery_fee = value)}
         />
       </label>
     </div>
@@ -55,11 +54,7 @@ pub view TermsPanel() {
 view DiscountField(discount: Discount) {
   match discount {
     :percent(percent) => <PercentField percent={percent} on.set={set_discount(:percent(value))}/>
-    :amount(amount) => <input
-      inputmode="decimal"
-      value={amount}
-      on.change={set_discount(:amount(value))}
-    />
+    :amount(amount) => <AmountField amount={amount} on.set={set_discount(:amount(value))}/>
   }
 }
 

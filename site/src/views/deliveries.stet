@@ -7,6 +7,7 @@ import ../desk
 import ../rules/catalog { Product, Warehouse }
 import ../rules/days { EnteredDate }
 import ../rules/stock { Delivery, DeliverySize }
+import ./number_fields { DeliverySizeField }
 
 data DeliveryRow {
   id: Int,
@@ -63,12 +64,11 @@ view Cell(row: DeliveryRow, field: Str) {
       value={row.due}
       on.change={reschedule(row.id, value)}
     />
-    "quantity" => <input
+    "quantity" => <DeliverySizeField
       class="units"
-      inputmode="numeric"
       aria-label="Units of {name}"
-      value={row.quantity}
-      on.change={resize(row.id, value)}
+      size={row.quantity}
+      on.set={resize(row.id, value)}
     />
     else => <button class="ghost icon small" aria-label="Cancel {name}" on.click={cancel(row.id)}>
       <Icon name={icons.trash_2}/>

@@ -8,6 +8,7 @@ import ../rules/examples { example_stock }
 import ../rules/stock { Count }
 import ../rules/wording
 import ./deliveries { Deliveries }
+import ./number_fields { CountField }
 import ./parts { Picture }
 
 pub view StockScreen() {
@@ -74,14 +75,13 @@ view ProductName(product: Product) {
 view ShelfField(product: Product, warehouse: Warehouse) {
   count = desk.stock.on_shelf(product, warehouse)
 
-  <input
+  <CountField
     class="count"
     class.stocked={count > 0}
     data-warehouse={warehouse.name}
-    inputmode="numeric"
     aria-label="{product.label} in {warehouse.label}"
-    value={count}
-    on.change={set_count(product, warehouse, value)}
+    count={count}
+    on.set={set_count(product, warehouse, value)}
   />
 }
 
