@@ -87,6 +87,34 @@ test "a count that's turned down is put back, with a hint" {
   expect messages(tab) == ["Enter a whole number from {least} to 9,999."]
 }
 
+test "the form for a new delivery says what it takes" {
+  tab = open_stock()
+  (field, text, hint) = each(
+    ("#new-units", "0", "Enter a whole number from 1 to 9,999."),
+    ("#new-units", "some", "Enter a whole number."),
+    ("#new-due", "2100-01-01", "Enter a date from 2000 to 2099."),
+  )
+  tab.type(css(field), text)
+  tab.click("Add delivery")
+  expect messages(tab) == [hint] and tab.is_disabled("Undo")
+}
+
+// The sentence is the browser's own, so this looks only for the year in it.
+test "a date that's out of range is turned down with the limit" {
+  tab = open_stock()
+  (screen, field) = each(("Stock", "Due date of Speaker to Dallas"), ("Confirmation", "Order date"))
+  (year, limit) = each(("2100", "2099"), ("1999", "2000"))
+  tab.click(role(:tab, screen))
+
+  // Only the year changes, since a new month or day is saved as soon as it's typed.
+  before = tab.value(field)
+  tab.type(field, before.replace("2027", year))
+  tab.focus("New order")
+  [message] = messages(tab) else panic("there's one message")
+  expect message.starts_with(field) and message.contains(limit)
+  expect tab.value(field) == before and tab.is_disabled("Undo")
+}
+
 test "after sorting, a change still goes to the delivery that it's typed in" {
   tab = open_stock()
   tab.click(role(:button, "Product"))

@@ -5,6 +5,7 @@ import extra/code_view
 import extra/viewer_parts
 import ../desk
 import ../rules/plain_text { plain_text }
+import ./parts { DateField }
 import ./sheet { Sheet }
 
 pub view ConfirmationScreen() {
@@ -23,7 +24,7 @@ view CustomerPanel() {
         "Name" <input autocomplete="off" value={desk.order.customer} on.input={set_name(value)}/>
       </label>
       <label>
-        "Order date" <input type="date" value={desk.order.date} on.change={desk.set_date(value)}/>
+        "Order date" <DateField date={desk.order.date} on.set={desk.set_date(value)}/>
       </label>
     </div>
     <label>

@@ -8,6 +8,7 @@ import ../rules/catalog { Product, Warehouse }
 import ../rules/days { EnteredDate }
 import ../rules/stock { Delivery, DeliverySize }
 import ./number_fields { DeliverySizeField }
+import ./parts { DateField }
 
 data DeliveryRow {
   id: Int,
@@ -58,11 +59,10 @@ view Cell(row: DeliveryRow, field: Str) {
   match field {
     "product" => "{row.product}"
     "warehouse" => "{row.warehouse}"
-    "due" => <input
-      type="date"
+    "due" => <DateField
       aria-label="Due date of {name}"
-      value={row.due}
-      on.change={reschedule(row.id, value)}
+      date={row.due}
+      on.set={reschedule(row.id, value)}
     />
     "quantity" => <DeliverySizeField
       class="units"
@@ -82,26 +82,24 @@ view NewDelivery() {
   var due: EnteredDate? = days.nearest_date(desk.order_day + 7)
   var quantity: DeliverySize? = 10
 
-  fn submit() {
-    add(@product, @warehouse, @due else return, @quantity else return)
-  }
-
-  <form aria-label="New delivery" on.submit={submit()}>
+  // Given the form, Stet shows a type's own sentence beside a field that doesn't fit.
+  <form aria-label="New delivery" on.submit={add(form)}>
     <label>
       "Product"
-      <select id="new-product" value={edit @product}>
+      <select id="new-product" name="product" value={edit @product}>
         for choice in Product.all { <option value={choice.name}>{choice.label}</option> }
       </select>
     </label>
     <label>
       "To"
-      <select id="new-warehouse" value={edit @warehouse}>
+      <select id="new-warehouse" name="warehouse" value={edit @warehouse}>
         for choice in Warehouse.all { <option value={choice.name}>{choice.label}</option> }
       </select>
     </label>
-    <label>"Due" <input id="new-due" type="date" required value={edit @due}/></label>
+    <label>"Due" <input id="new-due" name="due" type="date" required value={edit @due}/></label>
     <label>
-      "Units" <input id="new-units" inputmode="numeric" required value={edit @quantity}/>
+      "Units"
+      <input id="new-units" name="quantity" inputmode="numeric" required value={edit @quantity}/>
     </label>
     <button class="primary"><Icon name={icons.plus}/>"Add delivery"</button>
   </form>

@@ -2,6 +2,7 @@
 import icons { Icon }
 import ../rules/basket { SetMark }
 import ../rules/catalog { Product }
+import ../rules/days { EnteredDate }
 
 table picture(product: Product) -> icons.Drawing {
   :turntable => icons.turntable
@@ -26,4 +27,9 @@ pub view SetBadge(set: SetMark?) {
   if set is some(mark) {
     <span class="badge set"><Icon name={icons.link}/>{mark.label}</span>
   }
+}
+
+// With these limits, the browser says which dates it takes when it turns one down.
+pub view DateField(date: EnteredDate, on.set: EnteredDate, ...input) {
+  <input type="date" min="2000-01-01" max="2099-12-31" value={date} on.change={on.set(value)} .../>
 }
