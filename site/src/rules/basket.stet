@@ -32,23 +32,54 @@ pub fn Basket.unit_count(self) -> Int { @lines.values().sum(line => line.quantit
 
 // Adds one more, unless the line is full.
 pub fn Basket.add(edit self, product: Product) {
+  claim @ordered(product) == min(old @ordered(product) + 1, max_quantity)
+  claim @set_of(product) == old @set_of(product) and agree_but_for(self, old self, product)
+
   quantity = Quantity.of(@ordered(product) + 1) else return
   @lines[product] = Line { quantity, set: @set_of(product) }
 }
 
 pub fn Basket.set_quantity(edit self, product: Product, quantity: Quantity) {
+  claim @ordered(product) == if old @lines.has(product) { quantity } else { 0 }
+  claim @set_of(product) == old @set_of(product) and agree_but_for(self, old self, product)
+
   if edit @lines.get(product) is some(line) { line.quantity = quantity }
 }
 
 pub fn Basket.mark(edit self, product: Product, set: SetMark?) {
+  claim if @lines.has(product) { @set_of(product) == set }
+  claim @ordered(product) == old @ordered(product) and agree_but_for(self, old self, product)
+
   if edit @lines.get(product) is some(line) { line.set = set }
 }
 
-pub fn Basket.remove(edit self, product: Product) { @lines.retain((other, _) => other != product) }
+pub fn Basket.remove(edit self, product: Product) {
+  claim @ordered(product) == 0 and agree_but_for(self, old self, product)
+
+  @lines.retain((other, _) => other != product)
+}
 
 // Lets the members of a set travel separately.
 pub fn Basket.split(edit self, set: SetMark) {
-  for product in @members(set) { @mark(product, none) }
+  claim every product: Product {
+    @ordered(product) == old @ordered(product)
+      and @set_of(product) == if old @set_of(product) == set { none } else { old @set_of(product) }
+  }
+
+  members = @members(set)
+  for at, member in members {
+    invariant every product: Product {
+      @ordered(product) == old @ordered(product)
+        and @set_of(product) == if members[..at].has(product) { none } else { old @set_of(product) }
+    }
+
+    @mark(member, none)
+  }
+}
+
+// A change to one line leaves the others alone.
+pub spec fn agree_but_for(a: Basket, b: Basket, product: Product) -> Bool {
+  every other: Product { other == product or a.lines.get(other) == b.lines.get(other) }
 }
 
 test "adding a product again adds to its line, and removing one keeps the others in order" {
