@@ -42,7 +42,6 @@ fn follow(departures: [Departure], basket: Basket, stock: Stock, order_day: Int)
 
   var plan = Plan(basket, stock, order_day)
   for at, departure in departures {
-    invariant is_for(plan, basket, stock, order_day)
     invariant every parcel in plan.parcels {
       at > 0 and arrival(parcel.departure) <= arrival(departures[at - 1])
     }
@@ -133,7 +132,6 @@ fn arrivals_by_unit(plan: Plan, product: Product) -> List<Int> {
 
   var arrivals = List<Int>()
   for at, parcel in plan.parcels {
-    invariant arrivals.size == packed(plan.parcels[..at], product)
     invariant every day in arrivals { at > 0 and day <= arrival(plan.parcels[at - 1].departure) }
 
     arrivals.grow_by(parcel.units(product), parcel.departure.arrives())

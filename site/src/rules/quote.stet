@@ -160,12 +160,8 @@ pub fn Quote.stocked_on(self, shipment: Shipment, product: Product) -> Int {
       .min()
     else panic("a plan ships only stock that has arrived")
 
-  // Nothing comes between the change before that one and the day before it.
+  // On the day before, the stock was as the previous change had left it.
   spec previous = changes.filter(day => day < first).max() else @plan.order_day
-  prove every at, delivery in @plan.stock.deliveries {
-    first == @plan.order_day or (changes[at + 1] < first) == (delivery.due.day_number() <= previous)
-  }
-
   proof if first > @plan.order_day {
     stock.is_steady(@plan.stock, product, warehouse, previous, first - 1)
   }

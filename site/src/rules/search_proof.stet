@@ -21,6 +21,7 @@ spec fn follows_all(departure: Departure, deliveries: [stock.Delivery], basket: 
   }
 }
 
+// A candidate's counts are the stock's, on its day.
 spec fn knows_stock(candidate: Candidate, stock: Stock) -> Bool {
   from = candidate.departure
   every product: Product {
@@ -109,6 +110,7 @@ spec fn leads_to(
     }
 }
 
+// Each combination counts its units rightly, and has a route. All of its routes lead to it.
 spec fn are_sound(
   reached: Map<Latest, Progress>,
   basket: Basket,
@@ -160,6 +162,7 @@ spec fn keeps_fullest(
     or has_fullest(extended, basket, candidates, position + 1)
 }
 
+// This is one of the routes to a combination that no other beats for units.
 spec fn delivers_most(route: Route, reached: Map<Latest, Progress>) -> Bool {
   any _, progress in reached {
     (any _, other in progress.routes { identical(route, other) })
@@ -212,6 +215,7 @@ proof fn sorted_candidates_are_in_order(
   } by {
     spec (from, to) = (candidates[earlier].departure, candidate.departure)
     if from.warehouse == to.warehouse {
+      // Of two parcels from one warehouse, the one that arrives first also left first.
       prove from.day <= to.day
       offers_what_is_shippable(candidates[earlier], basket, stock)
       offers_what_is_shippable(candidate, basket, stock)
@@ -220,6 +224,7 @@ proof fn sorted_candidates_are_in_order(
   }
 }
 
+// A route to `before` becomes a route to `latest` when the candidate is added to its end.
 proof fn leads_on(
   departures: [Departure],
   before: [Int?],
@@ -233,12 +238,9 @@ proof fn leads_on(
     and is_step(before, latest, candidates, position)
   require leads_to(departures, before, candidates, order_day)
   claim leads_to(departures + [candidates[position].departure], latest, candidates, order_day)
-
-  prove every departure in departures {
-    arrival(departure) <= arrival(candidates[position].departure)
-  }
 }
 
+// The fullest combination stays so with the next candidate, or without it if that adds nothing.
 proof fn fullest_moves_on(
   before: [Int?],
   latest: [Int?],
@@ -309,7 +311,8 @@ proof fn equal_sums(products: [Product], lesser: fn(Product) -> Int, greater: fn
   }
 }
 
-spec fn describe(candidates: [Candidate], basket: Basket, stock: Stock) -> Bool {
+// The candidates are true to the stock, and each warehouse has one after its last delivery.
+spec fn match_stock(candidates: [Candidate], basket: Basket, stock: Stock) -> Bool {
   (every candidate in candidates { knows_stock(candidate, stock) }) and every warehouse: Warehouse {
     any candidate in candidates {
       candidate.departure.warehouse == warehouse
@@ -328,13 +331,13 @@ proof fn last_offers_all(candidate: Candidate, basket: Basket, stock: Stock) {
       == shippable(basket, stock, product, from.warehouse, Int.max_value())
   }
 
-  offers_what_is_shippable(candidate, basket, stock)
   prove every product, _ in basket.lines {
     arrived(stock, product, from.warehouse, from.day)
       == arrived(stock, product, from.warehouse, Int.max_value())
   }
 }
 
+// No combination covers more than can be sent, and in the end the fullest covers just that.
 proof fn covers_what_is_sendable(
   latest: [Int?],
   basket: Basket,
@@ -342,7 +345,7 @@ proof fn covers_what_is_sendable(
   candidates: [Candidate],
   product: Product,
 ) {
-  require describe(candidates, basket, stock) and is_latest(latest, candidates, candidates.size)
+  require match_stock(candidates, basket, stock) and is_latest(latest, candidates, candidates.size)
   claim covered(latest, basket, candidates, product) <= sendable(basket, stock, product)
   claim if is_fullest(latest, basket, candidates, candidates.size) {
     covered(latest, basket, candidates, product) == sendable(basket, stock, product)
@@ -352,7 +355,6 @@ proof fn covers_what_is_sendable(
     offered_at(latest[Int(warehouse)], basket, candidates, product)
       <= shippable(basket, stock, product, warehouse, Int.max_value())
   } by {
-    supply.shippable_grows(basket, stock, warehouse, 0, Int.max_value())
     if latest[Int(warehouse)] is some(at) {
       offers_what_is_shippable(candidates[at], basket, stock)
       supply.shippable_grows(
@@ -385,6 +387,7 @@ proof fn covers_what_is_sendable(
   }
 }
 
+// A route can take all that its latest parcels cover.
 proof fn reaches_what_it_covers(
   departures: [Departure],
   latest: [Int?],
@@ -394,7 +397,7 @@ proof fn reaches_what_it_covers(
   order_day: Int,
   product: Product,
 ) {
-  require describe(candidates, basket, stock) and is_latest(latest, candidates, candidates.size)
+  require match_stock(candidates, basket, stock) and is_latest(latest, candidates, candidates.size)
   require leads_to(departures, latest, candidates, order_day)
   claim covered(latest, basket, candidates, product)
     <= Warehouse.all.sum(warehouse => within_reach(departures, basket, stock, product, warehouse))
@@ -402,10 +405,6 @@ proof fn reaches_what_it_covers(
   prove every warehouse: Warehouse {
     offered_at(latest[Int(warehouse)], basket, candidates, product)
       <= within_reach(departures, basket, stock, product, warehouse)
-  } by {
-    if latest[Int(warehouse)] is some(at) {
-      offers_what_is_shippable(candidates[at], basket, stock)
-    }
   }
 
   prove latest.sum(it => offered_at(it, basket, candidates, product)) == Warehouse.all.sum(
@@ -413,6 +412,7 @@ proof fn reaches_what_it_covers(
   )
 }
 
+// A route that delivers the most delivers as many units as the fullest, and so all of every line.
 proof fn most_is_enough(
   route: Route,
   reached: Map<Latest, Progress>,
@@ -421,7 +421,7 @@ proof fn most_is_enough(
   candidates: [Candidate],
   order_day: Int,
 ) {
-  require describe(candidates, basket, stock) and delivers_most(route, reached)
+  require match_stock(candidates, basket, stock) and delivers_most(route, reached)
   require are_sound(reached, basket, candidates, candidates.size, order_day)
   require has_fullest(reached, basket, candidates, candidates.size)
   claim is_timetable(stops(route.trail), order_day)
@@ -450,7 +450,7 @@ proof fn as_many_is_enough(
   candidates: [Candidate],
   order_day: Int,
 ) {
-  require describe(candidates, basket, stock)
+  require match_stock(candidates, basket, stock)
   require is_latest(latest, candidates, candidates.size)
     and is_latest(fullest, candidates, candidates.size)
   require is_fullest(fullest, basket, candidates, candidates.size)

@@ -78,8 +78,4 @@ pub proof fn shippable_grows(
       <= shippable(basket, stock, product, warehouse, day)
       <= shippable(basket, stock, product, warehouse, later)
   }
-
-  prove every product: Product {
-    0 <= arrived(stock, product, warehouse, day) <= arrived(stock, product, warehouse, later)
-  }
 }
