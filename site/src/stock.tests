@@ -115,6 +115,15 @@ test "a date that's out of range is turned down with the limit" {
   expect tab.value(field) == before and tab.is_disabled("Undo")
 }
 
+test "a date that's turned down leaves the delivery where it was" {
+  tab = open_stock()
+  tab.focus("Due date of Speaker to Dallas")
+  for key in each("02302027", "06152100").chars { tab.press("{key}") }
+  tab.focus("New order")
+  expect outcome(tab) == "4 parcels, arriving Mar 3 – Mar 16. 1 item unavailable."
+  expect tab.value("Due date of Speaker to Dallas") == "2027-03-05" and tab.is_disabled("Undo")
+}
+
 test "after sorting, a change still goes to the delivery that it's typed in" {
   tab = open_stock()
   tab.click(role(:button, "Product"))
