@@ -1,0 +1,44 @@
+// What becomes of an entry between its first key and the saved order, whichever field it's in.
+import random
+import test_tabs { BrowserTab, open_tab, role }
+import time
+import ./helpers { messages, saved_order }
+
+with test_tabs
+
+// A month, a day and a year, any of which may be impossible, cut short or rubbed out.
+fn drawn_date_keys(seed: Int) -> List<Text> {
+  var rng = random.new(seed)
+  year = ["2027", "2028", "2099", "2100", "1999", "28"][rng.below(6)]
+  digits = "{(1 + rng.below(12)).zero_pad(2)}{[1, 15, 29, 30, 31][rng.below(5)].zero_pad(2)}{year}"
+  var keys = List.filled_by(digits.size, i => "{Char(digits[i])}")
+  if rng.below(3) == 0 { keys.truncate(1 + rng.below(keys.size)) }
+  if rng.below(4) == 0 { keys.push(["backspace", "up", "down"][rng.below(3)]) }
+  keys
+}
+
+// The order's date, and then each delivery's.
+fn saved_dates(tab: BrowserTab) -> List<Text> {
+  order = saved_order(tab) else panic("it has been saved")
+  ["{order.date}"] + order.stock.deliveries.map(delivery => "{delivery.due}")
+}
+
+test "a date is saved as it stands when it's finished, or else not at all" {
+  set_time_limit(120s)
+  seed = each(0..12)
+  (position, screen, field) =
+    each((0, "Confirmation", "Order date"), (1, "Stock", "Due date of Speaker to Dallas"))
+  tab = open_tab("/")
+  tab.click("One more Jazz record")
+  tab.click(role(:tab, screen))
+  var dates = saved_dates(tab)
+  tab.focus(field)
+  for key in drawn_date_keys(2 * seed + position) { tab.press(key) }
+  typed = tab.value(field)
+  if seed % 2 == 0 { tab.focus("New order") } else { tab.press("enter") }
+
+  is_taken = time.Date.parse(typed) is some(date) and 2000 <= date.year <= 2099
+  if is_taken { dates[position] = typed }
+  expect saved_dates(tab) == dates and tab.value(field) == dates[position]
+  expect messages(tab).size == if is_taken { 0 } else { 1 }
+}
