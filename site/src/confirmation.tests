@@ -1,5 +1,5 @@
 import test_tabs { BrowserTab, css, open_tab, role }
-import ./helpers { open_order, read_all }
+import ./helpers { enter, open_order, read_all }
 import ./rules/helpers as drawn { random_order }
 import ./rules/letter { Entry, Letter, ParcelSection }
 import ./rules/plain_text { plain_text }
@@ -63,7 +63,7 @@ test "typing in one field is one step of Undo, and a blank address is left out" 
 
 test "an order on a later Saturday finds more stock, and ships on Monday" {
   tab = open_confirmation("Soonest: 4 parcels")
-  tab.type("Order date", "2027-03-13")
+  enter(tab, "Order date", "2027-03-13")
   expect read_all(tab, ".part .note")
     == ["Ships from Columbus on Mon, Mar 15, 2027.", "Ships from Dallas on Mon, Mar 15, 2027."]
 }

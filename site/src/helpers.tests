@@ -27,4 +27,6 @@ pub fn messages(tab: BrowserTab) -> List<Text> {
 pub fn charges(tab: BrowserTab) -> List<Text> { read_all(tab, ".parcel footer strong") }
 
 // The order that a reload would bring back, once anything has been saved.
-pub fn saved_order(tab: BrowserTab) -> Order? { json.try_decode<Order>(try tab.stored(:local, "order")) }
+pub fn saved_order(tab: BrowserTab) -> Order? {
+  json.try_decode<Order>(try tab.stored(:local, "order"))
+}

@@ -37,7 +37,7 @@ test "filling shelves saves parcels, and the made-up stock can be restored" {
 test "a late delivery moves its parcel, and Undo takes back the whole date" {
   tab = open_stock()
   tab.type("Due date of Desk lamp to Columbus", "2027-03-01")
-  tab.type("Due date of Desk lamp to Columbus", "2027-03-13")
+  enter(tab, "Due date of Desk lamp to Columbus", "2027-03-13")
   expect outcome(tab) == "4 parcels, arriving Mar 3 – Mar 17. 1 item unavailable."
   tab.click("Undo")
   expect tab.value("Due date of Desk lamp to Columbus") == "2027-03-12" and tab.is_disabled("Undo")
@@ -99,19 +99,14 @@ test "the form for a new delivery says what it takes" {
   expect messages(tab) == [hint] and tab.is_disabled("Undo")
 }
 
-// The sentence is the browser's own, so this looks only for the year in it.
-test "a date that's out of range is turned down with the limit" {
+test "a date that's out of range is turned down with the limits" {
   tab = open_stock()
   (screen, field) = each(("Stock", "Due date of Speaker to Dallas"), ("Confirmation", "Order date"))
-  (year, limit) = each(("2100", "2099"), ("1999", "2000"))
   tab.click(role(:tab, screen))
-
-  // Only the year changes, since a new month or day is saved as soon as it's typed.
   before = tab.value(field)
-  tab.type(field, before.replace("2027", year))
+  tab.type(field, each("2100-01-01", "1999-12-31"))
   tab.focus("New order")
-  [message] = messages(tab) else panic("there's one message")
-  expect message.starts_with(field) and message.contains(limit)
+  expect messages(tab) == ["Enter a real date from 2000 to 2099, with its year in full."]
   expect tab.value(field) == before and tab.is_disabled("Undo")
 }
 

@@ -1,5 +1,7 @@
 // Small pieces that several screens use.
 import icons { Icon }
+import time
+import widgets/toasts
 import ../rules/basket { SetMark }
 import ../rules/catalog { Product }
 import ../rules/days { EnteredDate }
@@ -29,7 +31,43 @@ pub view SetBadge(set: SetMark?) {
   }
 }
 
-// With these limits, the browser says which dates it takes when it turns one down.
+// A browser reports a date after each key, so typing February 30 passes through February 3. A typed
+// date therefore waits for Enter, or for the focus to leave. One from the calendar is set at once.
 pub view DateField(date: EnteredDate, on.set: EnteredDate, ...input) {
-  <input type="date" min="2000-01-01" max="2099-12-31" value={date} on.change={on.set(value)} .../>
+  var draft = "{date}"
+  var is_typing = false
+
+  task follow_date {
+    restart on date
+
+    @draft = "{date}"
+  }
+
+  fn finish() {
+    @is_typing = false
+    if @draft == "{date}" { return }
+    if read_date(@draft) is some(entered) {
+      on.set(entered)
+    } else {
+      toasts.show("Enter a real date from 2000 to 2099, with its year in full.", kind: :error)
+      @draft = "{date}"
+    }
+  }
+
+  // Space and Alt+Down open the calendar.
+  <input
+    type="date"
+    min="2000-01-01"
+    max="2099-12-31"
+    value={edit @draft}
+    on.keydown={
+      if event.key == "Enter" { finish() } else { @is_typing = event.key != " " and not event.alt }
+    }
+    on.pointerdown={@is_typing = false}
+    on.change={if not @is_typing { finish() }}
+    on.blur={finish()}
+    ...
+  />
 }
+
+fn read_date(typed: Str) -> EnteredDate? { EnteredDate.of(try time.Date.parse(typed)) }
