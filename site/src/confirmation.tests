@@ -61,6 +61,23 @@ test "typing in one field is one step of Undo, and a blank address is left out" 
   expect tab.is_disabled("Undo")
 }
 
+test "Undo after planning from today brings back the date that was typed" {
+  tab = open_confirmation("Soonest: 4 parcels")
+  enter(tab, "Order date", "2027-02-24")
+  tab.click("Plan from today")
+  tab.click("Undo")
+  expect tab.value("Order date") == "2027-02-24"
+}
+
+test "Undo brings back an address that was typed over on a later visit" {
+  tab = open_confirmation("Soonest: 4 parcels")
+  tab.type("Address", "1 Elm St")
+  for screen in ["Order", "Confirmation"] { tab.click(role(:tab, screen)) }
+  tab.type("Address", "x")
+  tab.click("Undo")
+  expect tab.value("Address") == "1 Elm St"
+}
+
 test "an order on a later Saturday finds more stock, and ships on Monday" {
   tab = open_confirmation("Soonest: 4 parcels")
   enter(tab, "Order date", "2027-03-13")
