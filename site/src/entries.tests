@@ -42,3 +42,44 @@ test "a date is saved as it stands when it's finished, or else not at all" {
   expect saved_dates(tab) == dates and tab.value(field) == dates[position]
   expect messages(tab).size == if is_taken { 0 } else { 1 }
 }
+
+// A field of each kind, with its screen and three things to enter there.
+const entries: List<(Str, Str, [Str; 3])> = [
+  ("Order", "Quantity of Jazz record", ["7", "21", "9"]),
+  ("Order", "Discount", ["5", "12.5", "20"]),
+  ("Order", "Delivery fee ($)", ["5", "0", "19.99"]),
+  ("Stock", "Coffee mug in Columbus", ["6", "0", "15"]),
+  ("Stock", "Units of Speaker to Dallas", ["9,999", "1", "30"]),
+  ("Stock", "Due date of Speaker to Dallas", ["2027-04-06", "2027-03-02", "2028-01-10"]),
+  ("Confirmation", "Order date", ["2027-03-09", "2027-02-24", "2027-02-01"]),
+  ("Confirmation", "Name", ["Ada", "Grace", ""]),
+  ("Confirmation", "Address", ["1 Elm St", "2 Oak St", ""]),
+]
+
+test "Undo and Redo pass through the order as it was after each visit to a field" {
+  set_time_limit(120s)
+  first = each(0..entries.size)
+  var rng = random.new(first), at = first
+  tab = open_tab("/")
+  tab.click("One more Jazz record")
+  var orders = [saved_order(tab)].list()
+  for visit in 0..8 {
+    (screen, field, texts) = entries[at]
+    tab.click(role(:tab, screen))
+    tab.type(role(:field, field), texts[visit % 3])
+    tab.focus("New order")
+    if saved_order(tab) != orders[orders.size - 1] { orders.push(saved_order(tab)) }
+    if visit > 0 and rng.below(2) == 0 { at = rng.below(entries.size) }
+  }
+
+  expect orders.size > 2
+  for order in reverse orders[..orders.size - 1] {
+    tab.click("Undo")
+    expect saved_order(tab) == order
+  }
+
+  for order in orders[1..] {
+    tab.click("Redo")
+    expect saved_order(tab) == order
+  }
+}
