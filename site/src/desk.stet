@@ -53,7 +53,10 @@ pub fn change(make_change: pure fn(edit Order), field: Str? = none) {
   @last_field = field.map(name => Text(name))
 }
 
-pub fn set_date(date: EnteredDate) { change(it => it.date = date, field: "date") }
+// Whatever is typed next, even in the same field, is a new step of Undo.
+pub fn end_typing() { @last_field = none }
+
+pub fn set_date(date: EnteredDate) { change(it => it.date = date) }
 
 pub fn start_order(example: Example?) {
   date = @today
@@ -78,13 +81,13 @@ pub fn redo_change() {
 
 fn restore(restored: Order) {
   @saved.set(restored)
-  @last_field = none
+  end_typing()
 }
 
 // After another tab has changed the order, Undo here would erase that work.
 fn forget_history() {
   @history.clear()
-  @last_field = none
+  end_typing()
 }
 
 task follow_calendar {

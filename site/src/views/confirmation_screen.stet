@@ -21,7 +21,13 @@ view CustomerPanel() {
     <h2>"Customer"</h2>
     <div class="pair">
       <label>
-        "Name" <input autocomplete="off" value={desk.order.customer} on.input={set_name(value)}/>
+        "Name"
+        <input
+          autocomplete="off"
+          value={desk.order.customer}
+          on.input={set_name(value)}
+          on.blur={desk.end_typing()}
+        />
       </label>
       <label>
         "Order date" <DateField date={desk.order.date} on.set={desk.set_date(value)}/>
@@ -29,7 +35,12 @@ view CustomerPanel() {
     </div>
     <label>
       "Address"
-      <textarea rows="2" value={desk.order.address} on.input={set_address(value)}></textarea>
+      <textarea
+        rows="2"
+        value={desk.order.address}
+        on.input={set_address(value)}
+        on.blur={desk.end_typing()}
+      ></textarea>
     </label>
     <button class="primary" on.click={Window.print()}>
       <Icon name={icons.printer}/>"Print the confirmation"

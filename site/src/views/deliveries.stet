@@ -110,12 +110,8 @@ fn add(product: Product, warehouse: Warehouse, due: EnteredDate, quantity: Deliv
   toasts.show("Added {quantity} × {product.label} for {warehouse.label}.")
 }
 
-// A date field reports each part as it's typed, so those changes make one step of Undo.
 fn reschedule(id: Int, due: EnteredDate) {
-  desk.change(
-    order => if edit order.stock.delivery(id) is some(found) { found.due = due },
-    field: "due {id}",
-  )
+  desk.change(order => if edit order.stock.delivery(id) is some(found) { found.due = due })
 }
 
 fn resize(id: Int, quantity: DeliverySize) {
