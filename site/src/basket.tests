@@ -66,6 +66,13 @@ test "a step counts from a quantity that was only just typed" {
   expect tab.value("Quantity of Jazz record") == "11"
 }
 
+test "a quantity that was only just typed outlasts a reload" {
+  tab = open_tab("/")
+  tab.type("Quantity of Jazz record", "10")
+  tab.reload()
+  expect tab.value("Quantity of Jazz record") == "10"
+}
+
 test "a set with a sold-out member is unavailable until it's split" {
   tab = open_tab("/")
   tab.type("Set for Wall clock", "Set A")
