@@ -83,3 +83,16 @@ test "Undo and Redo pass through the order as it was after each visit to a field
     expect saved_order(tab) == order
   }
 }
+
+test "a reload in the middle of an entry keeps just what leaving the field would" {
+  (screen, field, texts) = entries[each(0..entries.size)]
+  (left, reloaded) = (open_tab("/", browser: "one"), open_tab("/", browser: "another"))
+  for tab in [left, reloaded] {
+    tab.click(role(:tab, screen))
+    tab.type(role(:field, field), texts[0])
+  }
+
+  left.focus("New order")
+  reloaded.reload()
+  expect saved_order(left) is not none and saved_order(reloaded) == saved_order(left)
+}
