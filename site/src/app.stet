@@ -1,4 +1,5 @@
 // An order confirmation builder, which divides a basket into parcels by warehouse and stock date.
+import browser
 import icons { Icon }
 import widgets/shortcuts { Command }
 import widgets/tabs
@@ -29,6 +30,17 @@ var screen = Screen.order
 fn show_confirmation() {
   @screen = :confirmation
   Window.scroll_to("top")
+}
+
+// Printing or leaving the page doesn't take the focus from a field, so what's typed there wouldn't
+// count.
+task finish_entry {
+  loop {
+    await Window.wait_for(["beforeprint", "pagehide"])
+    field = document.active_element else continue
+    field.blur()
+    field.focus(prevent_scroll: true)
+  }
 }
 
 view Page() {
