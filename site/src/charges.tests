@@ -57,6 +57,12 @@ test "a percentage that's turned down is put back, with a hint" {
   expect tab.is_visible("Enter a percentage from 0 to 100, such as 8.25.")
 }
 
+test "a slip of the Shift key doesn't become a tax of 75%" {
+  tab = open_tab("/")
+  enter(tab, "Tax rate (%)", "7%5")
+  expect tab.value("Tax rate (%)") == "7" and read_all(tab, ".total dd") == ["$639.83"]
+}
+
 test "a fee or a discount in dollars that's turned down is put back, with a hint" {
   tab = open_tab("/")
   tab.type("Taken as", "Dollars off")
