@@ -130,3 +130,12 @@ expect read_amount(
 ) is none
 
 expect read_count(each("", "1,0", "0,100", "1.5", "-1", "10,000")) is none
+
+test "no field takes a number that has anything but a comma or a point among its digits" (
+  whole: u8,
+) {
+  stray = Char(u8(each(32..127)))
+  if stray.is_digit() or stray is ',' | '.' { return }
+  typed = "{whole % 12}{stray}{each("0", "1", "5", "25", "0.5")}"
+  expect read_percent(typed) is none and read_amount(typed) is none and read_whole(typed) is none
+}
