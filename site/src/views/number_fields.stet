@@ -103,7 +103,15 @@ fn write_percent(percent: Percent) -> Text {
 
 // Some phones' number pads have only a comma for the decimal mark.
 fn read_percent(typed: Str) -> Percent? {
-  Percent.of(try Rate.read(typed.replace("%", "").replace(",", ".").trim()))
+  number = without_sign(typed, "%").replace(",", ".")
+  if not number.bytes.all(byte => byte.is_digit() or byte == '.') { return none }
+  Percent.of(try Rate.read(number))
+}
+
+// A unit's sign may come before the number or after it.
+fn without_sign(typed: Str, sign: Str) -> Str {
+  text = typed.trim()
+  (text.strip_prefix(sign) else text.strip_suffix(sign) else text).trim()
 }
 
 test "a percentage reads back as it's shown" (percent: Percent) {
@@ -111,7 +119,7 @@ test "a percentage reads back as it's shown" (percent: Percent) {
 }
 
 expect "{write_percent(0)} {write_percent(100)} {write_percent(8.25)}" == "0 100 8.25"
-expect read_percent(each("7.5%", " 7,5 %")) == Percent(7.5)
+expect read_percent(each("7.5%", " 7,5 %", "%7.5")) == Percent(7.5)
 
 test "an amount reads back as the field or the confirmation writes it" (amount: Amount) {
   expect read_amount("{amount}") == amount
