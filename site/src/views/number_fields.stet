@@ -83,7 +83,7 @@ fn read_whole(typed: Str) -> Int? {
 
 // A comma before the last one or two digits is a decimal mark. "1.000" could be one or a thousand.
 fn read_amount(typed: Str) -> Amount? {
-  text = typed.trim()
+  text = without_sign(typed, "$")
   (whole, cents) = match text.cut_last(',') {
     (before, some(after)) if after.size <= 2 and not text.has('.') => (before, after)
     else => (text.cut('.').0, text.cut('.').1 else "")
@@ -123,6 +123,7 @@ expect read_percent(each("7.5%", " 7,5 %", "%7.5")) == Percent(7.5)
 
 test "an amount reads back as the field or the confirmation writes it" (amount: Amount) {
   expect read_amount("{amount}") == amount
+  expect read_amount(dollars(amount)) == amount
   expect read_amount(dollars(amount).replace("$", "")) == amount
 }
 
@@ -130,11 +131,11 @@ test "a count reads back with or without its comma" (count: Count) {
   expect read_count("{count}") == count and read_count(count.with_commas()) == count
 }
 
-expect read_amount(each("12.5", "12,50", " 12,5 ")) == Amount(12.5)
+expect read_amount(each("12.5", "12,50", " 12,5 ", "$12.50", "12,50 $")) == Amount(12.5)
 expect read_amount(each("1000", "1,000", "1,000.00")) == Amount(1_000)
 
 expect read_amount(
-  each("", ".", "$5", "1.000", "1.234,50", "1,0,0", "1,00.5", "-0.50", "100000.01")
+  each("", ".", "$", "$$5", "1.000", "1.234,50", "1,0,0", "1,00.5", "-0.50", "100000.01")
 ) is none
 
 expect read_count(each("", "1,0", "0,100", "1.5", "-1", "10,000")) is none
