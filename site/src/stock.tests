@@ -52,6 +52,13 @@ test "a date that's far ahead is shown with its year" {
   expect read_all(tab, ".parcel h3").last() == "Arrives Mon, Jan 4, 2100"
 }
 
+test "parcels that come a year apart don't read as a week apart" {
+  tab = open_stock()
+  tab.type(css("#new-due"), "2028-03-08")
+  tab.click("Add delivery")
+  expect outcome(tab) == "5 parcels, arriving Mar 3, 2027 – Mar 10, 2028."
+}
+
 test "a delivery can be added, cut and canceled" {
   tab = open_stock()
   tab.type(css("#new-product"), "Wall clock")
