@@ -47,7 +47,7 @@ test "a date that's far ahead is shown with its year" {
   tab = open_stock()
   tab.type(css("#new-due"), "2099-12-31")
   tab.click("Add delivery")
-  expect outcome(tab) == "5 parcels, arriving Mar 3 – Jan 4, 2100."
+  expect outcome(tab) == "5 parcels, arriving Mar 3, 2027 – Jan 4, 2100."
   tab.click(role(:tab, "Order"))
   expect read_all(tab, ".parcel h3").last() == "Arrives Mon, Jan 4, 2100"
 }

@@ -56,8 +56,13 @@ pub proof fn weekend_is_saturday_and_sunday(date: time.Date) {
 }
 
 // As in "Mar 1". The year is added if the day is so far after `since` that it could be mistaken.
-pub fn month_and_day(day: Int, since: Int) -> Text {
-  written(if day - since > 180 { "%b %-d, %Y" } else { "%b %-d" }, day)
+pub fn month_and_day(day: Int, since: Int) -> Text { date_range(day, day, since) }
+
+// As in "Mar 3 – Mar 16". If one end needs its year, both get theirs.
+pub fn date_range(first: Int, last: Int, since: Int) -> Text {
+  pattern = if last - since > 180 { "%b %-d, %Y" } else { "%b %-d" }
+  from = written(pattern, first)
+  if first == last { from } else { "{from} – {written(pattern, last)}" }
 }
 
 // As in "Mon, Mar 1".

@@ -2,7 +2,7 @@
 import ./bill { Charge }
 import ./catalog { Product, Usd, dollars }
 import ./choices { Delay, total_wait }
-import ./days { month_and_day }
+import ./days
 import ./plan { Plan }
 import ./quote { Quote, Shortage }
 import ./stock { Stock }
@@ -41,8 +41,7 @@ pub fn availability(stock: Stock, product: Product, day: Int) -> Text {
 // As in "Mar 3 – Mar 16", for a plan that has a parcel.
 pub fn arrival_range(plan: Plan) -> Text {
   (first, last) = plan.arrival_span()
-  from = month_and_day(first, plan.order_day)
-  if first == last { from } else { "{from} – {month_and_day(last, plan.order_day)}" }
+  days.date_range(first, last, plan.order_day)
 }
 
 // The mean time from the order to the doorstep, for a plan that has a parcel.

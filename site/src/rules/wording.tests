@@ -1,5 +1,4 @@
 import ./choices { plans_for }
-import ./days
 import ./helpers { random_order }
 
 // The first day, from `start` on, that's written like this.
