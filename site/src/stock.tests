@@ -74,6 +74,15 @@ test "a delivery can be added, cut and canceled" {
   expect outcome(tab) == "4 parcels, arriving Mar 3 – Mar 16. 1 item unavailable."
 }
 
+test "a new delivery that's half entered outlasts a look at the order" {
+  tab = open_stock()
+  tab.type(css("#new-warehouse"), "Reno")
+  tab.type(css("#new-due"), "2027-04-01")
+  for screen in ["Order", "Stock"] { tab.click(role(:tab, screen)) }
+  tab.click("Add delivery")
+  expect outcome(tab) == "5 parcels, arriving Mar 3 – Apr 8."
+}
+
 test "a half-filled form, a half-typed year and a negative count change nothing" {
   tab = open_stock()
   for units in ["", "0"] { enter(tab, css("#new-units"), units) }
