@@ -1,6 +1,6 @@
 // What becomes of an entry between its first key and the saved order, whichever field it's in.
 import random
-import test_tabs { BrowserTab, open_tab, role }
+import test_tabs { BrowserTab, css, open_tab, role }
 import time
 import ./helpers { messages, saved_order }
 
@@ -95,4 +95,23 @@ test "a reload in the middle of an entry keeps just what leaving the field would
   left.focus("New order")
   reloaded.reload()
   expect saved_order(left) is not none and saved_order(reloaded) == saved_order(left)
+}
+
+test "every entry is still in its field after a look at the other screens" {
+  (screen, field, text) = each(
+    entries.map(((on, label, texts)) => (on, role(:field, label), texts[0])) + [
+      ("Stock", css("#new-product"), "Armchair"),
+      ("Stock", css("#new-warehouse"), "Reno"),
+      ("Stock", css("#new-due"), "2027-04-01"),
+      ("Stock", css("#new-units"), "77"),
+    ]
+  )
+  tab = open_tab("/")
+  tab.click(role(:tab, screen))
+  before = tab.value(field)
+  tab.type(field, text)
+  tab.focus("New order")
+  entered = tab.value(field)
+  for other in ["Order", "Stock", "Confirmation", screen] { tab.click(role(:tab, other)) }
+  expect entered != before and tab.value(field) == entered
 }
