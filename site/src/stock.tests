@@ -83,6 +83,16 @@ test "a new delivery that's half entered outlasts a look at the order" {
   expect outcome(tab) == "5 parcels, arriving Mar 3 – Apr 8."
 }
 
+test "the date for a new delivery starts a week after the order, and stays ahead of it" {
+  tab = open_stock()
+  expect tab.value(css("#new-due")) == "2027-03-08"
+  (order_date, due) = each(("2027-03-05", "2027-03-08"), ("2027-03-08", "2027-03-15"))
+  tab.click(role(:tab, "Confirmation"))
+  enter(tab, "Order date", order_date)
+  tab.click(role(:tab, "Stock"))
+  expect tab.value(css("#new-due")) == due
+}
+
 test "a half-filled form, a half-typed year and a negative count change nothing" {
   tab = open_stock()
   for units in ["", "0"] { enter(tab, css("#new-units"), units) }

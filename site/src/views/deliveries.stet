@@ -76,30 +76,45 @@ view Cell(row: DeliveryRow, field: Str) {
   }
 }
 
-view NewDelivery() {
-  var product = Product.clock
-  var warehouse = Warehouse.columbus
-  var due: EnteredDate? = days.nearest_date(desk.order_day + 7)
-  var quantity: DeliverySize? = 10
+// What's in the form for a new delivery, which stays while another screen is open.
+var new_product = Product.clock
+var new_warehouse = Warehouse.columbus
+var new_due: EnteredDate? = none
+var new_quantity: DeliverySize? = 10
 
+// A date that the order has overtaken would add stock that's there at once.
+task suggest_due_date {
+  restart on desk.order_day
+
+  if @new_due is some(due) and due.day_number() > desk.order_day { return }
+  @new_due = days.nearest_date(desk.order_day + 7)
+}
+
+view NewDelivery() {
   // Given the form, Stet shows a type's own sentence beside a field that doesn't fit.
   <form aria-label="New delivery" on.submit={add(form)}>
     <label>
       "Product"
-      <select id="new-product" name="product" value={edit @product}>
+      <select id="new-product" name="product" value={edit @new_product}>
         for choice in Product.all { <option value={choice.name}>{choice.label}</option> }
       </select>
     </label>
     <label>
       "To"
-      <select id="new-warehouse" name="warehouse" value={edit @warehouse}>
+      <select id="new-warehouse" name="warehouse" value={edit @new_warehouse}>
         for choice in Warehouse.all { <option value={choice.name}>{choice.label}</option> }
       </select>
     </label>
-    <label>"Due" <input id="new-due" name="due" type="date" required value={edit @due}/></label>
+    <label>"Due" <input id="new-due" name="due" type="date" required value={edit @new_due}/></label>
     <label>
       "Units"
-      <input id="new-units" name="quantity" inputmode="numeric" required value={edit @quantity}/>
+      <input
+        id="new-units"
+        name="quantity"
+        inputmode="numeric"
+        required
+        value={edit @new_quantity}
+      />
     </label>
     <button class="primary"><Icon name={icons.plus}/>"Add delivery"</button>
   </form>
