@@ -64,13 +64,17 @@ test "an order that's left overnight keeps its dates until it's planned from tod
   expect read_all(tab, ".ships")[0] == "Ships Tue, Mar 2" and not tab.is_visible("Plan from today")
 }
 
-test "a saved order that can't be read gives way to the example" {
+test "a saved order that can't be read gives way to the example, and the agent is told" {
+  warning = "The saved order couldn't be read, so this is an example."
   tab = open_tab("/")
+  expect not tab.is_visible(warning)
   tab.click("One more Jazz record")
   saved = tab.stored(:local, "order") else panic("it was saved")
   tab.store(:local, "order", saved.replace(`"quantity":4`, `"quantity":-4`))
   tab.reload()
-  expect tab.value("Quantity of Jazz record") == "3"
+  expect tab.value("Quantity of Jazz record") == "3" and tab.is_visible(warning)
+  tab.click("One more Jazz record")
+  expect not tab.is_visible(warning)
 }
 
 test "the page still works when the browser can't save" {
