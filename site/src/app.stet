@@ -10,7 +10,7 @@ import ./views/confirmation_screen { ConfirmationScreen }
 import ./views/sheet { Sheet }
 import ./views/order_screen { OrderScreen }
 import ./views/stock_screen { StockScreen }
-import ./views/toolbar { StaleDate, Toolbar }
+import ./views/toolbar { StaleDate, Toolbar, UnreadableOrder }
 
 table Screen   | label: Str     | icon: icons.Drawing {
   order        | "Order"        | icons.shopping_basket
@@ -68,6 +68,7 @@ view Page() {
       <Toolbar on.start={@screen = :order}/>
     </header>
     <main>
+      <UnreadableOrder/>
       <StaleDate/>
       <tabs.Panel id="screens">
         match @screen {

@@ -26,6 +26,7 @@ live saved = storage.slot(
 )
 
 pub live order = @saved.value
+pub live is_unreadable = @saved.is_unreadable
 
 // These three are apart from the rest, so that typing a name doesn't start the search again.
 pub live basket = @order.basket

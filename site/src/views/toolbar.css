@@ -1,2 +1,2 @@
 .toolbar { --gap: 4px; flex-wrap: nowrap; margin-inline-start: auto }
-.stale { display: flex; flex-wrap: wrap; gap: 8px; justify-content: space-between; align-items: center; margin-bottom: 16px }
+.alert { display: flex; flex-wrap: wrap; gap: 8px; justify-content: space-between; align-items: center; margin-bottom: 16px }

@@ -1,4 +1,4 @@
-// What applies to the order as a whole: Undo, starting another, and a date that has gone by.
+// What applies to the order as a whole: Undo, starting another, and warnings about it.
 import icons { Icon }
 import widgets/menus
 import widgets/toasts
@@ -49,10 +49,18 @@ pub view Toolbar(on.start) {
 pub view StaleDate() {
   if desk.order.date >= desk.today { return }
 
-  <div class="alert warning stale" role="status">
+  <div class="alert warning" role="status">
     <span>
       "This order is dated {full_date(desk.order_day)}, so its parcels are planned from then."
     </span>
     <button class="small" on.click={desk.set_date(desk.today)}>"Plan from today"</button>
+  </div>
+}
+
+pub view UnreadableOrder() {
+  if not desk.is_unreadable { return }
+
+  <div class="alert warning" role="alert">
+    "The saved order couldn't be read, so this is an example."
   </div>
 }
