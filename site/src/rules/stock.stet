@@ -83,6 +83,14 @@ pub fn Stock.add_delivery(
   due: EnteredDate,
   quantity: DeliverySize,
 ) {
+  claim identical(@shelves, old @shelves)
+
+  // Its id is its own, so changing or canceling it can't touch another delivery.
+  claim @deliveries.last() is some(added)
+    and identical(@deliveries, old @deliveries + [added])
+    and added == Delivery { id: added.id, product, warehouse, due, quantity }
+    and every other in old @deliveries { other.id != added.id }
+
   id = (@deliveries.map(delivery => delivery.id).max() else 0) + 1
   @deliveries.push(Delivery { id, product, warehouse, due, quantity })
 }
