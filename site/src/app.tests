@@ -1,4 +1,4 @@
-import test_tabs { css, open_tab, role, wait }
+import test_tabs { css, open_blank_tab, open_tab, role, wait }
 import ./helpers { charges, enter, read_all }
 
 with test_tabs
@@ -42,6 +42,25 @@ test "an agent takes a new order from an empty basket to its confirmation" {
 
   // The last customer's discount has gone, and 7% of $147.94 is $10.36.
   expect read_all(tab, ".whole dd") == ["$147.94", "$0.00", "$10.36", "$12.95", "$171.25"]
+}
+
+test "a new order is dated today, and has nothing of the last customer's" {
+  tab = open_tab("/")
+  tab.click(role(:tab, "Confirmation"))
+  enter(tab, "Order date", each("2027-02-24", "2027-03-09"))
+  tab.click("New order")
+  tab.click("Empty basket")
+  tab.click(role(:tab, "Confirmation"))
+  expect ["Order date", "Name", "Address"].map(field => tab.value(field)) == ["2027-03-01", "", ""]
+}
+
+// The clock starts at 09:00 UTC on Monday, which is still Sunday in Honolulu.
+test "today is the agent's own date" {
+  tab = open_blank_tab()
+  tab.set_time_zone("Pacific/Honolulu")
+  tab.visit("/")
+  tab.click(role(:tab, "Confirmation"))
+  expect tab.value("Order date") == "2027-02-28"
 }
 
 test "an example opens on the order screen, and Undo brings back the last order" {

@@ -34,6 +34,23 @@ test "filling shelves saves parcels, and the made-up stock can be restored" {
   expect tab.value("Coffee mug in Columbus") == "4"
 }
 
+test "the stock that's restored is due after the order's own date" {
+  tab = open_tab("/")
+  tab.click(role(:tab, "Confirmation"))
+  enter(tab, "Order date", "2027-04-05")
+  tab.click(role(:tab, "Stock"))
+  tab.click("Restore the made-up stock")
+  expect tab.value("Due date of Speaker to Dallas") == "2027-04-09"
+}
+
+test "the largest delivery is taken, and is in stock on the day that it's due" {
+  tab = open_stock()
+  enter(tab, "Units of Speaker to Dallas", "9,999")
+  enter(tab, "Due date of Speaker to Dallas", "2027-03-01")
+  tab.click(role(:tab, "Order"))
+  expect read_all(tab, ".lines small")[1] == "$89.50 · 10,000 in stock, 8 on the way"
+}
+
 test "a late delivery moves its parcel, and Undo takes back the whole date" {
   tab = open_stock()
   tab.type("Due date of Desk lamp to Columbus", "2027-03-01")

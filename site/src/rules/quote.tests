@@ -1,6 +1,6 @@
 import ./basket { Basket }
 import ./choices { plans_for }
-import ./helpers { basket_of, monday, stock_of }
+import ./helpers { basket_of, monday, random_order, stock_of }
 import ./stock { Stock }
 
 fn soonest(basket: Basket, stock: Stock) -> Quote {
@@ -36,4 +36,17 @@ test "a delivery that came before the order isn't waited for" {
   quote = soonest(basket_of([(:mug, 1, none)]), stock_of([(:mug, :reno, 1, -9)]))
   expect quote.stocked_on(quote.shipments[0], :mug) == monday
   expect quote.awaited(quote.shipments[0]) is none
+}
+
+test "splitting a set is offered just where it would send more" (seed: u32) {
+  set_time_limit(120s)
+  order = random_order(seed, max_deliveries: 6)
+  quote = soonest(order.basket, order.stock)
+  helpful = SetMark.all.filter(set => {
+    var basket = copy order.basket
+    basket.split(set)
+    soonest(basket, order.stock).order.goods > quote.order.goods
+  })
+
+  expect quote.sets_to_split() == helpful
 }
