@@ -1,6 +1,6 @@
 // Ways to read the page, which the page tests share.
 import json
-import test_tabs { BrowserTab, css, open_tab }
+import test_tabs { BrowserTab, css, open_tab, role }
 import ./rules/order { Order }
 
 // Opens the page on an order that was saved earlier.
@@ -29,4 +29,15 @@ pub fn charges(tab: BrowserTab) -> List<Text> { read_all(tab, ".parcel footer st
 // The order that a reload would bring back, once anything has been saved.
 pub fn saved_order(tab: BrowserTab) -> Order? {
   json.try_decode<Order>(try tab.stored(:local, "order"))
+}
+
+pub fn start_order(tab: BrowserTab, choice: Str = "Empty basket") {
+  tab.click("New order")
+  tab.click(choice)
+}
+
+// The open order's reference, as its confirmation gives it.
+pub fn reference(tab: BrowserTab) -> Text {
+  tab.click(role(:tab, "Confirmation"))
+  read_all(tab, ".reference b").join("").replace("Order ", "")
 }
