@@ -6,10 +6,8 @@ import ./rules/choices { plans_for }
 import ./rules/days { EnteredDate }
 import ./rules/examples { Example, example_order }
 import ./rules/letter { letter_for }
-import ./rules/order { Order }
+import ./rules/order { Order, OrderNumber }
 import ./rules/quote { quote_for }
-
-const first_number = 10_482
 
 pub var today = local_today()
 var opened_on = @today
@@ -19,9 +17,13 @@ var history = undo.History<Order>.new(max_steps: 200)
 // The field that made the latest change, if more typing there should join that step of Undo.
 var last_field: Text? = none
 
+// The highest number that this browser has given, which starts just before the opening example's.
+// It's saved by itself, so that it outlasts whatever becomes of the orders.
+live given = storage.slot("highest number", OrderNumber(10_481), area: :unsent)
+
 live saved = storage.slot(
   "order",
-  example_order(:listening, first_number, @opened_on),
+  example_order(:listening, @given.value + 1, @opened_on),
   on.outside_change: forget_history(),
 )
 
@@ -49,9 +51,14 @@ pub fn change(make_change: pure fn(edit Order), field: Str? = none) {
     was
   })
 
+  note_given(@order.number)
   if before == @order { return }
   if field is none or field != @last_field { @history.record(before) }
   @last_field = field.map(name => Text(name))
+}
+
+fn note_given(number: OrderNumber) {
+  if number > @given.value { @given.change(it => it = max(it, number)) }
 }
 
 // Whatever is typed next, even in the same field, is a new step of Undo.
@@ -60,12 +67,14 @@ pub fn end_typing() { @last_field = none }
 pub fn set_date(date: EnteredDate) { change(it => it.date = date) }
 
 pub fn start_order(example: Example?) {
-  date = @today
+  @given.read_again()
+  (date, highest) = (@today, @given.value)
   change(it => {
+    number = max(highest, it.number) + 1
     it = if example is some(chosen) {
-      example_order(chosen, it.next_number(), date)
+      example_order(chosen, number, date)
     } else {
-      it.next(date)
+      it.next(number, date)
     }
   })
 }

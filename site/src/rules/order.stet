@@ -6,7 +6,7 @@ import ./choices { Preference }
 import ./days { EnteredDate }
 import ./stock { Stock }
 
-pub type OrderNumber = Int where 1 <= it <= 99_999
+pub type OrderNumber = Int where 1 <= it
 
 pub data Order is Json {
   number: OrderNumber,
@@ -23,10 +23,8 @@ pub fn Order.day(self) -> Int { @date.day_number() }
 
 pub fn Order.reference(self) -> Text { "AF-{@number.zero_pad(5)}" }
 
-pub fn Order.next_number(self) -> OrderNumber { @number % 99_999 + 1 }
-
 // An empty order for the next customer, with the same stock, tax rate and delivery fee.
-pub fn Order.next(take self, today: EnteredDate) -> Order {
+pub fn Order.next(take self, number: OrderNumber, today: EnteredDate) -> Order {
   terms = Terms { ..@terms, discount: :percent(0) }
-  Order { number: @next_number(), date: today, stock: @stock, terms }
+  Order { number, date: today, stock: @stock, terms }
 }
