@@ -41,3 +41,8 @@ pub fn reference(tab: BrowserTab) -> Text {
   tab.click(role(:tab, "Confirmation"))
   read_all(tab, ".reference b").join("").replace("Order ", "")
 }
+
+pub fn open_listed(tab: BrowserTab, listed: Str) {
+  tab.click(role(:tab, "All orders"))
+  tab.click("Open {listed}")
+}
