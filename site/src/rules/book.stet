@@ -1,0 +1,134 @@
+// Every order that the agent has, and which of them is open.
+import json { Json }
+import ./days { EnteredDate }
+import ./examples { Example, example_order }
+import ./order { Order, OrderNumber }
+
+pub type Book {
+  pub readonly orders: Map<OrderNumber, Order>,
+  pub readonly open_number: OrderNumber,
+
+  // Counts the changes to the orders. Opening one isn't a change.
+  pub readonly revision: Int = 0,
+}
+  // No two orders have the same number.
+  claim every number, order in @orders { order.number == number }
+  claim @orders.has(@open_number)
+
+pub Book is Json
+
+// Something that was done to one order, with all that it takes to undo it or do it again.
+pub type Step = changed(before: Order, after: Order) | started(order: Order, was_open: OrderNumber)
+
+pub fn Book.new(take first: Order) -> Book {
+  claim result.orders.size == 1 and identical(result.open_order(), first)
+
+  var orders = Map<OrderNumber, Order>()
+  orders[first.number] = first
+  Book { orders, open_number: first.number }
+}
+
+pub fn Book.open_order(self) -> read Order {
+  @orders.get(@open_number) else panic("the open order is in the book")
+}
+
+pub fn Book.highest(self) -> OrderNumber {
+  claim @orders.has(result) and every number, _ in @orders { number <= result }
+
+  @orders.keys().max() else panic("the open order is in the book")
+}
+
+pub fn Book.open(edit self, number: OrderNumber) {
+  claim identical(@orders, old @orders)
+  claim @open_number == if @orders.has(number) { number } else { old @open_number }
+
+  if @orders.has(number) { @open_number = number }
+}
+
+// `given` is the highest number that has been given, whose order may no longer be here.
+pub fn Book.start(edit self, example: Example?, given: OrderNumber, today: EnteredDate) -> Step {
+  claim @open_number == max(given, old @highest()) + 1 and not (old @orders).has(@open_number)
+  claim agree_but_for(self, old self, @open_number)
+
+  number = OrderNumber(max(given, @highest()) + 1)
+  was_open = @open_number
+  order = if example is some(chosen) {
+    example_order(chosen, number, today)
+  } else {
+    @open_order().next(number, today)
+  }
+
+  @put(order)
+  :started(order, was_open)
+}
+
+// Returns none if that order isn't here, or if it comes out as it was.
+pub fn Book.change(edit self, number: OrderNumber, make_change: pure fn(edit Order)) -> Step? {
+  claim agree_but_for(self, old self, number) and @orders.has(number) == old @orders.has(number)
+
+  before = copy try @orders.get(number)
+  var after = copy before
+  make_change(edit after)
+  if after.number != number { panic("an order keeps its number") }
+  if after == before { return none }
+  @put(after)
+  :changed(before, after)
+}
+
+pub fn Book.undo(edit self, step: Step) {
+  claim match step {
+    :changed(before, _) => is_put(self, old self, before)
+    :started(order, was_open) => is_removed(self, old self, order.number, was_open)
+  }
+
+  match step {
+    :changed(before, _) => @put(before)
+    :started(order, was_open) => @remove(order.number, was_open)
+  }
+}
+
+pub fn Book.redo(edit self, step: Step) {
+  claim match step {
+    :changed(_, order) | :started(order, _) => is_put(self, old self, order)
+  }
+
+  match step {
+    :changed(_, order) | :started(order, _) => @put(order)
+  }
+}
+
+fn Book.put(edit self, order: Order) {
+  claim is_put(self, old self, order)
+
+  @orders[order.number] = order
+  @open_number = order.number
+  @revision += 1
+}
+
+fn Book.remove(edit self, number: OrderNumber, to_open: OrderNumber) {
+  claim is_removed(self, old self, number, to_open)
+
+  if number == to_open or not @orders.has(to_open) { return }
+  _ = @orders.swap_remove(number)
+  @open_number = to_open
+  @revision += 1
+}
+
+// What's done to one order leaves the others alone.
+spec fn agree_but_for(a: Book, b: Book, number: OrderNumber) -> Bool {
+  every other: OrderNumber {
+    other == number or identical(a.orders.get(other), b.orders.get(other))
+  }
+}
+
+spec fn is_put(now: Book, was: Book, order: Order) -> Bool {
+  now.open_number == order.number
+    and identical(now.orders.get(order.number), some(order))
+    and agree_but_for(now, was, order.number)
+}
+
+// An order only goes if there's another to have open.
+spec fn is_removed(now: Book, was: Book, number: OrderNumber, to_open: OrderNumber) -> Bool {
+  if number == to_open or not was.orders.has(to_open) { return identical(now, was) }
+  now.open_number == to_open and not now.orders.has(number) and agree_but_for(now, was, number)
+}
