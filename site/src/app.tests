@@ -88,8 +88,8 @@ test "a saved order that can't be read gives way to the example, and the agent i
   tab = open_tab("/")
   expect not tab.is_visible(warning)
   tab.click("One more Jazz record")
-  saved = tab.stored(:local, "order") else panic("it was saved")
-  tab.store(:local, "order", saved.replace(`"quantity":4`, `"quantity":-4`))
+  saved = tab.stored(:unsent, "orders") else panic("it was saved")
+  tab.store(:unsent, "orders", saved.replace(`"quantity":4`, `"quantity":-4`))
   tab.reload()
   expect tab.value("Quantity of Jazz record") == "3" and tab.is_visible(warning)
   tab.click("One more Jazz record")

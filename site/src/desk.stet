@@ -1,7 +1,8 @@
-// The order that's on the agent's desk, and all that follows from it.
+// The orders that are on the agent's desk, and all that follows from the open one.
 import locale
 import storage
 import extra/undo
+import ./rules/book { Book, Step }
 import ./rules/choices { plans_for }
 import ./rules/days { EnteredDate }
 import ./rules/examples { Example, example_order }
@@ -12,7 +13,12 @@ import ./rules/quote { quote_for }
 pub var today = local_today()
 var opened_on = @today
 
-var history = undo.History<Order>.new(max_steps: 200)
+// The step that Undo would take back. The history has those before and after it.
+var last_step: Step? = none
+var history = undo.History<Step?>.new(max_steps: 200)
+
+// The book's revision after this tab last changed it.
+var own_revision = 0
 
 // The field that made the latest change, if more typing there should join that step of Undo.
 var last_field: Text? = none
@@ -21,14 +27,19 @@ var last_field: Text? = none
 // It's saved by itself, so that it outlasts whatever becomes of the orders.
 live given = storage.slot("highest number", OrderNumber(10_481), area: :unsent)
 
+// The page once kept a single order here. It's only read now, to begin the book. The book has
+// another key, so that a tab that still has that page can't write over it.
+live single = storage.slot("order", example_order(:listening, @given.value + 1, @opened_on))
+
 live saved = storage.slot(
-  "order",
-  example_order(:listening, @given.value + 1, @opened_on),
-  on.outside_change: forget_history(),
+  "orders",
+  Book(@single.value),
+  area: :unsent,
+  on.outside_change: follow_other_tab(),
 )
 
-pub live order = @saved.value
-pub live is_unreadable = @saved.is_unreadable
+pub live order = @saved.value.open_order()
+pub live is_unreadable = @saved.found is none and (@saved.is_unreadable or @single.is_unreadable)
 
 // These three are apart from the rest, so that typing a name doesn't start the search again.
 pub live basket = @order.basket
@@ -43,22 +54,21 @@ pub live letter = letter_for(@order, @quote)
 pub live can_undo = @history.can_undo()
 pub live can_redo = @history.can_redo()
 
-// Changes the order and saves it. A run of changes from the same `field` is one step of Undo.
+// Changes the order that's showing, even if another tab has just opened another, and saves it. A
+// run of changes from the same `field` is one step of Undo.
 pub fn change(make_change: pure fn(edit Order), field: Str? = none) {
-  before = @saved.change(it => {
-    was = copy it
-    make_change(edit it)
-    was
-  })
+  number = @order.number
+  @saved.read_again()
+  step = @saved.change(it => it.change(number, make_change)) else return
+  is_same_run = field is not none and field == @last_field
+  match (@last_step, step) {
+    (some(:changed(before, _)), :changed(_, after)) if is_same_run =>
+      @last_step = :changed(before, after)
+    else => record(step)
+  }
 
-  note_given(@order.number)
-  if before == @order { return }
-  if field is none or field != @last_field { @history.record(before) }
+  note_change()
   @last_field = field.map(name => Text(name))
-}
-
-fn note_given(number: OrderNumber) {
-  if number > @given.value { @given.change(it => it = max(it, number)) }
 }
 
 // Whatever is typed next, even in the same field, is a new step of Undo.
@@ -67,37 +77,49 @@ pub fn end_typing() { @last_field = none }
 pub fn set_date(date: EnteredDate) { change(it => it.date = date) }
 
 pub fn start_order(example: Example?) {
+  @saved.read_again()
   @given.read_again()
-  (date, highest) = (@today, @given.value)
-  change(it => {
-    number = max(highest, it.number) + 1
-    it = if example is some(chosen) {
-      example_order(chosen, number, date)
-    } else {
-      it.next(number, date)
-    }
-  })
+  date = @today
+  highest = max(@given.value, @single.found?.number else @given.value)
+  record(@saved.change(it => it.start(example, highest, date)))
+  note_change()
 }
 
 pub fn undo_change() {
-  var restored = copy @order
-  if @history.undo(edit restored) { restore(restored) }
+  @saved.read_again()
+  step = copy @last_step else return
+  @history.undo(edit @last_step)
+  @saved.change(it => it.undo(step))
+  note_change()
 }
 
 pub fn redo_change() {
-  var restored = copy @order
-  if @history.redo(edit restored) { restore(restored) }
+  @saved.read_again()
+  if not @history.redo(edit @last_step) { return }
+  step = @last_step else panic("only a step can be redone")
+  @saved.change(it => it.redo(step))
+  note_change()
 }
 
-fn restore(restored: Order) {
-  @saved.set(restored)
+fn record(step: Step) {
+  @history.record(@last_step)
+  @last_step = step
+}
+
+fn note_change() {
+  @own_revision = @saved.value.revision
   end_typing()
+  number = @order.number
+  if number > @given.value { @given.change(it => it = max(it, number)) }
 }
 
-// After another tab has changed the order, Undo here would erase that work.
-fn forget_history() {
+// After another tab has changed an order, Undo here could erase that work. A tab that was asleep
+// may not have heard of it, so each step begins by reading the book again.
+fn follow_other_tab() {
+  end_typing()
+  if @saved.value.revision == @own_revision { return }
   @history.clear()
-  end_typing()
+  @last_step = none
 }
 
 task follow_calendar {

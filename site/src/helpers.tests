@@ -1,9 +1,10 @@
 // Ways to read the page, which the page tests share.
 import json
 import test_tabs { BrowserTab, css, open_tab, role }
+import ./rules/book { Book }
 import ./rules/order { Order }
 
-// Opens the page on an order that was saved earlier.
+// Opens the page on an order that was saved when the page kept only one.
 pub fn open_order(order: Order) -> BrowserTab {
   tab = open_tab("/")
   tab.store(:local, "order", json.encode(order))
@@ -28,7 +29,8 @@ pub fn charges(tab: BrowserTab) -> List<Text> { read_all(tab, ".parcel footer st
 
 // The order that a reload would bring back, once anything has been saved.
 pub fn saved_order(tab: BrowserTab) -> Order? {
-  json.try_decode<Order>(try tab.stored(:local, "order"))
+  saved = try json.try_decode<Book>(try tab.stored(:unsent, "orders"))
+  saved.open_order()
 }
 
 pub fn start_order(tab: BrowserTab, choice: Str = "Empty basket") {

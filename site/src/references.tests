@@ -43,7 +43,7 @@ test "each new order is one past the highest so far, whatever either tab has don
 test "the example that stands in for what can't be read has a reference of its own" {
   tab = open_tab("/")
   start_order(tab)
-  tab.store(:local, "order", "damaged")
+  tab.store(:unsent, "orders", "damaged")
   tab.reload()
   expect reference(tab) == "AF-10484"
   start_order(tab)

@@ -1,0 +1,71 @@
+// What the page makes of whatever it finds saved, by an earlier page or by another tab.
+import json
+import test_tabs { BrowserTab, css, open_blank_tab, open_tab }
+import ./helpers { read_all, reference, saved_order, start_order }
+import ./rules/book { Book }
+
+with test_tabs
+
+// As the page wrote it when it kept only one. Two mugs and their delivery come to $39.70.
+const single_order: Text =
+  `{"number":10490,"date":"2027-02-24","customer":"Ada","address":"1 Elm St",`
+    + `"basket":{"lines":[["mug",{"quantity":2}]]},"stock":{"shelves":[[["mug","reno"],1]],`
+    + `"deliveries":[{"id":1,"product":"mug","warehouse":"reno","due":"2027-03-15","quantity":8}]},`
+    + `"terms":{"discount":{"percent":0.000},"tax_rate":7.000,"delivery_fee":12.95},`
+    + `"preference":"fewest"}`
+
+fn saved_book(tab: BrowserTab) -> Book {
+  json.decode<Book>(tab.stored(:unsent, "orders") else panic("it was saved"))
+}
+
+test "the single order of the earlier page opens unchanged, and references go on from its own" {
+  tab = open_blank_tab()
+  tab.store(:local, "order", single_order)
+  tab.visit("/")
+  expect reference(tab) == "AF-10490" and read_all(tab, ".sum dd") == ["$39.70", "$39.70"]
+  start_order(tab)
+  expect reference(tab) == "AF-10491" and saved_book(tab).orders.keys() == [10_490, 10_491]
+  tab.click("Undo")
+  expect json.encode(saved_order(tab)) == single_order
+}
+
+test "a tab that still has the earlier page loses no order, and its reference isn't given again" {
+  tab = open_tab("/")
+  start_order(tab)
+  tab.store(:local, "order", single_order)
+  start_order(tab)
+  expect saved_book(tab).orders.keys() == [10_482, 10_483, 10_491]
+}
+
+test "a tab that slept through another's work doesn't erase it" {
+  tab = open_tab("/")
+  start_order(tab, choice: "Example: Three warehouses and a sold-out clock")
+  tab.click("One more Jazz record")
+  tab.click("Undo")
+  var theirs = saved_book(tab)
+  _ = theirs.change(10_483, order => order.customer = "Ada")
+  _ = theirs.start(:listening, 10_483, theirs.open_order().date)
+  tab.store(:unsent, "orders", json.encode(theirs), is_heard: false)
+
+  button = each("Undo", "Redo", "One more Jazz record", "New order")
+  tab.click(button)
+  if button == "New order" {
+    tab.click("Empty basket")
+    _ = theirs.start(none, 10_484, theirs.open_order().date)
+  } else if button == "One more Jazz record" {
+    _ = theirs.change(10_483, order => order.basket.add(:record))
+  }
+
+  expect saved_book(tab).orders == theirs.orders
+}
+
+test "when the browser fills up, the agent is told, and all is saved once there's room" {
+  tab = open_tab("/")
+  start_order(tab)
+  tab.set_storage_full(true)
+  for _ in 0..2 { start_order(tab) }
+  expect tab.has_text(css("#notices"), "saved")
+  tab.set_storage_full(false)
+  start_order(tab)
+  expect saved_book(tab).orders.keys() == [10_482, 10_483, 10_484, 10_485, 10_486]
+}
