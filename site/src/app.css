@@ -11,6 +11,7 @@ main :global([role=tabpanel]) { margin: 0; padding: 0 }
   header { column-gap: 4px }
   h1 { flex: 1; font-size: 1.1rem; line-height: 1.1 }
   .screens { order: 1; flex-basis: 100% }
+  .screens :global(svg) { display: none }
 }
 
 .printout { display: none }

@@ -9,13 +9,15 @@ import ./desk
 import ./views/confirmation_screen { ConfirmationScreen }
 import ./views/sheet { Sheet }
 import ./views/order_screen { OrderScreen }
+import ./views/orders_screen { OrdersScreen }
 import ./views/stock_screen { StockScreen }
-import ./views/toolbar { StaleDate, Toolbar, UnreadableOrder }
+import ./views/toolbar { OpenOrder, StaleDate, Toolbar, UnreadableOrder }
 
 table Screen   | label: Str     | icon: icons.Drawing {
   order        | "Order"        | icons.shopping_basket
   stock        | "Stock"        | icons.warehouse
   confirmation | "Confirmation" | icons.receipt_text
+  orders | "All orders" | icons.list
 }
 
 type Shortcut = undo | redo
@@ -27,8 +29,8 @@ const commands = [
 
 var screen = Screen.order
 
-fn show_confirmation() {
-  @screen = :confirmation
+fn show(next: Screen) {
+  @screen = next
   Window.scroll_to("top")
 }
 
@@ -68,13 +70,16 @@ view Page() {
       <Toolbar on.start={@screen = :order}/>
     </header>
     <main>
+      <OpenOrder/>
       <UnreadableOrder/>
       <StaleDate/>
       <tabs.Panel id="screens">
+        // With its key, a screen starts afresh for each order, so a half-typed entry can't stray.
         match @screen {
-          :order => <OrderScreen on.confirm={show_confirmation()}/>
-          :stock => <StockScreen/>
-          :confirmation => <ConfirmationScreen/>
+          :order => <OrderScreen key={desk.order.number} on.confirm={show(:confirmation)}/>
+          :stock => <StockScreen key={desk.order.number}/>
+          :confirmation => <ConfirmationScreen key={desk.order.number}/>
+          :orders => <OrdersScreen on.open={show(:order)}/>
         }
       </tabs.Panel>
     </main>

@@ -108,7 +108,7 @@ test "the page still works when the browser can't save" {
 test "every screen fits a phone" {
   tab = open_tab("/")
   tab.resize(360, 740)
-  for screen in ["Order", "Stock", "Confirmation"] {
+  for screen in ["Order", "Stock", "Confirmation", "All orders"] {
     tab.click(role(:tab, screen))
     expect not tab.overflows_horizontally(css("html"))
   }
@@ -117,6 +117,6 @@ test "every screen fits a phone" {
 test "random clicking and typing never breaks a screen" {
   set_time_limit(120s)
   tab = open_tab("/")
-  tab.click(role(:tab, each("Order", "Stock", "Confirmation")))
+  tab.click(role(:tab, each("Order", "Stock", "Confirmation", "All orders")))
   tab.run_random_steps(50)
 }

@@ -38,6 +38,7 @@ live saved = storage.slot(
   on.outside_change: follow_other_tab(),
 )
 
+pub live orders = @saved.value.orders
 pub live order = @saved.value.open_order()
 pub live is_unreadable = @saved.found is none and (@saved.is_unreadable or @single.is_unreadable)
 
@@ -83,6 +84,12 @@ pub fn start_order(example: Example?) {
   highest = max(@given.value, @single.found?.number else @given.value)
   record(@saved.change(it => it.start(example, highest, date)))
   note_change()
+}
+
+pub fn open_order(number: OrderNumber) {
+  if number == @order.number { return }
+  @saved.change(it => it.open(number))
+  end_typing()
 }
 
 pub fn undo_change() {

@@ -1,6 +1,6 @@
 // Earlier orders are kept, and can be found and opened.
-import test_tabs { BrowserTab, open_tab, role }
-import ./helpers { charges, enter, read_all, reference, start_order }
+import test_tabs { BrowserTab, open_tab, role, wait }
+import ./helpers { charges, enter, open_listed, read_all, reference, start_order }
 
 with test_tabs
 
@@ -44,4 +44,79 @@ test "a customer who calls back has the order and the stock that they were told 
   tab.click("Open AF-10482")
   expect charges(tab).size == 2 and on_shelf(tab, "Wall clock in Columbus") == "5"
   expect download(tab) == text
+}
+
+test "the list gives each order's reference, customer, date and items, and marks the open one" {
+  tab = open_tab("/")
+  wait(24h)
+  start_order(tab, choice: "Example: A bulk order that comes in waves")
+  start_order(tab)
+  open_listed(tab, "AF-10483")
+  tab.reload()
+  expect read_all(tab, "#open-order") == ["AF-10483 Little Owl Café"]
+  expect listed(tab) == ["AF-10484", "AF-10483", "AF-10482"]
+  expect read_all(tab, ".orders td:nth-child(2)")
+    == ["No name yet", "Little Owl Café", "Maya Okafor"]
+  expect read_all(tab, ".orders td:nth-child(3)")
+    == ["Tue, Mar 2, 2027", "Tue, Mar 2, 2027", "Mon, Mar 1, 2027"]
+  expect read_all(tab, ".orders td:nth-child(4)") == ["0", "112", "14"]
+  expect read_all(tab, ".open-order, .orders .badge")
+    == ["AF-10484", "AF-10483", "Open now", "AF-10482"]
+}
+
+test "the list is narrowed by part of a reference or a name, and by nothing else" {
+  tab = open_tab("/")
+  start_order(tab, choice: "Example: A set that no warehouse has all of")
+  tab.click(role(:tab, "All orders"))
+  for (typed, found) in [
+    ("A OKAF", "AF-10482"), ("af-10483", "AF-10483"), ("482", "AF-10482"), ("TOMÁS", "AF-10483"),
+    (" tomas ", "AF-10483"), ("2027", ""), ("14", ""), ("", "AF-10483 AF-10482"),
+  ] {
+    tab.type("Find a reference or a name", typed)
+    expect listed(tab).join(" ") == found
+  }
+}
+
+test "each order has its own stock, and Undo opens the order that it changes" {
+  tab = open_tab("/")
+  start_order(tab)
+  for _ in 0..2 { enter(tab, "Add a product", "mug") }
+  expect total(tab) == "$39.70"
+  shelves = ["Columbus", "Dallas", "Reno"].map(warehouse => "Jazz record in {warehouse}")
+  tab.click(role(:tab, "Stock"))
+  for shelf in shelves { enter(tab, shelf, "0") }
+  open_listed(tab, "AF-10482")
+  expect total(tab) == "$639.83"
+  tab.click("Undo")
+  expect reference(tab) == "AF-10483"
+  expect shelves.map(shelf => on_shelf(tab, shelf)) == ["0", "0", "20"]
+}
+
+test "an order whose start was undone isn't listed" {
+  tab = open_tab("/")
+  start_order(tab)
+  tab.click("Undo")
+  tab.reload()
+  start_order(tab)
+  expect listed(tab) == ["AF-10484", "AF-10482"]
+}
+
+test "two tabs list each other's orders" {
+  tabs = [open_tab("/"), open_tab("/")]
+  for tab in tabs { start_order(tab) }
+  for tab in tabs { expect listed(tab) == ["AF-10484", "AF-10483", "AF-10482"] }
+}
+
+test "what's half typed for one order doesn't go into the one that another tab opens" {
+  (first, second) = (open_tab("/"), open_tab("/"))
+  (screen, field, typed, kept) = each(
+    ("Order", "Tax rate (%)", "9", "7"),
+    ("Stock", "Wall clock in Columbus", "5", "0"),
+    ("Confirmation", "Order date", "2027-04-05", "2027-03-01"),
+  )
+  first.click(role(:tab, screen))
+  first.type(field, typed)
+  start_order(second)
+  first.focus("New order")
+  expect read_all(first, "#open-order") == ["AF-10483"] and first.value(field) == kept
 }

@@ -9,7 +9,7 @@ import ../rules/examples { Example }
 pub view Toolbar(on.start) {
   fn start(example: Example?) {
     desk.start_order(example)
-    toasts.show("Started order {desk.order.reference()}. Undo brings back the last one.")
+    toasts.show("Started order {desk.order.reference()}. The last one is kept in All orders.")
     on.start()
   }
 
@@ -43,6 +43,11 @@ pub view Toolbar(on.start) {
       }
     </menus.Menu>
   </div>
+}
+
+// Undo or another tab can open another order, so every screen says whose it is.
+pub view OpenOrder() {
+  <p id="open-order"><b role="status">{desk.order.reference()}</b>" {desk.order.customer}"</p>
 }
 
 // An order keeps its date, so that its confirmation doesn't change overnight.
