@@ -92,6 +92,14 @@ pub fn open_order(number: OrderNumber) {
   end_typing()
 }
 
+// Returns false if that order is open, or has already gone.
+pub fn delete_order(number: OrderNumber) -> Bool {
+  @saved.read_again()
+  record(@saved.change(it => it.delete(number)) else return false)
+  note_change()
+  true
+}
+
 pub fn undo_change() {
   @saved.read_again()
   step = copy @last_step else return

@@ -38,7 +38,7 @@ test "every order stays as it was left, whatever is done to the others in either
     expect tab.is_enabled("Undo") == (is_changer and not done.is_empty())
     expect tab.is_enabled("Redo") == (is_changer and not undone.is_empty())
     picked = model.clocks.keys()[rng.below(model.clocks.size)]
-    before = copy model
+    var before = copy model
     match rng.below(12) {
       0 => {
         tab.reload()
@@ -69,6 +69,12 @@ test "every order stays as it was left, whatever is done to the others in either
         highest += 1
         model.clocks[highest] = model.clocks.get(model.open) else panic("one is open")
         model.open = highest
+      }
+      9 if picked != model.open => {
+        tab.click(role(:tab, "All orders"))
+        tab.click("Delete AF-{picked}")
+        _ = model.clocks.swap_remove(picked)
+        before.open = picked
       }
       else => {
         enter(tab, shelf, "{turn}")

@@ -1,6 +1,6 @@
 // Earlier orders are kept, and can be found and opened.
 import test_tabs { BrowserTab, open_tab, role, wait }
-import ./helpers { charges, enter, open_listed, read_all, reference, start_order }
+import ./helpers { charges, enter, open_listed, read_all, reference, saved_order, start_order }
 
 with test_tabs
 
@@ -119,4 +119,27 @@ test "what's half typed for one order doesn't go into the one that another tab o
   start_order(second)
   first.focus("New order")
   expect read_all(first, "#open-order") == ["AF-10483"] and first.value(field) == kept
+}
+
+test "any order but the open one can be deleted and brought back, and its reference is used up" {
+  tab = open_tab("/")
+  for _ in 0..2 { start_order(tab) }
+  enter(tab, "Add a product", "mug")
+  deleted = saved_order(tab)
+  open_listed(tab, "AF-10482")
+  expect listed(tab).size == 3 and tab.is_disabled("Delete AF-10482")
+  tab.click("Delete AF-10484")
+  expect listed(tab) == ["AF-10483", "AF-10482"]
+  tab.click("Undo")
+  expect listed(tab).size == 3 and saved_order(tab) == deleted
+  tab.click("Redo")
+  expect listed(tab) == ["AF-10483", "AF-10482"] and reference(tab) == "AF-10482"
+  tab.click("Undo")
+
+  open_listed(tab, "AF-10482")
+  tab.click(role(:tab, "All orders"))
+  tab.click("Delete AF-10484")
+  tab.reload()
+  start_order(tab)
+  expect listed(tab) == ["AF-10485", "AF-10483", "AF-10482"]
 }

@@ -18,7 +18,7 @@ pub type Book {
 pub Book is Json
 
 // Something that was done to one order, with all that it takes to undo it or do it again.
-pub type Step = changed(before: Order, after: Order) | started(order: Order, was_open: OrderNumber)
+pub type Step = changed(before: Order, after: Order) | started(order: Order, was_open: OrderNumber) | deleted(order: Order, was_open: OrderNumber)
 
 pub fn Book.new(take first: Order) -> Book {
   claim result.orders.size == 1 and identical(result.open_order(), first)
@@ -49,6 +49,7 @@ pub fn Book.open(edit self, number: OrderNumber) {
 pub fn Book.start(edit self, example: Example?, given: OrderNumber, today: EnteredDate) -> Step {
   claim @open_number == max(given, old @highest()) + 1 and not (old @orders).has(@open_number)
   claim agree_but_for(self, old self, @open_number)
+  claim result is :started(added, last) and added.number == @open_number and last == old @open_number
 
   number = OrderNumber(max(given, @highest()) + 1)
   was_open = @open_number
@@ -75,14 +76,29 @@ pub fn Book.change(edit self, number: OrderNumber, make_change: pure fn(edit Ord
   :changed(before, after)
 }
 
+// Any order but the open one can be deleted.
+pub fn Book.delete(edit self, number: OrderNumber) -> Step? {
+  claim (result is not none) == (old @orders.has(number) and number != old @open_number)
+  claim is_removed(self, old self, number, old @open_number)
+  claim if result is some(step) {
+    step is :deleted(kept, _) and identical(some(kept), (old @orders).get(number))
+  }
+
+  if number == @open_number { return none }
+  order = copy try @orders.get(number)
+  was_open = @open_number
+  @remove(number, was_open)
+  :deleted(order, was_open)
+}
+
 pub fn Book.undo(edit self, step: Step) {
   claim match step {
-    :changed(before, _) => is_put(self, old self, before)
+    :changed(order, _) | :deleted(order, _) => is_put(self, old self, order)
     :started(order, was_open) => is_removed(self, old self, order.number, was_open)
   }
 
   match step {
-    :changed(before, _) => @put(before)
+    :changed(order, _) | :deleted(order, _) => @put(order)
     :started(order, was_open) => @remove(order.number, was_open)
   }
 }
@@ -90,10 +106,12 @@ pub fn Book.undo(edit self, step: Step) {
 pub fn Book.redo(edit self, step: Step) {
   claim match step {
     :changed(_, order) | :started(order, _) => is_put(self, old self, order)
+    :deleted(order, was_open) => is_removed(self, old self, order.number, was_open)
   }
 
   match step {
     :changed(_, order) | :started(order, _) => @put(order)
+    :deleted(order, was_open) => @remove(order.number, was_open)
   }
 }
 

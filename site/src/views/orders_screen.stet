@@ -1,6 +1,8 @@
-// The screen on which an agent finds an earlier order.
+// The screen on which an agent finds an earlier order, to open or delete it.
 import fields
+import icons { Icon }
 import extra/data_table { Query, column }
+import widgets/toasts
 import ../desk
 import ../rules/days { full_date }
 import ../rules/order { Order, OrderNumber }
@@ -27,6 +29,7 @@ pub view OrdersScreen(on.open) {
     column("customer", "Customer", sortable: false, cell_class: "wrap"),
     column("placed", "Placed", sortable: false, searchable: false),
     column("items", "Items", sortable: false, searchable: false),
+    data_table.actions_column("Delete"),
   ]
   live table =
     data_table.table(@rows, row => row.reference, @columns, @query, on.query: @query = value)
@@ -36,7 +39,7 @@ pub view OrdersScreen(on.open) {
     on.open()
   }
 
-  <section class="panel orders" aria-label="All orders">
+  <section class="panel orders" aria-label="All orders" tabindex="-1">
     <header>
       <h2>"All orders"</h2>
       <data_table.Search table={@table} label="Find a reference or a name"/>
@@ -57,10 +60,22 @@ pub view OrdersScreen(on.open) {
             if is_open { <span class="badge primary">"Open now"</span> }
           }
           "customer" if row.customer.is_blank() => <span class="muted">"No name yet"</span>
+          "actions" => <button
+            class="ghost icon small"
+            aria-label="Delete {row.reference}"
+            disabled={is_open}
+            on.click={delete(row)}
+          >
+            <Icon name={icons.trash_2}/>
+          </button>
           else => "{@table.cell_text(row, field)}"
         }
       }
     </data_table.Table>
     if @table.page_count > 1 { <data_table.Footer table={@table}/> }
   </section>
+}
+
+fn delete(row: OrderRow) {
+  if desk.delete_order(row.number) { toasts.show("Deleted {row.reference}. Undo brings it back.") }
 }
