@@ -2,7 +2,7 @@
 import locale
 import storage
 import extra/undo
-import ./rules/book { Book, Step }
+import ./rules/book { Book, Step, read_book }
 import ./rules/choices { plans_for }
 import ./rules/days { EnteredDate }
 import ./rules/examples { Example, example_order }
@@ -34,13 +34,17 @@ live single = storage.slot("order", example_order(:listening, @given.value + 1, 
 live saved = storage.slot(
   "orders",
   Book(@single.value),
+  from_text: read_book,
   area: :unsent,
   on.outside_change: follow_other_tab(),
 )
 
 pub live orders = @saved.value.orders
 pub live order = @saved.value.open_order()
-pub live is_unreadable = @saved.found is none and (@saved.is_unreadable or @single.is_unreadable)
+pub live is_opening_example = @saved.found is none and @single.found is none
+pub live is_unreadable = @saved.is_unreadable
+  or @saved.value.is_partial
+  or (@is_opening_example and @single.is_unreadable)
 
 // These three are apart from the rest, so that typing a name doesn't start the search again.
 pub live basket = @order.basket

@@ -69,3 +69,27 @@ test "when the browser fills up, the agent is told, and all is saved once there'
   start_order(tab)
   expect saved_book(tab).orders.keys() == [10_482, 10_483, 10_484, 10_485, 10_486]
 }
+
+test "an order that can't be read costs none of the others, nor is its reference given again" {
+  tab = open_tab("/")
+  for _ in 0..2 { start_order(tab) }
+  lost = each(10_482, 10_483, 10_484)
+  text = json.encode(saved_book(tab)).replace("\"number\":{lost}", `"number":null`)
+  tab.store(:unsent, "orders", text)
+  tab.reload()
+  expect tab.is_visible("Some saved orders couldn't be read, and are missing from the list.")
+  start_order(tab)
+  expect saved_book(tab).orders.keys().map(number => Int(number))
+    == [10_482, 10_483, 10_484, 10_485].filter(number => number != lost)
+}
+
+test "a single order that can't be read gives way to the example, and the agent is told" {
+  warning = "The saved order couldn't be read, so this is an example."
+  tab = open_blank_tab()
+  tab.store(:local, "order", single_order.replace(`"quantity":2`, `"quantity":-2`))
+  tab.visit("/")
+  expect tab.is_visible(warning)
+  tab.click("One more Jazz record")
+  tab.reload()
+  expect not tab.is_visible(warning)
+}

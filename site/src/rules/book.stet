@@ -10,12 +10,15 @@ pub type Book {
 
   // Counts the changes to the orders. Opening one isn't a change.
   pub readonly revision: Int = 0,
+
+  // Whether some of the orders that were saved couldn't be read.
+  pub readonly is_partial: Bool = false,
 }
   // No two orders have the same number.
   claim every number, order in @orders { order.number == number }
   claim @orders.has(@open_number)
 
-pub Book is Json
+pub Book is Json { skip is_partial }
 
 // Something that was done to one order, with all that it takes to undo it or do it again.
 pub type Step = changed(before: Order, after: Order) | started(order: Order, was_open: OrderNumber) | deleted(order: Order, was_open: OrderNumber)
@@ -26,6 +29,20 @@ pub fn Book.new(take first: Order) -> Book {
   var orders = Map<OrderNumber, Order>()
   orders[first.number] = first
   Book { orders, open_number: first.number }
+}
+
+data DamagedBook is Json { orders: List<(Int, json.RawJson)>, open_number: OrderNumber }
+
+// An order that can't be read doesn't take the others with it.
+pub fn read_book(text: Str) -> Book? {
+  if json.try_decode<Book>(text) is some(whole) { return whole }
+  damaged = try json.try_decode<DamagedBook>(text)
+  readable = damaged.orders.filter_map(((_, saved)) => json.try_decode<Order>(saved.text()))
+  var book = Book(try readable.first())
+  for order in readable { book.put(order) }
+  book.open(damaged.open_number)
+  book.is_partial = book.orders.size < damaged.orders.size
+  book
 }
 
 pub fn Book.open_order(self) -> read Order {

@@ -66,6 +66,10 @@ pub view UnreadableOrder() {
   if not desk.is_unreadable { return }
 
   <div class="alert warning" role="alert">
-    "The saved order couldn't be read, so this is an example."
+    if desk.is_opening_example {
+      "The saved order couldn't be read, so this is an example."
+    } else {
+      "Some saved orders couldn't be read, and are missing from the list."
+    }
   </div>
 }
