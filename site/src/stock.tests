@@ -1,5 +1,9 @@
 import test_tabs { BrowserTab, css, open_tab, role }
-import ./helpers { enter, messages, read_all }
+import ./helpers { enter, messages, open_order, read_all }
+import ./rules/days
+import ./rules/examples { example_order }
+import ./rules/helpers as drawn { monday }
+import ./rules/stock { Delivery }
 
 with test_tabs
 
@@ -169,4 +173,48 @@ test "after sorting, a change still goes to the delivery that it's typed in" {
     == ["Armchair", "Coffee mug", "Coffee mug"]
   tab.click("Cancel Desk lamp to Columbus")
   expect outcome(tab) == "4 parcels, arriving Mar 3 – Mar 24. 1 item unavailable."
+}
+
+fn delivery_count(tab: BrowserTab) -> Int { tab.count(css(".deliveries .units")) }
+
+test "the 61st delivery is turned down with the limit, and stays typed until one is canceled" {
+  set_time_limit(120s)
+  tab = open_stock()
+  for _ in 0..52 { enter(tab, css("#new-units"), "1") }
+  tab.type(css("#new-warehouse"), "Reno")
+  tab.type(css("#new-due"), "2027-04-01")
+  enter(tab, css("#new-units"), "77")
+  expect delivery_count(tab) == 60
+  expect messages(tab)
+    .has("An order's stock can have at most 60 deliveries. Cancel 1 to add another.")
+  tab.click("Cancel Speaker to Dallas")
+  tab.press_in(css("#new-units"), "enter")
+  expect delivery_count(tab) == 60 and tab.value("Units of Wall clock to Reno") == "77"
+  expect tab.value("Due date of Wall clock to Reno") == "2027-04-01"
+}
+
+test "an order that was saved with 61 deliveries keeps them, and takes another after two are canceled" {
+  var order = example_order(:listening, 10_490, days.nearest_date(monday))
+  for id in 9..=61 {
+    order.stock.deliveries.push(Delivery {
+      id,
+      product: :clock,
+      warehouse: :reno,
+      due: order.date,
+      quantity: 1,
+    })
+  }
+
+  tab = open_order(order)
+  tab.click(role(:tab, "Stock"))
+  for (count, name) in [(61, "Speaker to Dallas"), (60, "Speaker to Reno")] {
+    enter(tab, css("#new-units"), "77")
+    expect delivery_count(tab) == count and not tab.is_visible("Cancel Wall clock to Columbus")
+    expect messages(tab)
+      .has("An order's stock can have at most 60 deliveries. Cancel {count - 59} to add another.")
+    tab.click("Cancel {name}")
+  }
+
+  enter(tab, css("#new-units"), "77")
+  expect delivery_count(tab) == 60 and tab.is_visible("Cancel Wall clock to Columbus")
 }
