@@ -84,6 +84,7 @@ pub fn Stock.add_delivery(
   quantity: DeliverySize,
 ) {
   claim identical(@shelves, old @shelves)
+  claim @deliveries.size <= max(old @deliveries.size, 60)
 
   // Its id is its own, so changing or canceling it can't touch another delivery.
   claim @deliveries.last() is some(added)
