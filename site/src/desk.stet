@@ -60,11 +60,11 @@ pub live can_undo = @history.can_undo()
 pub live can_redo = @history.can_redo()
 
 // Changes the order that's showing, even if another tab has just opened another, and saves it. A
-// run of changes from the same `field` is one step of Undo.
-pub fn change(make_change: pure fn(edit Order), field: Str? = none) {
+// run of changes from the same `field` is one step of Undo. Returns whether anything changed.
+pub fn change(make_change: pure fn(edit Order), field: Str? = none) -> ignorable Bool {
   number = @order.number
   @saved.read_again()
-  step = @saved.change(it => it.change(number, make_change)) else return
+  step = @saved.change(it => it.change(number, make_change)) else return false
   is_same_run = field is not none and field == @last_field
   match (@last_step, step) {
     (some(:changed(before, _)), :changed(_, after)) if is_same_run =>
@@ -74,6 +74,7 @@ pub fn change(make_change: pure fn(edit Order), field: Str? = none) {
 
   note_change()
   @last_field = field.map(name => Text(name))
+  true
 }
 
 // Whatever is typed next, even in the same field, is a new step of Undo.

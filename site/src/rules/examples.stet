@@ -59,7 +59,7 @@ pub fn example_stock(date: EnteredDate) -> Stock {
     // An order at the very end of the calendar goes without the deliveries that don't fit in it.
     due = EnteredDate.of(days.date_of(days.working_days_after(date.day_number(), wait)))
       else continue
-    stock.add_delivery(product, warehouse, due, quantity)
+    if not stock.add_delivery(product, warehouse, due, quantity) { panic("there are only a few") }
   }
 
   stock

@@ -23,7 +23,7 @@ pub fn stock_of(lots: [(Product, Warehouse, Int, Int)]) -> Stock {
       stock.shelves[(product, warehouse)] = Count(stock.on_shelf(product, warehouse) + quantity)
     } else {
       due = EnteredDate(days.date_of(monday + wait))
-      stock.add_delivery(product, warehouse, due, DeliverySize(quantity))
+      expect stock.add_delivery(product, warehouse, due, DeliverySize(quantity))
     }
   }
 

@@ -2,6 +2,10 @@
 import ./catalog { Product, Warehouse }
 import ./days { EnteredDate }
 
+// The search for plans is exact, and with many more than this it would freeze the page. It isn't
+// part of Stock's type, since an order that was saved with more keeps them.
+pub const max_deliveries = 60
+
 pub type Count = Int where 0 <= it <= 9_999, "Enter a whole number from 0 to 9,999."
 pub type DeliverySize = Int where 1 <= it <= 9_999, "Enter a whole number from 1 to 9,999."
 
@@ -76,32 +80,39 @@ pub fn Stock.delivery(self, id: Int) -> edit Delivery? {
   @deliveries.first_where(delivery => delivery.id == id)
 }
 
+// Returns false if there's no room for it.
 pub fn Stock.add_delivery(
   edit self,
   product: Product,
   warehouse: Warehouse,
   due: EnteredDate,
   quantity: DeliverySize,
-) {
+) -> Bool {
   claim identical(@shelves, old @shelves)
   claim @deliveries.size <= max(old @deliveries.size, 60)
+  claim result == (old @deliveries.size < 60)
+  claim result or identical(self, old self)
 
   // Its id is its own, so changing or canceling it can't touch another delivery.
-  claim @deliveries.last() is some(added)
-    and identical(@deliveries, old @deliveries + [added])
-    and added == Delivery { id: added.id, product, warehouse, due, quantity }
-    and every other in old @deliveries { other.id != added.id }
+  claim if result {
+    @deliveries.last() is some(added)
+      and identical(@deliveries, old @deliveries + [added])
+      and added == Delivery { id: added.id, product, warehouse, due, quantity }
+      and every other in old @deliveries { other.id != added.id }
+  }
 
+  if @deliveries.size >= max_deliveries { return false }
   id = (@deliveries.map(delivery => delivery.id).max() else 0) + 1
   @deliveries.push(Delivery { id, product, warehouse, due, quantity })
+  true
 }
 
 test "a delivery counts from its own day, at its own warehouse" {
   due = EnteredDate(days.date_of(20_880))
   var stock = Stock {}
   stock.shelves[(:mug, :reno)] = 2
-  stock.add_delivery(:mug, :reno, due, 5)
-  stock.add_delivery(:bowl, :reno, due, 70)
+  expect stock.add_delivery(:mug, :reno, due, 5)
+  expect stock.add_delivery(:bowl, :reno, due, 70)
   expect stock.received_by(:mug, :reno, 20_879) == 2
   expect stock.received_by(:mug, :reno, 20_880) == 7
   expect stock.received_by(:mug, :dallas, 20_880) == 0

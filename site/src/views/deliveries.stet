@@ -6,7 +6,7 @@ import widgets/toasts
 import ../desk
 import ../rules/catalog { Product, Warehouse }
 import ../rules/days { EnteredDate }
-import ../rules/stock { Delivery, DeliverySize }
+import ../rules/stock { Delivery, DeliverySize, max_deliveries }
 import ./number_fields { DeliverySizeField }
 import ./parts { DateField }
 
@@ -121,8 +121,12 @@ view NewDelivery() {
 }
 
 fn add(product: Product, warehouse: Warehouse, due: EnteredDate, quantity: DeliverySize) {
-  desk.change(order => order.stock.add_delivery(product, warehouse, due, quantity))
-  toasts.show("Added {quantity} × {product.label} for {warehouse.label}.")
+  if desk.change(order => { _ = order.stock.add_delivery(product, warehouse, due, quantity) }) {
+    toasts.show("Added {quantity} × {product.label} for {warehouse.label}.")
+  } else if desk.stock.deliveries.size >= max_deliveries {
+    excess = desk.stock.deliveries.size + 1 - max_deliveries
+    toasts.show("An order's stock can have at most {max_deliveries} deliveries. Cancel {excess} to add another.", kind: :error)
+  }
 }
 
 fn reschedule(id: Int, due: EnteredDate) {
