@@ -78,3 +78,12 @@ test "the largest fee is taken, with its comma" {
   enter(tab, "Delivery fee ($)", "100,000")
   expect read_all(tab, ".totals dd")[3] == "$100,000.00" and messages(tab).is_empty()
 }
+
+test "an emptied discount or delivery fee counts as 0, but an emptied tax rate is turned down" {
+  tab = open_tab("/")
+  enter(tab, "Discount", "")
+  expect tab.value("Discount") == "0" and read_all(tab, ".total dd") == ["$709.49"]
+  enter(tab, "Delivery fee ($)", "")
+  enter(tab, "Tax rate (%)", "")
+  expect tab.value("Tax rate (%)") == "7" and read_all(tab, ".total dd") == ["$696.54"]
+}
