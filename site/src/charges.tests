@@ -87,3 +87,24 @@ test "an emptied discount or delivery fee counts as 0, but an emptied tax rate i
   enter(tab, "Tax rate (%)", "")
   expect tab.value("Tax rate (%)") == "7" and read_all(tab, ".total dd") == ["$696.54"]
 }
+
+test "however a discount or a fee is emptied, it's the same as typing 0" {
+  (field, kind) = each(
+    ("Discount", "Percent off"),
+    ("Discount", "Dollars off"),
+    ("Delivery fee ($)", "Percent off"),
+  )
+  (blank, key) = each(("", "enter"), ("  ", "tab"))
+  (emptied, zeroed) = (open_tab("/", browser: "one"), open_tab("/", browser: "another"))
+  for (tab, text) in [(emptied, blank), (zeroed, "0")] {
+    tab.type("Taken as", kind)
+
+    // The second time, it's 0 already.
+    for _ in 0..2 {
+      tab.type(field, text)
+      tab.press(key)
+    }
+  }
+
+  expect emptied.screen() == zeroed.screen()
+}
