@@ -67,7 +67,7 @@ test "a fee or a discount in dollars that's turned down is put back, with a hint
   tab = open_tab("/")
   tab.type("Taken as", "Dollars off")
   (field, before) = each(("Delivery fee ($)", "12.95"), ("Discount", "10.00"))
-  enter(tab, field, each("€5", "100000.01", "0.001", ""))
+  enter(tab, field, each("€5", "100000.01", "0.001", "$"))
   expect tab.value(field) == before
   expect messages(tab)
     == ["Enter an amount from 0 to 100,000, in dollars and cents. For example, 12.95."]

@@ -35,6 +35,7 @@ pub view TermsPanel() {
         "Delivery fee ($)"
         <AmountField
           amount={terms.delivery_fee}
+          if_emptied={0}
           on.set={desk.change(order => order.terms.delivery_fee = value)}
         />
       </label>
@@ -53,8 +54,8 @@ pub view TermsPanel() {
 
 view DiscountField(discount: Discount) {
   match discount {
-    :percent(percent) => <PercentField percent={percent} on.set={set_discount(:percent(value))}/>
-    :amount(amount) => <AmountField amount={amount} on.set={set_discount(:amount(value))}/>
+    :percent(percent) => <PercentField percent={percent} if_emptied={0} on.set={set_discount(:percent(value))}/>
+    :amount(amount) => <AmountField amount={amount} if_emptied={0} on.set={set_discount(:amount(value))}/>
   }
 }
 

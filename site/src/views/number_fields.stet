@@ -39,20 +39,22 @@ pub view DeliverySizeField(size: DeliverySize, on.set: DeliverySize, ...input) {
   />
 }
 
-pub view AmountField(amount: Amount, on.set: Amount) {
+pub view AmountField(amount: Amount, if_emptied: Amount? = none, on.set: Amount) {
   <Field
     shown="{amount}"
     parse={read_amount}
+    if_emptied={if_emptied}
     hint="Enter an amount from 0 to 100,000, in dollars and cents. For example, 12.95."
     inputmode="decimal"
     on.set={on.set(value)}
   />
 }
 
-pub view PercentField(percent: Percent, on.set: Percent) {
+pub view PercentField(percent: Percent, if_emptied: Percent? = none, on.set: Percent) {
   <Field
     shown={write_percent(percent)}
     parse={read_percent}
+    if_emptied={if_emptied}
     hint="Enter a percentage from 0 to 100, such as 8.25."
     inputmode="decimal"
     on.set={on.set(value)}
@@ -60,9 +62,10 @@ pub view PercentField(percent: Percent, on.set: Percent) {
 }
 
 // What's turned down is put back as it was.
-view Field<T: Copy + Owned>(shown: Str, parse: fn(Str) -> T?, hint: Str, on.set: T, ...input) {
+view Field<T: Copy + Owned>(shown: Str, parse: fn(Str) -> T?, hint: Str, if_emptied: T? = none, on.set: T, ...input) {
   fn accept(typed: Str) {
-    if parse(typed) is some(entered) { on.set(entered) } else { toasts.show(hint, kind: :error) }
+    number = if typed.is_blank() { if_emptied } else { parse(typed) }
+    if number is some(entered) { on.set(entered) } else { toasts.show(hint, kind: :error) }
   }
 
   <input value={shown} on.change={accept(value)} .../>
