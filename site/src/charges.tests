@@ -108,3 +108,13 @@ test "however a discount or a fee is emptied, it's the same as typing 0" {
 
   expect emptied.screen() == zeroed.screen()
 }
+
+test "emptying the tax rate three times running shows one message" {
+  tab = open_tab("/")
+  for _ in 0..3 {
+    enter(tab, "Tax rate (%)", "")
+    expect tab.value("Tax rate (%)") == "7"
+  }
+
+  expect messages(tab) == ["Enter a percentage from 0 to 100, such as 8.25."]
+}
