@@ -1,8 +1,8 @@
 // What becomes of an entry between its first key and the saved order, whichever field it's in.
 import random
-import test_tabs { BrowserTab, css, open_tab, role }
+import test_tabs { BrowserTab, css, open_tab, role, wait }
 import time
-import ./helpers { messages, saved_order }
+import ./helpers { enter, messages, saved_order }
 
 with test_tabs
 
@@ -114,4 +114,22 @@ test "every entry is still in its field after a look at the other screens" {
   entered = tab.value(field)
   for other in ["Order", "Stock", "Confirmation", screen] { tab.click(role(:tab, other)) }
   expect entered != before and tab.value(field) == entered
+}
+
+test "each time that any entry is turned down, one message shows for long enough to read" {
+  tab = open_tab("/")
+  for (screen, field, _) in entries {
+    if field is "Name" | "Address" { continue }
+    tab.click(role(:tab, screen))
+    for attempt in 0..3 {
+      enter(tab, field, if field.contains("date") { "2100-01-01" } else { "lots" })
+      expect messages(tab).size == 1
+      wait(4s)
+      expect messages(tab).size == 1
+      if attempt == 1 { tab.press_in(css(".toast button:last-child"), "enter") }
+    }
+  }
+
+  wait(2s)
+  expect messages(tab).is_empty()
 }
