@@ -69,3 +69,6 @@ hgroup p { color: var(--muted-foreground) }
 }
 
 .product-option { padding-block: 3px }
+
+/* A refusal's button would only do what its × does. See views/refusals.stet. */
+.toast[data-kind=error] :is(button:not(:last-child), kbd) { display: none }

@@ -9,6 +9,7 @@ import ../rules/days { EnteredDate }
 import ../rules/stock { Delivery, DeliverySize, max_deliveries }
 import ./number_fields { DeliverySizeField }
 import ./parts { DateField }
+import ./refusals
 
 data DeliveryRow {
   id: Int,
@@ -125,7 +126,7 @@ fn add(product: Product, warehouse: Warehouse, due: EnteredDate, quantity: Deliv
     toasts.show("Added {quantity} × {product.label} for {warehouse.label}.")
   } else if desk.stock.deliveries.size >= max_deliveries {
     excess = desk.stock.deliveries.size + 1 - max_deliveries
-    toasts.show("An order's stock can have at most {max_deliveries} deliveries. Cancel {excess} to add another.", kind: :error)
+    refusals.turn_down("An order's stock can have at most {max_deliveries} deliveries. Cancel {excess} to add another.")
   }
 }
 

@@ -1,10 +1,10 @@
 // Fields for numbers, which say what to enter when they turn something down. Outside a form, a
 // plain field would say only "This isn't valid."
-import widgets/toasts
 import ../rules/basket { Quantity }
 import ../rules/bill { Amount, Percent, Rate }
 import ../rules/catalog { Usd, dollars }
 import ../rules/stock { Count, DeliverySize }
+import ./refusals
 
 pub view QuantityField(quantity: Quantity, on.set: Quantity, ...input) {
   <Field
@@ -65,7 +65,7 @@ pub view PercentField(percent: Percent, if_emptied: Percent? = none, on.set: Per
 view Field<T: Copy + Owned>(shown: Str, parse: fn(Str) -> T?, hint: Str, if_emptied: T? = none, on.set: T, ...input) {
   fn accept(typed: Str) {
     number = if typed.is_blank() { if_emptied } else { parse(typed) }
-    if number is some(entered) { on.set(entered) } else { toasts.show(hint, kind: :error) }
+    if number is some(entered) { on.set(entered) } else { refusals.turn_down(hint) }
   }
 
   <input value={shown} on.change={accept(value)} .../>

@@ -1,10 +1,10 @@
 // Small pieces that several screens use.
 import icons { Icon }
 import time
-import widgets/toasts
 import ../rules/basket { SetMark }
 import ../rules/catalog { Product }
 import ../rules/days { EnteredDate }
+import ./refusals
 
 table picture(product: Product) -> icons.Drawing {
   :turntable => icons.turntable
@@ -49,7 +49,7 @@ pub view DateField(date: EnteredDate, on.set: EnteredDate, ...input) {
     if read_date(@draft) is some(entered) {
       on.set(entered)
     } else {
-      toasts.show("Enter a real date from 2000 to 2099, with its year in full.", kind: :error)
+      refusals.turn_down("Enter a real date from 2000 to 2099, with its year in full.")
       @draft = "{date}"
     }
   }
