@@ -1,5 +1,5 @@
 // The figures here were worked out apart from the page, in exact fractions.
-import test_tabs { BrowserTab, open_tab }
+import test_tabs { BrowserTab, css, open_tab }
 import ./helpers { charges, enter, messages, read_all }
 
 with test_tabs
@@ -117,4 +117,12 @@ test "emptying the tax rate three times running shows one message" {
   }
 
   expect messages(tab) == ["Enter a percentage from 0 to 100, such as 8.25."]
+}
+
+test "on a phone, the ledger shows each parcel's charge with no sideways scrolling" {
+  tab = open_tab("/")
+  tab.resize(390, 800)
+  charged = ".ledger td:last-child span"
+  expect read_all(tab, charged) == ["$131.68", "$24.58", "$420.67", "$62.90", "$639.83"]
+  for box in tab.bounding_boxes(css(charged)) { expect box.x >= 0.0 and box.x + box.width <= 390.0 }
 }
