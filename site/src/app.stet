@@ -17,7 +17,7 @@ table Screen   | label: Str     | icon: icons.Drawing {
   order        | "Order"        | icons.shopping_basket
   stock        | "Stock"        | icons.warehouse
   confirmation | "Confirmation" | icons.receipt_text
-  orders | "All orders" | icons.list
+  orders       | "All orders"   | icons.list
 }
 
 type Shortcut = undo | redo

@@ -114,6 +114,19 @@ test "every screen fits a phone" {
   }
 }
 
+test "no table on any screen has to be scrolled sideways, even with large figures" {
+  set_time_limit(120s)
+  tab = open_tab("/")
+  enter(tab, "Delivery fee ($)", "100,000")
+  for screen in ["Order", "Stock", "All orders"] {
+    tab.click(role(:tab, screen))
+    for width in [360, 390, 540, 660, 920, 1280] {
+      tab.resize(width, 800)
+      expect not tab.overflows_horizontally(css("html, :has(> table)"))
+    }
+  }
+}
+
 test "random clicking and typing never breaks a screen" {
   set_time_limit(120s)
   tab = open_tab("/")
