@@ -120,7 +120,7 @@ pub view Ledger(quote: Quote) {
         "Each parcel takes a share of the discount, tax and delivery fee, by the value of its goods."
       </p>
     </hgroup>
-    <data_table.Table table={@table} label="Charges by parcel" cards={false}>
+    <data_table.Table table={@table} label="Charges by parcel" class="in-pane">
       view cell(row, field) {
         <span class.whole-order={row.name == whole_order}>{@table.cell_text(row, field)}</span>
       }
