@@ -1,6 +1,6 @@
 // What the page makes of whatever it finds saved, by an earlier page or by another tab.
 import json
-import test_tabs { BrowserTab, css, open_blank_tab, open_tab }
+import test_tabs { BrowserTab, css, open_blank_tab, open_tab, role }
 import ./helpers { read_all, reference, saved_order, start_order }
 import ./rules/book { Book }
 
@@ -92,4 +92,16 @@ test "a single order that can't be read gives way to the example, and the agent 
   tab.click("One more Jazz record")
   tab.reload()
   expect not tab.is_visible(warning)
+}
+
+test "a long list comes in pages, and the search looks through them all" {
+  tab = open_tab("/")
+  start_order(tab)
+  var many = saved_book(tab)
+  for _ in 0..99 { _ = many.start(none, 1, many.open_order().date) }
+  tab.store(:unsent, "orders", json.encode(many))
+  tab.click(role(:tab, "All orders"))
+  expect read_all(tab, ".open-order").last() == "AF-10483" and tab.is_visible("1–100 of 101")
+  tab.type("Find a reference or a name", "okaf")
+  expect read_all(tab, ".open-order") == ["AF-10482"]
 }
