@@ -42,9 +42,9 @@ live saved = storage.slot(
 pub live orders = @saved.value.orders
 pub live order = @saved.value.open_order()
 pub live is_opening_example = @saved.found is none and @single.found is none
-pub live is_unreadable = @saved.is_unreadable
-  or @saved.value.is_partial
-  or (@is_opening_example and @single.is_unreadable)
+
+pub live is_unreadable =
+  @saved.is_unreadable or @saved.value.is_partial or (@is_opening_example and @single.is_unreadable)
 
 // These three are apart from the rest, so that typing a name doesn't start the search again.
 pub live basket = @order.basket

@@ -21,7 +21,10 @@ pub type Book {
 pub Book is Json { skip is_partial }
 
 // Something that was done to one order, with all that it takes to undo it or do it again.
-pub type Step = changed(before: Order, after: Order) | started(order: Order, was_open: OrderNumber) | deleted(order: Order, was_open: OrderNumber)
+pub type Step =
+  | changed(before: Order, after: Order)
+  | started(order: Order, was_open: OrderNumber)
+  | deleted(order: Order, was_open: OrderNumber)
 
 pub fn Book.new(take first: Order) -> Book {
   claim result.orders.size == 1 and identical(result.open_order(), first)
@@ -66,7 +69,9 @@ pub fn Book.open(edit self, number: OrderNumber) {
 pub fn Book.start(edit self, example: Example?, given: OrderNumber, today: EnteredDate) -> Step {
   claim @open_number == max(given, old @highest()) + 1 and not (old @orders).has(@open_number)
   claim agree_but_for(self, old self, @open_number)
-  claim result is :started(added, last) and added.number == @open_number and last == old @open_number
+  claim result is :started(added, last)
+    and added.number == @open_number
+    and last == old @open_number
 
   number = OrderNumber(max(given, @highest()) + 1)
   was_open = @open_number

@@ -54,8 +54,16 @@ pub view TermsPanel() {
 
 view DiscountField(discount: Discount) {
   match discount {
-    :percent(percent) => <PercentField percent={percent} if_emptied={0} on.set={set_discount(:percent(value))}/>
-    :amount(amount) => <AmountField amount={amount} if_emptied={0} on.set={set_discount(:amount(value))}/>
+    :percent(percent) => <PercentField
+      percent={percent}
+      if_emptied={0}
+      on.set={set_discount(:percent(value))}
+    />
+    :amount(amount) => <AmountField
+      amount={amount}
+      if_emptied={0}
+      on.set={set_discount(:amount(value))}
+    />
   }
 }
 

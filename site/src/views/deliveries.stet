@@ -122,11 +122,15 @@ view NewDelivery() {
 }
 
 fn add(product: Product, warehouse: Warehouse, due: EnteredDate, quantity: DeliverySize) {
-  if desk.change(order => { _ = order.stock.add_delivery(product, warehouse, due, quantity) }) {
+  if desk.change(order => {
+    _ = order.stock.add_delivery(product, warehouse, due, quantity)
+  }) {
     toasts.show("Added {quantity} × {product.label} for {warehouse.label}.")
   } else if desk.stock.deliveries.size >= max_deliveries {
     excess = desk.stock.deliveries.size + 1 - max_deliveries
-    refusals.turn_down("An order's stock can have at most {max_deliveries} deliveries. Cancel {excess} to add another.")
+    refusals.turn_down(
+      "An order's stock can have at most {max_deliveries} deliveries. Cancel {excess} to add another."
+    )
   }
 }
 

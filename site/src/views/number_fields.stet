@@ -62,7 +62,14 @@ pub view PercentField(percent: Percent, if_emptied: Percent? = none, on.set: Per
 }
 
 // What's turned down is put back as it was.
-view Field<T: Copy + Owned>(shown: Str, parse: fn(Str) -> T?, hint: Str, if_emptied: T? = none, on.set: T, ...input) {
+view Field<T: Copy + Owned>(
+  shown: Str,
+  parse: fn(Str) -> T?,
+  hint: Str,
+  if_emptied: T? = none,
+  on.set: T,
+  ...input,
+) {
   fn accept(typed: Str) {
     number = if typed.is_blank() { if_emptied } else { parse(typed) }
     if number is some(entered) { on.set(entered) } else { refusals.turn_down(hint) }
