@@ -3,7 +3,8 @@
 import ./catalog { Product, dollars }
 import ./days { full_date }
 import ./order { Order }
-import ./quote { Quote, Shipment }
+import ./quote { Quote }
+import ./shipment { Shipment }
 import ./wording
 
 pub data Entry { key label: Text, detail: Text }
@@ -39,7 +40,7 @@ pub fn letter_for(order: Order, quote: Quote) -> Letter {
     recipient: lines.map(line => Text(line.trim())).filter(line => not line.is_empty()),
     headline: headline(quote),
     opening: opening(quote),
-    parcels: quote.shipments.map(shipment => section(quote, shipment)),
+    parcels: List.filled_by(quote.shipments.size, i => section(quote, quote.shipments[i], i + 1)),
     unavailable: quote.shortages.map(shortage => {
       Entry {
         label: item(quote, shortage.product, shortage.quantity),
@@ -53,7 +54,7 @@ pub fn letter_for(order: Order, quote: Quote) -> Letter {
 }
 
 fn headline(quote: Quote) -> Text {
-  if quote.plan.basket.lines.is_empty() { return "There's nothing in this order yet" }
+  if quote.basket.lines.is_empty() { return "There's nothing in this order yet" }
   if quote.shipments.is_empty() { return "We're sorry, we can't send this order" }
   "Your order is coming in {wording.parcel_count(quote.shipments.size)}"
 }
@@ -72,13 +73,13 @@ fn opening(quote: Quote) -> Text {
   "{charges} We're sorry that we can't send {wording.item_count(missing)}, listed below."
 }
 
-fn section(quote: Quote, shipment: Shipment) -> ParcelSection {
+fn section(quote: Quote, shipment: Shipment, number: Int) -> ParcelSection {
   from = shipment.parcel.departure
   var notes: List<Text> = ["Ships from {from.warehouse.label} on {full_date(from.day)}."]
-  if quote.awaited(shipment) is some(product) { notes.push("Waiting for stock: {product.label}.") }
+  if shipment.awaited() is some(product) { notes.push("Waiting for stock: {product.label}.") }
 
   ParcelSection {
-    title: "Parcel {shipment.number} of {quote.shipments.size}",
+    title: "Parcel {number} of {quote.shipments.size}",
     arrives: "Arrives {full_date(from.arrives())}",
     notes,
     items: shipment.parcel.contents.map((product, quantity) => {
@@ -93,8 +94,8 @@ fn section(quote: Quote, shipment: Shipment) -> ParcelSection {
 }
 
 fn item(quote: Quote, product: Product, quantity: Int) -> Text {
-  name = "{wording.portion(quantity, quote.plan.basket.ordered(product))} {product.label}"
-  if quote.plan.basket.set_of(product) is some(set) { "{name} ({set.label})" } else { name }
+  name = "{wording.portion(quantity, quote.basket.ordered(product))} {product.label}"
+  if quote.basket.set_of(product) is some(set) { "{name} ({set.label})" } else { name }
 }
 
 fn entries(pairs: [(Text, Text)]) -> List<Entry> {
@@ -109,7 +110,7 @@ fn footnotes(quote: Quote) -> List<Text> {
     )
   }
 
-  if quote.plan.basket.lines.any((_, line) => line.set is not none) {
+  if quote.basket.lines.any((_, line) => line.set is not none) {
     notes.push("Items in the same set travel together.")
   }
 

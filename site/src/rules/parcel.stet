@@ -43,6 +43,17 @@ pub fn Parcel.units(self, product: Product) -> Int { units_in(@contents, product
 
 pub fn Parcel.unit_count(self) -> Int { @contents.values().sum(quantity => quantity) }
 
+// The days on which the first and the last parcel come.
+pub fn arrival_span(parcels: [Parcel]) -> (Int, Int) {
+  require not parcels.is_empty()
+  claim every parcel in parcels { result.0 <= arrival(parcel.departure) <= result.1 }
+  claim any parcel in parcels { arrival(parcel.departure) == result.0 }
+  claim any parcel in parcels { arrival(parcel.departure) == result.1 }
+
+  arrivals = parcels.map(parcel => parcel.departure.arrives())
+  (arrivals.min() else panic("there's a parcel"), arrivals.max() else panic("there's a parcel"))
+}
+
 pub spec fn packed(parcels: [Parcel], product: Product) -> Int {
   parcels.sum(parcel => parcel.units(product))
 }

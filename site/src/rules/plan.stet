@@ -111,16 +111,6 @@ pub fn Plan.send(edit self, departure: Departure) {
   @parcels.push(parcel)
 }
 
-// The days on which the first and the last parcel come.
-pub fn Plan.arrival_span(self) -> (Int, Int) {
-  require not @parcels.is_empty()
-  claim every parcel in @parcels { result.0 <= arrival(parcel.departure) <= result.1 }
-  claim any parcel in @parcels { arrival(parcel.departure) == result.0 }
-  claim any parcel in @parcels { arrival(parcel.departure) == result.1 }
-
-  (@parcels[0].departure.arrives(), @parcels[@parcels.size - 1].departure.arrives())
-}
-
 // The units that no parcel carries.
 pub fn Plan.unavailable(self) -> Contents {
   claim every product: Product {

@@ -6,12 +6,11 @@ import ./bill {
 }
 import ./catalog { Product, Warehouse }
 import ./choices { plans_for, withholds_nothing }
-import ./parcel { Parcel, packed, shipped }
+import ./parcel { Departure, Parcel, packed, shipped }
 import ./plan { Plan }
+import ./shipment { Shipment }
 import ./stock { Stock, arrived, ever_arrives }
 import ./supply { has_whole_set, sendable }
-
-pub data Shipment { key number: Int, parcel: Parcel, charge: Charge }
 
 // Why some units can't be sent.
 pub type Cause =
@@ -21,10 +20,17 @@ pub type Cause =
 
 pub data Shortage { key product: Product, quantity: Int, cause: Cause }
 
-pub data Quote { plan: Plan, shipments: List<Shipment>, shortages: List<Shortage>, order: Charge }
+pub data Quote {
+  basket: Basket,
+  order_day: Int,
+  shipments: List<Shipment>,
+  shortages: List<Shortage>,
+  order: Charge,
+}
 
 pub fn quote_for(plan: Plan, terms: Terms) -> Quote {
-  claim identical(result.plan, plan) and result.shipments.size == plan.parcels.size
+  claim identical(result.basket, plan.basket) and result.order_day == plan.order_day
+  claim result.shipments.size == plan.parcels.size
   claim every i, shipment in result.shipments { identical(shipment.parcel, plan.parcels[i]) }
 
   // Every ordered unit is in exactly one parcel, or is marked unavailable.
@@ -55,10 +61,20 @@ pub fn quote_for(plan: Plan, terms: Terms) -> Quote {
   priced = bill_for(plan, terms)
   var shipments = List<Shipment>()
   for i, parcel in plan.parcels {
-    shipments.push(Shipment { number: i + 1, parcel, charge: priced.parcels[i] })
+    shipments.push(Shipment {
+      parcel,
+      charge: priced.parcels[i],
+      stock_due: stock_due(plan, parcel),
+    })
   }
 
-  Quote { plan, shipments, shortages: shortages_of(plan), order: priced.order }
+  Quote {
+    basket: plan.basket,
+    order_day: plan.order_day,
+    shipments,
+    shortages: shortages_of(plan),
+    order: priced.order,
+  }
 }
 
 // Whichever plan is chosen, the customer pays the same.
@@ -131,46 +147,49 @@ fn cause_of(plan: Plan, product: Product) -> Cause {
 }
 
 // The sets that are unavailable, though some of their units could be sent on their own.
-pub fn Quote.sets_to_split(self) -> List<SetMark> {
+pub fn Quote.sets_to_split(self, stock: Stock) -> List<SetMark> {
   SetMark.all.filter(set => {
     @shortages.any(shortage => {
-      @plan.basket.set_of(shortage.product) == set and @plan.stock.in_all(shortage.product) > 0
+      @basket.set_of(shortage.product) == set and stock.in_all(shortage.product) > 0
     })
   })
 }
 
-// The day by which a shipment's units of a product are all at its warehouse. That's the day of the
-// order if they're there already. Earlier parcels from that warehouse have first call on its stock.
-pub fn Quote.stocked_on(self, shipment: Shipment, product: Product) -> Int {
-  spec warehouse = shipment.parcel.departure.warehouse
-  spec sent = shipped(@plan.parcels, product, warehouse, shipment.parcel.departure.day)
-  claim @plan.order_day <= result and arrived(@plan.stock, product, warehouse, result) >= sent
-  claim result == @plan.order_day or arrived(@plan.stock, product, warehouse, result - 1) < sent
+fn stock_due(plan: Plan, parcel: Parcel) -> Map<Product, Int> {
+  var due = Map<Product, Int>()
+  for product, _ in parcel.contents {
+    day = stocked_on(plan, parcel.departure, product)
+    if day > plan.order_day { due[product] = day }
+  }
 
-  from = shipment.parcel.departure
-  needed = @plan.parcels.sum(parcel => {
+  due
+}
+
+// The day by which a parcel's units of a product are all at its warehouse. That's the day of the
+// order if they're there already. Earlier parcels from that warehouse have first call on its stock.
+fn stocked_on(plan: Plan, from: Departure, product: Product) -> Int {
+  spec warehouse = from.warehouse
+  spec sent = shipped(plan.parcels, product, warehouse, from.day)
+  claim plan.order_day <= result and arrived(plan.stock, product, warehouse, result) >= sent
+  claim result == plan.order_day or arrived(plan.stock, product, warehouse, result - 1) < sent
+
+  needed = plan.parcels.sum(parcel => {
     has_left = parcel.departure.warehouse == from.warehouse and parcel.departure.day <= from.day
     if has_left { parcel.units(product) } else { 0 }
   })
 
   changes =
-    [@plan.order_day] + @plan.stock.deliveries.map(delivery => max(delivery.day(), @plan.order_day))
+    [plan.order_day] + plan.stock.deliveries.map(delivery => max(delivery.day(), plan.order_day))
   first = changes
-      .filter(day => @plan.stock.received_by(product, from.warehouse, day) >= needed)
+      .filter(day => plan.stock.received_by(product, from.warehouse, day) >= needed)
       .min()
     else panic("a plan ships only stock that has arrived")
 
   // On the day before, the stock was as the previous change had left it.
-  spec previous = changes.filter(day => day < first).max() else @plan.order_day
-  proof if first > @plan.order_day {
-    stock.is_steady(@plan.stock, product, warehouse, previous, first - 1)
+  spec previous = changes.filter(day => day < first).max() else plan.order_day
+  proof if first > plan.order_day {
+    stock.is_steady(plan.stock, product, warehouse, previous, first - 1)
   }
 
   first
-}
-
-// The product whose stock comes last, if a shipment has to wait for any.
-pub fn Quote.awaited(self, shipment: Shipment) -> Product? {
-  last = try shipment.parcel.contents.keys().max_by(product => @stocked_on(shipment, product))
-  if @stocked_on(shipment, last) > @plan.order_day { last } else { none }
 }

@@ -28,14 +28,14 @@ test "each shortage has its cause" {
 test "a later parcel waits for a delivery, since an earlier one emptied the shelf" {
   stock = stock_of([(:mug, :reno, 9, 20), (:mug, :reno, 2, 0), (:mug, :reno, 2, 5)])
   quote = soonest(basket_of([(:mug, 3, none)]), stock)
-  expect quote.shipments.map(shipment => quote.stocked_on(shipment, :mug) - monday) == [0, 5]
-  expect quote.shipments.map(shipment => quote.awaited(shipment)) == [none, some(Product.mug)]
+  expect quote.shipments.map(shipment => shipment.stock_due.get(:mug)) == [none, some(monday + 5)]
+  expect quote.shipments.map(shipment => shipment.awaited()) == [none, some(Product.mug)]
 }
 
 test "a delivery that came before the order isn't waited for" {
   quote = soonest(basket_of([(:mug, 1, none)]), stock_of([(:mug, :reno, 1, -9)]))
-  expect quote.stocked_on(quote.shipments[0], :mug) == monday
-  expect quote.awaited(quote.shipments[0]) is none
+  expect quote.shipments[0].stock_due.is_empty()
+  expect quote.shipments[0].awaited() is none
 }
 
 test "splitting a set is offered just where it would send more" (seed: u32) {
@@ -48,5 +48,5 @@ test "splitting a set is offered just where it would send more" (seed: u32) {
     soonest(basket, order.stock).order.goods > quote.order.goods
   })
 
-  expect quote.sets_to_split() == helpful
+  expect quote.sets_to_split(order.stock) == helpful
 }

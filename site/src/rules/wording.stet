@@ -3,8 +3,10 @@ import ./bill { Charge }
 import ./catalog { Product, Usd, dollars }
 import ./choices { Delay, total_wait }
 import ./days
+import ./parcel { Parcel, arrival_span }
 import ./plan { Plan }
 import ./quote { Quote, Shortage }
+import ./shipment { parcels_of }
 import ./stock { Stock }
 
 // "4 ×", or "4 of 6 ×" if the rest of the line is somewhere else.
@@ -39,9 +41,9 @@ pub fn availability(stock: Stock, product: Product, day: Int) -> Text {
 }
 
 // As in "Mar 3 – Mar 16", for a plan that has a parcel.
-pub fn arrival_range(plan: Plan) -> Text {
-  (first, last) = plan.arrival_span()
-  days.date_range(first, last, plan.order_day)
+pub fn arrival_range(parcels: [Parcel], order_day: Int) -> Text {
+  (first, last) = arrival_span(parcels)
+  days.date_range(first, last, order_day)
 }
 
 // The mean time from the order to the doorstep, for a plan that has a parcel.
@@ -73,9 +75,10 @@ pub fn shares(charge: Charge) -> List<(Text, Text)> {
 
 // The whole order in a line, as in "2 parcels, arriving Mar 3 – Mar 16. 1 item unavailable."
 pub fn outcome(quote: Quote) -> Text {
-  if quote.plan.basket.lines.is_empty() { return "the basket is empty." }
+  if quote.basket.lines.is_empty() { return "the basket is empty." }
   if quote.shipments.is_empty() { return "nothing in the basket can be sent." }
-  sent = "{parcel_count(quote.shipments.size)}, arriving {arrival_range(quote.plan)}."
+  range = arrival_range(parcels_of(quote.shipments), quote.order_day)
+  sent = "{parcel_count(quote.shipments.size)}, arriving {range}."
   missing = quote.shortages.sum(shortage => shortage.quantity)
   if missing == 0 { sent } else { "{sent} {item_count(missing)} unavailable." }
 }

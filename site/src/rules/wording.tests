@@ -16,12 +16,12 @@ test "a plan's range of dates reads as its first and its last arrival" (seed: u3
   order = random_order(seed, max_deliveries: 6)
   for plan in plans_for(order.basket, order.stock, order.day()) {
     if plan.parcels.is_empty() { continue }
-    range = arrival_range(plan)
+    range = arrival_range(plan.parcels, order.day())
     (from, rest) = range.cut_text(" – ")
     to = rest else from
 
     // A reader takes a year that's written once to be that of both ends.
     expect from.has(',') == to.has(',')
-    expect (read_day(from, order.day()), read_day(to, order.day())) == plan.arrival_span()
+    expect (read_day(from, order.day()), read_day(to, order.day())) == arrival_span(plan.parcels)
   }
 }

@@ -104,8 +104,9 @@ fn figures(field: Str, label: Str) -> data_table.Column {
 }
 
 pub view Ledger(quote: Quote) {
-  live rows = quote.shipments.map(
-    shipment => ledger_row("Parcel {shipment.number}", shipment.charge)
+  live rows = List.filled_by(
+    quote.shipments.size,
+    i => ledger_row("Parcel {i + 1}", quote.shipments[i].charge),
   ) + [ledger_row(whole_order, quote.order)]
   live table = data_table.table(
     @rows,

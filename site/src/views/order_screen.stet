@@ -33,7 +33,7 @@ pub view OrderScreen(on.confirm) {
 
 view Plans(on.confirm) {
   live scale = Scale.covering(desk.plans, desk.order_day)
-  live delays = choices.delays(desk.quote.plan, desk.plans[0])
+  live delays = choices.delays(desk.plans[desk.chosen], desk.plans[0])
 
   <section class="panel" aria-label="Plans">
     <header>

@@ -4,28 +4,27 @@ import ../desk
 import ../rules/basket { SetMark }
 import ../rules/catalog { Product, dollars }
 import ../rules/days { month_and_day, short_date }
-import ../rules/quote { Quote, Shipment }
+import ../rules/quote { Quote }
+import ../rules/shipment { Shipment }
 import ../rules/wording
 import ./parts { Picture, SetBadge }
 
 pub view Parcels(quote: Quote) {
   <div class="parcels">
-    for shipment in quote.shipments { <ParcelCard quote={quote} shipment={shipment}/> }
+    for i, shipment in quote.shipments key i {
+      <ParcelCard quote={quote} shipment={shipment} number={i + 1}/>
+    }
   </div>
 }
 
-view ParcelCard(quote: Quote, shipment: Shipment) {
+view ParcelCard(quote: Quote, shipment: Shipment, number: Int) {
   from = shipment.parcel.departure
-  order_day = quote.plan.order_day
+  order_day = quote.order_day
 
-  <article
-    class="parcel"
-    data-warehouse={from.warehouse.name}
-    aria-label="Parcel {shipment.number}"
-  >
+  <article class="parcel" data-warehouse={from.warehouse.name} aria-label="Parcel {number}">
     <header>
       <p class="origin">
-        <span>"Parcel {shipment.number} of {quote.shipments.size}"</span>
+        <span>"Parcel {number} of {quote.shipments.size}"</span>
         <span>"From {from.warehouse.label}"</span>
       </p>
       <h3>"Arrives {short_date(from.arrives(), order_day)}"</h3>
@@ -36,10 +35,10 @@ view ParcelCard(quote: Quote, shipment: Shipment) {
           <Picture product={product}/>
           <div>
             <span class="item">
-              "{wording.portion(quantity, quote.plan.basket.ordered(product))} {product.label}"
+              "{wording.portion(quantity, quote.basket.ordered(product))} {product.label}"
             </span>
-            <StockNote day={quote.stocked_on(shipment, product)} order_day={order_day}/>
-            <SetBadge set={quote.plan.basket.set_of(product)}/>
+            <StockNote due={shipment.stock_due.get(product)} order_day={order_day}/>
+            <SetBadge set={quote.basket.set_of(product)}/>
           </div>
         </li>
       }
@@ -51,8 +50,8 @@ view ParcelCard(quote: Quote, shipment: Shipment) {
   </article>
 }
 
-view StockNote(day: Int, order_day: Int) {
-  if day > order_day {
+view StockNote(due: Int?, order_day: Int) {
+  if due is some(day) {
     <small class="warning">"Stock due {month_and_day(day, order_day)}"</small>
   } else {
     <small class="muted">"On the shelf"</small>
@@ -71,7 +70,7 @@ pub view Unavailable(quote: Quote) {
           <Picture product={product}/>
           <div>
             <span class="item">
-              "{wording.portion(shortage.quantity, quote.plan.basket.ordered(product))} {product.label}"
+              "{wording.portion(shortage.quantity, quote.basket.ordered(product))} {product.label}"
             </span>
             <small>{wording.reason(shortage)}</small>
           </div>
@@ -79,7 +78,7 @@ pub view Unavailable(quote: Quote) {
       }
     </ul>
     <div class="row remedies">
-      for set in quote.sets_to_split() {
+      for set in quote.sets_to_split(desk.stock) {
         <button class="small" on.click={split(set)}>"Let {set.label} travel separately"</button>
       }
     </div>

@@ -19,7 +19,7 @@ pub view PlanPicker(scale: Scale) {
         <span class="title">{title(position, desk.plans.size)}</span>
         <strong>{wording.parcel_count(plan.parcels.size)}</strong>
         <Arrivals plan={plan} scale={scale}/>
-        <span class="range">{wording.arrival_range(plan)}</span>
+        <span class="range">{wording.arrival_range(plan.parcels, desk.order_day)}</span>
         <small>"Average wait {wording.average_wait(plan)}"</small>
       </label>
     }

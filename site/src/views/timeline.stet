@@ -1,8 +1,9 @@
 // A row for each parcel, which shows it waiting for stock and then on the road.
 import icons { Icon }
 import ../rules/days { month_and_day, short_date }
-import ../rules/quote { Quote, Shipment }
+import ../rules/quote { Quote }
 import ../rules/scale { Scale }
+import ../rules/shipment { Shipment }
 
 pub view Timeline(quote: Quote, scale: Scale) {
   <div class="timeline">
@@ -12,23 +13,23 @@ pub view Timeline(quote: Quote, scale: Scale) {
       }
     </div>
     <ol aria-label="What arrives when">
-      for shipment in quote.shipments {
-        <Journey quote={quote} shipment={shipment} scale={scale}/>
+      for i, shipment in quote.shipments key i {
+        <Journey shipment={shipment} number={i + 1} scale={scale}/>
       }
     </ol>
   </div>
 }
 
-view Journey(quote: Quote, shipment: Shipment, scale: Scale) {
+view Journey(shipment: Shipment, number: Int, scale: Scale) {
   from = shipment.parcel.departure
 
   <li data-warehouse={from.warehouse.name}>
-    <span class="who"><b>"Parcel {shipment.number}"</b> " {from.warehouse.label}"</span>
+    <span class="who"><b>"Parcel {number}"</b> " {from.warehouse.label}"</span>
     <div class="track">
       for day in scale.weekend_days() {
         <i class="weekend" style.left="{scale.start_of(day)}%" style.width="{scale.width(1)}%"></i>
       }
-      if quote.awaited(shipment) is some(product) {
+      if shipment.awaited() is some(product) {
         <span
           class="bar waiting"
           data-tip="Waiting for {product.label}"

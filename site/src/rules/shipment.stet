@@ -1,0 +1,21 @@
+// A parcel as the customer is told of it, with its charge.
+import ./bill { Charge }
+import ./catalog { Product }
+import ./parcel { Parcel }
+
+pub data Shipment {
+  parcel: Parcel,
+  charge: Charge,
+
+  // For each product that the parcel has to wait for, the day on which its stock is due.
+  stock_due: Map<Product, Int> = Map(),
+}
+
+// The product whose stock comes last, if the parcel has to wait for any.
+pub fn Shipment.awaited(self) -> Product? {
+  @stock_due.keys().max_by(product => @stock_due[product])
+}
+
+pub fn parcels_of(shipments: [Shipment]) -> List<Parcel> {
+  shipments.map(shipment => shipment.parcel)
+}
