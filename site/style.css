@@ -72,3 +72,5 @@ hgroup p { color: var(--muted-foreground) }
 
 /* A refusal's button would only do what its × does. See views/refusals.stet. */
 .toast[data-kind=error] :is(button:not(:last-child), kbd) { display: none }
+
+main > .alert { display: flex; flex-wrap: wrap; gap: 8px; justify-content: space-between; align-items: center; margin-bottom: 16px }

@@ -7,11 +7,12 @@ import widgets/toasts
 import widgets/tooltips
 import ./desk
 import ./views/confirmation_screen { ConfirmationScreen }
+import ./views/notices
 import ./views/sheet { Sheet }
 import ./views/order_screen { OrderScreen }
 import ./views/orders_screen { OrdersScreen }
 import ./views/stock_screen { StockScreen }
-import ./views/toolbar { OpenOrder, StaleDate, Toolbar, UnreadableOrder }
+import ./views/toolbar { OpenOrder, Toolbar, UnreadableOrder }
 
 table Screen   | label: Str     | icon: icons.Drawing {
   order        | "Order"        | icons.shopping_basket
@@ -50,6 +51,8 @@ view Page() {
 
   <div
     class="app"
+    on.pointerdown={notices.hold_still()}
+    on.pointerup={notices.let_go()}
     on.keydown={match @listener.press(event, commands) else return {
       :undo => desk.undo_change()
       :redo => desk.redo_change()
@@ -72,7 +75,7 @@ view Page() {
     <main>
       <OpenOrder/>
       <UnreadableOrder/>
-      <StaleDate/>
+      <notices.Notices/>
       <tabs.Panel id="screens">
         // With its key, a screen starts afresh for each order, so a half-typed entry can't stray.
         match @screen {

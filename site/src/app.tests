@@ -133,3 +133,15 @@ test "random clicking and typing never breaks a screen" {
   tab.click(role(:tab, each("Order", "Stock", "Confirmation", "All orders")))
   tab.run_random_steps(50)
 }
+
+test "a warning that comes as a field is left doesn't move the button that's being pressed" {
+  tab = open_tab("/")
+  tab.click(role(:tab, "Confirmation"))
+  tab.type("Order date", "2026-02-28")
+  before = tab.bounding_box(css(".plain-text")).y
+  tab.hover("Download")
+  tab.pointer_down()
+  expect tab.bounding_box(css(".plain-text")).y == before
+  tab.pointer_up()
+  expect tab.downloads().size == 1 and tab.is_visible("Plan from today")
+}

@@ -51,6 +51,8 @@ pub live basket = @order.basket
 pub live stock = @order.stock
 pub live order_day = @order.day()
 
+pub live stale_day: Int? = if @order.date < @today { @order_day } else { none }
+
 pub live plans = plans_for(@basket, @stock, @order_day)
 pub live chosen = @order.preference.pick(@plans)
 pub live quote = quote_for(@plans[@chosen], @order.terms)

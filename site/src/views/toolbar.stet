@@ -3,7 +3,6 @@ import icons { Icon }
 import widgets/menus
 import widgets/toasts
 import ../desk
-import ../rules/days { full_date }
 import ../rules/examples { Example }
 
 pub view Toolbar(on.start) {
@@ -48,18 +47,6 @@ pub view Toolbar(on.start) {
 // Undo or another tab can open another order, so every screen says whose it is.
 pub view OpenOrder() {
   <p id="open-order"><b role="status">{desk.order.reference()}</b>" {desk.order.customer}"</p>
-}
-
-// An order keeps its date, so that its confirmation doesn't change overnight.
-pub view StaleDate() {
-  if desk.order.date >= desk.today { return }
-
-  <div class="alert warning" role="status">
-    <span>
-      "This order is dated {full_date(desk.order_day)}, so its parcels are planned from then."
-    </span>
-    <button class="small" on.click={desk.set_date(desk.today)}>"Plan from today"</button>
-  </div>
 }
 
 pub view UnreadableOrder() {
