@@ -53,6 +53,7 @@ hgroup p { color: var(--muted-foreground) }
 /* A narrow column of things to enter, beside a wide one of results. */
 .workspace { display: grid; gap: 18px; align-items: start; grid-template-columns: 340px minmax(0, 1fr) }
 .column { display: grid; gap: 16px; grid-template-columns: minmax(0, 1fr) }
+fieldset.column { min-width: 0; margin: 0; padding: 0; border: 0 }
 
 @media (max-width: 900px) {
   .workspace { grid-template-columns: minmax(0, 1fr) }

@@ -11,8 +11,9 @@ import ./views/notices
 import ./views/sheet { Sheet }
 import ./views/order_screen { OrderScreen }
 import ./views/orders_screen { OrdersScreen }
+import ./views/status_bar { StatusBar }
 import ./views/stock_screen { StockScreen }
-import ./views/toolbar { OpenOrder, Toolbar, UnreadableOrder }
+import ./views/toolbar { Toolbar, UnreadableOrder }
 
 table Screen   | label: Str     | icon: icons.Drawing {
   order        | "Order"        | icons.shopping_basket
@@ -48,6 +49,7 @@ task finish_entry {
 
 view Page() {
   var listener = shortcuts.Listener()
+  live screen_key = (desk.order.number, desk.is_locked)
 
   <div
     class="app"
@@ -73,15 +75,16 @@ view Page() {
       <Toolbar on.start={@screen = :order}/>
     </header>
     <main>
-      <OpenOrder/>
+      <StatusBar/>
       <UnreadableOrder/>
       <notices.Notices/>
       <tabs.Panel id="screens">
-        // With its key, a screen starts afresh for each order, so a half-typed entry can't stray.
+        // With its key, a screen starts afresh for each order, and when that's locked, so a
+        // half-typed entry can't stray or linger.
         match @screen {
-          :order => <OrderScreen key={desk.order.number} on.confirm={show(:confirmation)}/>
-          :stock => <StockScreen key={desk.order.number}/>
-          :confirmation => <ConfirmationScreen key={desk.order.number}/>
+          :order => <OrderScreen key={@screen_key} on.confirm={show(:confirmation)}/>
+          :stock => <StockScreen key={@screen_key}/>
+          :confirmation => <ConfirmationScreen key={@screen_key}/>
           :orders => <OrdersScreen on.open={show(:order)}/>
         }
       </tabs.Panel>

@@ -7,8 +7,10 @@ import ./rules/choices { plans_for }
 import ./rules/days { EnteredDate }
 import ./rules/examples { Example, example_order }
 import ./rules/letter { letter_for }
+import ./rules/moves { Move }
 import ./rules/order { Order, OrderNumber }
 import ./rules/quote { quote_for }
+import ./views/refusals
 
 pub var today = local_today()
 var opened_on = @today
@@ -41,6 +43,7 @@ live saved = storage.slot(
 
 pub live orders = @saved.value.orders
 pub live order = @saved.value.open_order()
+pub live is_locked = @order.is_locked()
 pub live is_opening_example = @saved.found is none and @single.found is none
 
 pub live is_unreadable =
@@ -51,11 +54,11 @@ pub live basket = @order.basket
 pub live stock = @order.stock
 pub live order_day = @order.day()
 
-pub live stale_day: Int? = if @order.date < @today { @order_day } else { none }
+pub live stale_day: Int? = if not @is_locked and @order.date < @today { @order_day } else { none }
 
 pub live plans = plans_for(@basket, @stock, @order_day)
 pub live chosen = @order.preference.pick(@plans)
-pub live quote = quote_for(@plans[@chosen], @order.terms)
+pub live quote = @order.locked_quote() else quote_for(@plans[@chosen], @order.terms)
 pub live letter = letter_for(@order, @quote)
 
 pub live can_undo = @history.can_undo()
@@ -66,7 +69,12 @@ pub live can_redo = @history.can_redo()
 pub fn change(make_change: pure fn(edit Order), field: Str? = none) -> ignorable Bool {
   number = @order.number
   @saved.read_again()
-  step = @saved.change(it => it.change(number, make_change)) else return false
+  outcome = @saved.change(it => it.change(number, make_change)) catch refusal {
+    refusals.turn_down(refusal.explained())
+    return false
+  }
+
+  step = outcome else return false
   is_same_run = field is not none and field == @last_field
   match (@last_step, step) {
     (some(:changed(before, _)), :changed(_, after)) if is_same_run =>
@@ -77,6 +85,18 @@ pub fn change(make_change: pure fn(edit Order), field: Str? = none) -> ignorable
   note_change()
   @last_field = field.map(name => Text(name))
   true
+}
+
+pub fn advance(move: Move) {
+  shown = copy @order
+  @saved.read_again()
+  outcome = @saved.change(it => it.advance(shown, move)) catch refusal {
+    refusals.turn_down(refusal.explained())
+    return
+  }
+
+  record(outcome else return)
+  note_change()
 }
 
 // Whatever is typed next, even in the same field, is a new step of Undo.

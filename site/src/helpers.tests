@@ -1,6 +1,7 @@
 // Ways to read the page, which the page tests share.
+import clock { FakeClock }
 import json
-import test_tabs { BrowserTab, css, open_tab, role }
+import test_tabs { BrowserTab, css, open_tab, role, wait }
 import ./rules/book { Book }
 import ./rules/order { Order }
 
@@ -47,4 +48,35 @@ pub fn reference(tab: BrowserTab) -> Text {
 pub fn open_listed(tab: BrowserTab, listed: Str) {
   tab.click(role(:tab, "All orders"))
   tab.click("Open {listed}")
+}
+
+pub fn download(tab: BrowserTab) -> Text {
+  tab.click(role(:tab, "Confirmation"))
+  tab.click("Download")
+  (tab.downloads().last() else panic("there's a file")).text()
+}
+
+// Ten in the morning, UTC, on Friday, January 8, 2027.
+pub fn january_8() -> FakeClock { FakeClock { ms: 1_799_402_400_000 } }
+
+// The page is closed meanwhile, since it would look at the calendar every minute.
+pub fn come_back(tab: BrowserTab, days_later: Int) -> BrowserTab {
+  tab.close()
+  wait(24h * days_later)
+  open_tab("/")
+}
+
+// The opening example, confirmed with the soonest plan.
+pub fn open_confirmed() -> BrowserTab {
+  tab = open_tab("/")
+  tab.click("Confirm the order")
+  tab
+}
+
+// What All orders says of each order. It leaves the tab on the order screen.
+pub fn statuses(tab: BrowserTab) -> List<Text> {
+  tab.click(role(:tab, "All orders"))
+  listed = read_all(tab, ".orders td:nth-child(5)")
+  tab.click(role(:tab, "Order"))
+  listed
 }

@@ -1,6 +1,8 @@
 // Earlier orders are kept, and can be found and opened.
 import test_tabs { BrowserTab, open_tab, role, wait }
-import ./helpers { charges, enter, open_listed, read_all, reference, saved_order, start_order }
+import ./helpers {
+  charges, download, enter, open_listed, read_all, reference, saved_order, start_order,
+}
 
 with test_tabs
 
@@ -17,12 +19,6 @@ fn listed(tab: BrowserTab) -> List<Text> {
 fn on_shelf(tab: BrowserTab, shelf: Str) -> Text {
   tab.click(role(:tab, "Stock"))
   tab.value(shelf)
-}
-
-fn download(tab: BrowserTab) -> Text {
-  tab.click(role(:tab, "Confirmation"))
-  tab.click("Download")
-  (tab.downloads().last() else panic("there's a file")).text()
 }
 
 test "a customer who calls back has the order and the stock that they were told about" {
@@ -60,7 +56,7 @@ test "the list gives each order's reference, customer, date and items, and marks
   expect read_all(tab, ".orders td:nth-child(3)")
     == ["Tue, Mar 2, 2027", "Tue, Mar 2, 2027", "Mon, Mar 1, 2027"]
   expect read_all(tab, ".orders td:nth-child(4)") == ["0", "112", "14"]
-  expect read_all(tab, ".open-order, .orders .badge")
+  expect read_all(tab, ".open-order, .open-order + .badge")
     == ["AF-10484", "AF-10483", "Open now", "AF-10482"]
 }
 

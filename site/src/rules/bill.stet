@@ -22,6 +22,18 @@ pub fn Charge.total(self) -> Usd {
   @goods - @discount + @tax + @delivery
 }
 
+pub fn sum_of(charges: [Charge]) -> Charge {
+  claim adds_up(Bill { order: result, parcels: charges })
+
+  proof totals_add_up(charges)
+  Charge {
+    goods: Usd.units(charges.sum(charge => charge.goods.units)),
+    discount: Usd.units(charges.sum(charge => charge.discount.units)),
+    tax: Usd.units(charges.sum(charge => charge.tax.units)),
+    delivery: Usd.units(charges.sum(charge => charge.delivery.units)),
+  }
+}
+
 // `parcels` has a charge for each of the plan's parcels, in the same order.
 pub data Bill { order: Charge, parcels: List<Charge> }
 

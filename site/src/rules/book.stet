@@ -2,7 +2,9 @@
 import json { Json }
 import ./days { EnteredDate }
 import ./examples { Example, example_order }
+import ./moves { Move, make_move }
 import ./order { Order, OrderNumber }
+import ./refusal { Refusal, objection }
 
 pub type Book {
   pub readonly orders: Map<OrderNumber, Order>,
@@ -85,7 +87,8 @@ pub fn Book.start(edit self, example: Example?, given: OrderNumber, today: Enter
   :started(order, was_open)
 }
 
-// Returns none if that order isn't here, or if it comes out as it was.
+// Returns none if that order isn't here, or if it comes out as it was. It fails with a Refusal
+// if the change is turned down.
 pub fn Book.change(edit self, number: OrderNumber, make_change: pure fn(edit Order)) -> Step? {
   claim agree_but_for(self, old self, number) and @orders.has(number) == old @orders.has(number)
 
@@ -93,6 +96,21 @@ pub fn Book.change(edit self, number: OrderNumber, make_change: pure fn(edit Ord
   var after = copy before
   make_change(edit after)
   if after.number != number { panic("an order keeps its number") }
+  if after == before { return none }
+  if objection(before, after) is some(refusal) { fail refusal }
+  @put(after)
+  :changed(before, after)
+}
+
+// Makes a move on the order that the agent is looking at, and not on one that has taken its place.
+pub fn Book.advance(edit self, shown: Order, move: Move) -> Step? {
+  claim agree_but_for(self, old self, shown.number)
+  claim @orders.has(shown.number) == old @orders.has(shown.number)
+
+  before = copy try @orders.get(shown.number)
+  if before != shown { fail Refusal.changed_elsewhere }
+  var after = copy before
+  make_move(edit after, move)
   if after == before { return none }
   @put(after)
   :changed(before, after)

@@ -4,6 +4,8 @@ import ./basket { Basket }
 import ./bill { Terms }
 import ./choices { Preference }
 import ./days { EnteredDate }
+import ./quote { Quote, Shortage }
+import ./shipment { Shipment, charge_for }
 import ./stock { Stock }
 
 pub type OrderNumber = Int where 1 <= it
@@ -17,14 +19,44 @@ pub data Order is Json {
   stock: Stock,
   terms: Terms,
   preference: Preference = :soonest,
+
+  // A draft has none.
+  confirmed: Confirmed? = none,
+}
+
+// What the customer was last told. It's kept, and not worked out again, so it can't drift.
+pub data Confirmed { shipments: List<Shipment>, shortages: List<Shortage> }
+
+pub table Status | label: Str {
+  draft          | "Draft"
+  confirmed      | "Confirmed"
+}
+
+pub fn Order.status(self) -> Status {
+  if @confirmed is none { :draft } else { :confirmed }
+}
+
+pub fn Order.is_locked(self) -> Bool { @confirmed is not none }
+
+// An order that isn't locked gets its quote from a plan.
+pub fn Order.locked_quote(self) -> Quote? {
+  confirmed = try @confirmed
+
+  Quote {
+    basket: @basket,
+    order_day: @day(),
+    shipments: confirmed.shipments,
+    shortages: confirmed.shortages,
+    order: charge_for(confirmed.shipments),
+  }
 }
 
 pub fn Order.day(self) -> Int { @date.day_number() }
 
 pub fn Order.reference(self) -> Text { "AF-{@number.zero_pad(5)}" }
 
-// An empty order for the next customer, with the same stock, tax rate and delivery fee.
+// An empty draft for the next customer, with the same stock, tax rate and delivery fee.
 pub fn Order.next(take self, number: OrderNumber, today: EnteredDate) -> Order {
   terms = Terms { ..@terms, discount: :percent(0) }
-  Order { number, date: today, stock: @stock, terms }
+  Order { number, date: today, stock: @stock, terms, confirmed: none }
 }

@@ -1,7 +1,7 @@
 // Where days fall along a timeline. All of an order's plans share one scale, so they can be
 // compared.
 import ./days
-import ./plan { Plan }
+import ./parcel { Parcel }
 
 const max_ticks = 6
 
@@ -10,8 +10,8 @@ const max_shaded_days = 100
 
 pub data Scale { first: Int, last: Int }
 
-pub fn Scale.covering(plans: [Plan], order_day: Int) -> Scale {
-  arrivals = plans.flat_map(plan => plan.parcels.map(parcel => parcel.departure.arrives()))
+pub fn Scale.covering(parcels: [Parcel], order_day: Int) -> Scale {
+  arrivals = parcels.map(parcel => parcel.departure.arrives())
   Scale { first: order_day, last: arrivals.max() else order_day }
 }
 

@@ -1,5 +1,5 @@
 // A parcel as the customer is told of it, with its charge.
-import ./bill { Charge }
+import ./bill { Charge, sum_of }
 import ./catalog { Product }
 import ./parcel { Parcel }
 
@@ -18,4 +18,8 @@ pub fn Shipment.awaited(self) -> Product? {
 
 pub fn parcels_of(shipments: [Shipment]) -> List<Parcel> {
   shipments.map(shipment => shipment.parcel)
+}
+
+pub fn charge_for(shipments: [Shipment]) -> Charge {
+  sum_of(shipments.map(shipment => shipment.charge))
 }

@@ -25,12 +25,18 @@ view CustomerPanel() {
         <input
           autocomplete="off"
           value={desk.order.customer}
+          disabled={desk.is_locked}
           on.input={set_name(value)}
           on.blur={desk.end_typing()}
         />
       </label>
       <label>
-        "Order date" <DateField date={desk.order.date} on.set={desk.set_date(value)}/>
+        "Order date"
+        <DateField
+          date={desk.order.date}
+          disabled={desk.order.status() != :draft}
+          on.set={desk.set_date(value)}
+        />
       </label>
     </div>
     <label>
@@ -38,6 +44,7 @@ view CustomerPanel() {
       <textarea
         rows="2"
         value={desk.order.address}
+        disabled={desk.is_locked}
         on.input={set_address(value)}
         on.blur={desk.end_typing()}
       ></textarea>

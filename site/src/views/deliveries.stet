@@ -50,7 +50,7 @@ pub view Deliveries() {
     <data_table.Table table={@table} label="Incoming deliveries" empty="Nothing is on the way.">
       view cell(row, field) { <Cell row={row} field={field}/> }
     </data_table.Table>
-    <NewDelivery/>
+    if not desk.is_locked { <NewDelivery/> }
   </section>
 }
 
@@ -63,15 +63,22 @@ view Cell(row: DeliveryRow, field: Str) {
     "due" => <DateField
       aria-label="Due date of {name}"
       date={row.due}
+      disabled={desk.is_locked}
       on.set={reschedule(row.id, value)}
     />
     "quantity" => <DeliverySizeField
       class="units"
       aria-label="Units of {name}"
       size={row.quantity}
+      disabled={desk.is_locked}
       on.set={resize(row.id, value)}
     />
-    else => <button class="ghost icon small" aria-label="Cancel {name}" on.click={cancel(row.id)}>
+    else => <button
+      class="ghost icon small"
+      aria-label="Cancel {name}"
+      disabled={desk.is_locked}
+      on.click={cancel(row.id)}
+    >
       <Icon name={icons.trash_2}/>
     </button>
   }

@@ -4,6 +4,7 @@ import ../desk
 import ../rules/catalog { dollars }
 import ../rules/choices
 import ../rules/scale { Scale }
+import ../rules/shipment { parcels_of }
 import ../rules/wording
 import ./plan_picker { PlanPicker }
 import ./timeline { Timeline }
@@ -13,7 +14,7 @@ import ./parcels { Parcels, Unavailable }
 
 pub view OrderScreen(on.confirm) {
   <div class="workspace">
-    <div class="column"><BasketPanel/><TermsPanel/></div>
+    <fieldset class="column" disabled={desk.is_locked}><BasketPanel/><TermsPanel/></fieldset>
     <div class="column">
       if desk.basket.lines.is_empty() {
         <div class="empty nothing-yet">
@@ -32,15 +33,19 @@ pub view OrderScreen(on.confirm) {
 }
 
 view Plans(on.confirm) {
-  live scale = Scale.covering(desk.plans, desk.order_day)
-  live delays = choices.delays(desk.plans[desk.chosen], desk.plans[0])
+  live offered = if desk.is_locked { [] } else { desk.plans.flat_map(plan => plan.parcels) }
+  live scale = Scale.covering(parcels_of(desk.quote.shipments) + @offered, desk.order_day)
 
   <section class="panel" aria-label="Plans">
     <header>
       <hgroup>
-        <h2>"Sooner, or fewer parcels?"</h2>
+        <h2>
+          if desk.is_locked { "What arrives when" } else { "Sooner, or fewer parcels?" }
+        </h2>
         <p id="plans-note">
-          if desk.plans.size == 1 {
+          if desk.is_locked {
+            "This is the plan that was confirmed. To change anything, revise the order."
+          } else if desk.plans.size == 1 {
             "There's nothing to give up: the soonest plan also has the fewest parcels."
           } else {
             "The total is {dollars(desk.quote.order.total())} whichever you choose."
@@ -51,15 +56,21 @@ view Plans(on.confirm) {
         "See the confirmation"<Icon name={icons.arrow_right}/>
       </button>
     </header>
-    <PlanPicker scale={@scale}/>
+    if not desk.is_locked { <PlanPicker scale={@scale}/> }
     <Timeline quote={desk.quote} scale={@scale}/>
-    <p class="row delays" role="status">
-      if @delays.is_empty() {
-        <span class="muted">"Everything that's available comes as soon as it can."</span>
-      } else {
-        <span class="muted">"Held back to save parcels:"</span>
-        for i, delay in @delays key i { <span class="badge warning">{wording.delay(delay)}</span> }
-      }
-    </p>
+    if not desk.is_locked { <Delays/> }
   </section>
+}
+
+view Delays() {
+  live delays = choices.delays(desk.plans[desk.chosen], desk.plans[0])
+
+  <p class="row delays" role="status">
+    if @delays.is_empty() {
+      <span class="muted">"Everything that's available comes as soon as it can."</span>
+    } else {
+      <span class="muted">"Held back to save parcels:"</span>
+      for i, delay in @delays key i { <span class="badge warning">{wording.delay(delay)}</span> }
+    }
+  </p>
 }

@@ -5,9 +5,17 @@ import extra/data_table { Query, column }
 import widgets/toasts
 import ../desk
 import ../rules/days { full_date }
-import ../rules/order { Order, OrderNumber }
+import ../rules/order { Order, OrderNumber, Status }
+import ./status_bar { StatusBadge }
 
-data OrderRow { number: OrderNumber, reference: Text, customer: Text, placed: Text, items: Int }
+data OrderRow {
+  number: OrderNumber,
+  reference: Text,
+  customer: Text,
+  placed: Text,
+  items: Int,
+  status: Status,
+}
 
 OrderRow is fields.Fields
 
@@ -18,6 +26,7 @@ fn row_for(order: Order) -> OrderRow {
     customer: order.customer,
     placed: full_date(order.day()),
     items: order.basket.unit_count(),
+    status: order.status(),
   }
 }
 
@@ -29,6 +38,7 @@ pub view OrdersScreen(on.open) {
     column("customer", "Customer", sortable: false, cell_class: "wrap"),
     column("placed", "Placed", sortable: false, searchable: false),
     column("items", "Items", sortable: false, searchable: false),
+    column("status", "Status", sortable: false, searchable: false),
     data_table.actions_column("Delete"),
   ]
   live table =
@@ -60,6 +70,7 @@ pub view OrdersScreen(on.open) {
             if is_open { <span class="badge primary">"Open now"</span> }
           }
           "customer" if row.customer.is_blank() => <span class="muted">"No name yet"</span>
+          "status" => <StatusBadge status={row.status}/>
           "actions" => <button
             class="ghost icon small"
             aria-label="Delete {row.reference}"

@@ -79,7 +79,9 @@ pub view Unavailable(quote: Quote) {
     </ul>
     <div class="row remedies">
       for set in quote.sets_to_split(desk.stock) {
-        <button class="small" on.click={split(set)}>"Let {set.label} travel separately"</button>
+        <button class="small" disabled={desk.is_locked} on.click={split(set)}>
+          "Let {set.label} travel separately"
+        </button>
       }
     </div>
   </section>

@@ -17,6 +17,7 @@ pub view StockScreen() {
       <p role="status"><b>"With this stock: "</b>{wording.outcome(desk.quote)}</p>
       <button
         class="small"
+        disabled={desk.is_locked}
         on.click={desk.change(order => order.stock = example_stock(order.date))}
       >
         <Icon name={icons.rotate_ccw}/>"Restore the made-up stock"
@@ -81,6 +82,7 @@ view ShelfField(product: Product, warehouse: Warehouse) {
     data-warehouse={warehouse.name}
     aria-label="{product.label} in {warehouse.label}"
     count={count}
+    disabled={desk.is_locked}
     on.set={set_count(product, warehouse, value)}
   />
 }

@@ -44,11 +44,6 @@ pub view Toolbar(on.start) {
   </div>
 }
 
-// Undo or another tab can open another order, so every screen says whose it is.
-pub view OpenOrder() {
-  <p id="open-order"><b role="status">{desk.order.reference()}</b>" {desk.order.customer}"</p>
-}
-
 pub view UnreadableOrder() {
   if not desk.is_unreadable { return }
 

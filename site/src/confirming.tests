@@ -1,0 +1,89 @@
+// Confirming an order, and marking its parcels as shipped.
+import test_tabs { css, open_tab, role }
+import ./helpers {
+  charges, come_back, download, enter, january_8, messages, open_confirmed, open_listed, read_all,
+  saved_order, start_order, statuses,
+}
+
+with test_tabs, Clock = january_8()
+
+test "confirming keeps the parcels, the charges and the text, and is a step of Undo" {
+  tab = open_tab("/")
+  draft = download(tab)
+  expect statuses(tab) == ["Draft"]
+  tab.click("Confirm the order")
+  expect download(tab) == draft and statuses(tab) == ["Confirmed"]
+  expect read_all(tab, ".parcel h3")
+    == ["Arrives Tue, Jan 12", "Arrives Fri, Jan 15", "Arrives Tue, Jan 19", "Arrives Mon, Jan 25"]
+  expect charges(tab) == ["$131.68", "$24.58", "$420.67", "$62.90"]
+  expect read_all(tab, ".total dd") == ["$639.83"]
+  expect read_all(tab, ".unavailable .item") == ["1 × Wall clock"]
+  tab.click("Undo")
+  expect statuses(tab) == ["Draft"] and tab.is_disabled("Undo")
+}
+
+test "nothing in a confirmed order's basket, terms, plan, stock or address can be changed" {
+  tab = open_tab("/")
+  tab.type("Set for Wall clock", "Set A")
+  (screen, controls) = each(
+    ("Order", ".workspace :is(input, select, button:not(.primary))"),
+    ("Stock", "main :is(td, .outcome, form) :is(input, select, button)"),
+    ("Confirmation", ".confirmation :is(input, textarea)"),
+  )
+  tab.click(role(:tab, screen))
+  expect tab.count(css(controls)) > 0 and tab.count(css("{controls}:disabled")) < 4
+  tab.click("Confirm the order")
+  expect tab.count(css("{controls}:not(:disabled)")) == 0
+}
+
+test "a week later a confirmed order reads the same, and doesn't warn of its date" {
+  var tab = open_confirmed()
+  text = download(tab)
+  start_order(tab)
+  tab = come_back(tab, days_later: 7)
+  expect tab.is_visible("Plan from today")
+  open_listed(tab, "AF-10482")
+  expect download(tab) == text and not tab.is_visible("Plan from today")
+}
+
+test "an empty basket that's started from a confirmed order is a draft, until it has a parcel" {
+  tab = open_confirmed()
+  start_order(tab)
+  expect statuses(tab) == ["Draft", "Confirmed"] and tab.is_disabled("Confirm the order")
+  enter(tab, "Add a product", "clock")
+  expect tab.is_disabled("Confirm the order")
+  enter(tab, "Add a product", "mug")
+  tab.click("Confirm the order")
+  expect statuses(tab) == ["Confirmed", "Confirmed"]
+}
+
+test "a tab that missed the confirmation can't change the order" {
+  theirs = open_tab("/", browser: "another")
+  theirs.click("Confirm the order")
+  tab = open_tab("/")
+  tab.store(
+    :unsent,
+    "orders",
+    theirs.stored(:unsent, "orders") else panic("saved"),
+    is_heard: false,
+  )
+  tab.click("One more Jazz record")
+  expect messages(tab)
+    == ["This order has been confirmed, so it can't be changed until it's revised."]
+  expect saved_order(tab) == saved_order(theirs)
+}
+
+test "a tab that missed a change doesn't confirm what its agent hasn't seen" {
+  theirs = open_tab("/", browser: "another")
+  theirs.click("One more Jazz record")
+  tab = open_tab("/")
+  tab.store(
+    :unsent,
+    "orders",
+    theirs.stored(:unsent, "orders") else panic("saved"),
+    is_heard: false,
+  )
+  tab.click("Confirm the order")
+  expect messages(tab) == ["Another tab has just changed this order. Look it over, and try again."]
+  expect statuses(tab) == ["Draft"] and tab.value("Quantity of Jazz record") == "4"
+}
