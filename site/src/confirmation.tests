@@ -122,8 +122,9 @@ fn read_sheet(tab: BrowserTab) -> Letter {
       i => read_part(tab, ".part:nth-of-type({i + 1})"),
     ),
     unavailable: entries(tab, ".missing li"),
-    totals: entries(tab, ".whole dl > :not(.sum)"),
+    totals: entries(tab, ".whole dl > :not(.sum, .balance)"),
     total: entries(tab, ".whole .sum")[0],
+    balance: entries(tab, ".balance"),
     footnotes: read_all(tab, ".whole .note"),
   }
 }

@@ -1,8 +1,8 @@
 // Confirming an order, and marking its parcels as shipped.
-import test_tabs { css, open_tab, role }
+import test_tabs { BrowserTab, css, open_tab, role, wait }
 import ./helpers {
-  charges, come_back, download, enter, january_8, messages, open_confirmed, open_listed, read_all,
-  saved_order, start_order, statuses,
+  charges, come_back, download, enter, january_8, mark_shipped, messages, open_confirmed,
+  open_listed, read_all, saved_order, start_order, statuses,
 }
 
 with test_tabs, Clock = january_8()
@@ -26,7 +26,7 @@ test "nothing in a confirmed order's basket, terms, plan, stock or address can b
   tab = open_tab("/")
   tab.type("Set for Wall clock", "Set A")
   (screen, controls) = each(
-    ("Order", ".workspace :is(input, select, button:not(.primary))"),
+    ("Order", ".workspace :is(input:not(.mark *), select, button:not(.primary))"),
     ("Stock", "main :is(td, .outcome, form) :is(input, select, button)"),
     ("Confirmation", ".confirmation :is(input, textarea)"),
   )
@@ -86,4 +86,63 @@ test "a tab that missed a change doesn't confirm what its agent hasn't seen" {
   tab.click("Confirm the order")
   expect messages(tab) == ["Another tab has just changed this order. Look it over, and try again."]
   expect statuses(tab) == ["Draft"] and tab.value("Quantity of Jazz record") == "4"
+}
+
+fn can_be_marked(tab: BrowserTab) -> List<Int> {
+  [1, 2, 3, 4].filter(number => tab.is_enabled("Parcel {number} has shipped"))
+}
+
+test "a parcel can be marked from its shipping day on, and only once the order is confirmed" {
+  var tab = open_tab("/")
+  expect tab.count(css(".mark")) == 0
+  tab.click("Confirm the order")
+  expect can_be_marked(tab) == [1, 2]
+  mark_shipped(tab, [1, 2])
+  text = download(tab)
+  tab = come_back(tab, days_later: 5)
+  expect can_be_marked(tab) == [1, 2]
+  wait(14h + 1m)
+  expect can_be_marked(tab) == [1, 2, 3]
+  tab = come_back(tab, days_later: 1)
+  expect can_be_marked(tab) == [1, 2, 3] and download(tab) == text
+}
+
+test "the cards, the timeline, the sheet and the text show what has shipped and been charged" {
+  tab = open_confirmed()
+  mark_shipped(tab, [1, 2])
+  expect read_all(tab, ".ships")
+    == ["Shipped Fri, Jan 8", "Shipped Fri, Jan 8", "Ships Thu, Jan 14", "Ships Thu, Jan 21"]
+  expect read_all(tab, ".who") == [
+    "Parcel 1 Columbus Shipped",
+    "Parcel 2 Reno Shipped",
+    "Parcel 3 Dallas",
+    "Parcel 4 Columbus",
+  ]
+  expect charges(tab) == ["$131.68", "$24.58", "$420.67", "$62.90"]
+  text = download(tab)
+  expect text.lines().filter(line => line.starts_with("PARCEL"))
+    == ["PARCEL 1 OF 4 (SHIPPED)", "PARCEL 2 OF 4 (SHIPPED)", "PARCEL 3 OF 4", "PARCEL 4 OF 4"]
+  expect text.contains("""
+      Order total                                $639.83
+      Charged so far                             $156.26
+      Still to be charged                        $483.57
+    """)
+  expect read_all(tab, ".part .note")[..3] == [
+    "Shipped from Columbus on Fri, Jan 8, 2027.",
+    "Shipped from Reno on Fri, Jan 8, 2027.",
+    "Ships from Dallas on Thu, Jan 14, 2027.",
+  ]
+  expect read_all(tab, ".balance > *")
+    == ["Charged so far", "$156.26", "Still to be charged", "$483.57"]
+}
+
+test "an order is shipped once every parcel is marked, and a mark can be undone or taken off" {
+  tab = come_back(open_confirmed(), days_later: 13)
+  unmarked = saved_order(tab)
+  mark_shipped(tab, [4, 1, 2, 3])
+  expect statuses(tab) == ["Shipped"] and read_all(tab, ".waiting").is_empty()
+  tab.click("Undo")
+  expect statuses(tab) == ["Confirmed"] and read_all(tab, ".waiting") == ["Waiting for Speaker"]
+  mark_shipped(tab, [1, 2, 4])
+  expect saved_order(tab) == unmarked
 }

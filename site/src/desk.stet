@@ -89,8 +89,9 @@ pub fn change(make_change: pure fn(edit Order), field: Str? = none) -> ignorable
 
 pub fn advance(move: Move) {
   shown = copy @order
+  date = @today
   @saved.read_again()
-  outcome = @saved.change(it => it.advance(shown, move)) catch refusal {
+  outcome = @saved.change(it => it.advance(shown, move, date)) catch refusal {
     refusals.turn_down(refusal.explained())
     return
   }

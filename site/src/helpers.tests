@@ -80,3 +80,7 @@ pub fn statuses(tab: BrowserTab) -> List<Text> {
   tab.click(role(:tab, "Order"))
   listed
 }
+
+pub fn mark_shipped(tab: BrowserTab, numbers: [Int]) {
+  for number in numbers { tab.click("Parcel {number} has shipped") }
+}

@@ -103,14 +103,14 @@ pub fn Book.change(edit self, number: OrderNumber, make_change: pure fn(edit Ord
 }
 
 // Makes a move on the order that the agent is looking at, and not on one that has taken its place.
-pub fn Book.advance(edit self, shown: Order, move: Move) -> Step? {
+pub fn Book.advance(edit self, shown: Order, move: Move, today: EnteredDate) -> Step? {
   claim agree_but_for(self, old self, shown.number)
   claim @orders.has(shown.number) == old @orders.has(shown.number)
 
   before = copy try @orders.get(shown.number)
   if before != shown { fail Refusal.changed_elsewhere }
   var after = copy before
-  make_move(edit after, move)
+  make_move(edit after, move, today.day_number())
   if after == before { return none }
   @put(after)
   :changed(before, after)

@@ -4,7 +4,7 @@ import ./catalog { Product, dollars }
 import ./days { full_date }
 import ./order { Order }
 import ./quote { Quote }
-import ./shipment { Shipment }
+import ./shipment { Shipment, charge_for, shipped_among }
 import ./wording
 
 pub data Entry { key label: Text, detail: Text }
@@ -28,6 +28,9 @@ pub data Letter {
   unavailable: List<Entry>,
   totals: List<Entry>,
   total: Entry,
+
+  // What has been charged and what's still to be, once a parcel has shipped.
+  balance: List<Entry>,
   footnotes: List<Text>,
 }
 
@@ -49,6 +52,7 @@ pub fn letter_for(order: Order, quote: Quote) -> Letter {
     }),
     totals: entries(wording.breakdown(quote.order)),
     total: Entry { label: "Order total", detail: dollars(quote.order.total()) },
+    balance: balance(quote),
     footnotes: footnotes(quote),
   }
 }
@@ -75,11 +79,13 @@ fn opening(quote: Quote) -> Text {
 
 fn section(quote: Quote, shipment: Shipment, number: Int) -> ParcelSection {
   from = shipment.parcel.departure
-  var notes: List<Text> = ["Ships from {from.warehouse.label} on {full_date(from.day)}."]
+  var notes: List<Text> = [
+    "{wording.ships(shipment)} from {from.warehouse.label} on {full_date(from.day)}.",
+  ]
   if shipment.awaited() is some(product) { notes.push("Waiting for stock: {product.label}.") }
 
   ParcelSection {
-    title: "Parcel {number} of {quote.shipments.size}",
+    title: "Parcel {number} of {quote.shipments.size}{if shipment.is_shipped { " (shipped)" } else { "" }}",
     arrives: "Arrives {full_date(from.arrives())}",
     notes,
     items: shipment.parcel.contents.map((product, quantity) => {
@@ -100,6 +106,17 @@ fn item(quote: Quote, product: Product, quantity: Int) -> Text {
 
 fn entries(pairs: [(Text, Text)]) -> List<Entry> {
   pairs.map(((label, detail)) => Entry { label, detail })
+}
+
+fn balance(quote: Quote) -> List<Entry> {
+  shipped = shipped_among(quote.shipments)
+  if shipped.is_empty() { return [] }
+  charged = charge_for(shipped).total()
+
+  [
+    Entry { label: "Charged so far", detail: dollars(charged) },
+    Entry { label: "Still to be charged", detail: dollars(quote.order.total() - charged) },
+  ]
 }
 
 fn footnotes(quote: Quote) -> List<Text> {

@@ -30,10 +30,13 @@ pub data Confirmed { shipments: List<Shipment>, shortages: List<Shortage> }
 pub table Status | label: Str {
   draft          | "Draft"
   confirmed      | "Confirmed"
+  shipped        | "Shipped"
 }
 
 pub fn Order.status(self) -> Status {
-  if @confirmed is none { :draft } else { :confirmed }
+  confirmed = @confirmed else return :draft
+  parcels = confirmed.shipments
+  if not parcels.is_empty() and parcels.all(it => it.is_shipped) { :shipped } else { :confirmed }
 }
 
 pub fn Order.is_locked(self) -> Bool { @confirmed is not none }

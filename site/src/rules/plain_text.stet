@@ -22,7 +22,9 @@ pub fn plain_text(letter: Letter) -> Text {
     )
   }
 
-  blocks.push(heading("Whole order") + (letter.totals + [letter.total]).map(figure_line))
+  blocks.push(
+    heading("Whole order") + (letter.totals + [letter.total] + letter.balance).map(figure_line)
+  )
   for note in letter.footnotes { blocks.push(wrapped(note)) }
   blocks.map(lines => lines.join("\n")).join("\n\n") + "\n"
 }

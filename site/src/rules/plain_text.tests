@@ -159,8 +159,9 @@ fn read_text(text: Str) -> Letter {
       .filter(lines => lines[0].starts_with("PARCEL "))
       .map(lines => read_section(lines)),
     unavailable: missing.flat_map(lines => read_shortages(lines[2..])),
-    totals: whole[2..whole.size - 1].map(read_figure),
-    total: read_figure(whole[whole.size - 1]),
+    totals: whole[2..6].map(read_figure),
+    total: read_figure(whole[6]),
+    balance: whole[7..].map(read_figure),
     footnotes: [],
   }
 }

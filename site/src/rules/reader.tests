@@ -13,7 +13,15 @@ const weekdays = ["Mon", "Tue", "Wed", "Thu", "Fri", "Sat", "Sun"]
 const months = ["Jan", "Feb", "Mar", "Apr", "May", "Jun", "Jul", "Aug", "Sep", "Oct", "Nov", "Dec"]
 
 data Item { product: Product, units: Int, ordered: Int, set: SetMark? }
-data ReadParcel { from: Warehouse, ships: Int, arrives: Int, items: List<Item>, charge: Charge }
+
+data ReadParcel {
+  from: Warehouse,
+  ships: Int,
+  arrives: Int,
+  items: List<Item>,
+  charge: Charge,
+  is_shipped: Bool,
+}
 
 pub fn chosen_quote(order: Order) -> Quote {
   plans = plans_for(order.basket, order.stock, order.day())
@@ -29,6 +37,7 @@ pub fn expect_true_to(order: Order, letter: Letter) {
   expect letter.totals[0].label == "Goods" and letter.total.label == "Order total"
   expect_rules_kept(order, parcels, missing, whole)
   expect_summary(letter, parcels, missing, whole)
+  expect_balance(letter, parcels)
 
   // It's the plan that was chosen, and not just any that keeps the rules.
   quote = chosen_quote(order)
@@ -36,6 +45,7 @@ pub fn expect_true_to(order: Order, letter: Letter) {
   for i, shipment in quote.shipments {
     (parcel, from) = (parcels[i], shipment.parcel.departure)
     expect (parcel.from, parcel.ships, parcel.charge) == (from.warehouse, from.day, shipment.charge)
+    expect parcel.is_shipped == shipment.is_shipped
     expect parcel.items.all(item => item.units == shipment.parcel.units(item.product))
     expect_wait_explained(order, parcels[..i + 1], letter.parcels[i].notes[1..])
   }
@@ -76,7 +86,8 @@ fn expect_rules_kept(order: Order, parcels: [ReadParcel], missing: [Item], whole
 
 fn expect_summary(letter: Letter, parcels: [ReadParcel], missing: [Item], whole: Charge) {
   for i, section in letter.parcels {
-    expect section.title.lower_ascii() == "parcel {i + 1} of {parcels.size}"
+    mark = if parcels[i].is_shipped { " (shipped)" } else { "" }
+    expect section.title.lower_ascii() == "parcel {i + 1} of {parcels.size}{mark}"
   }
 
   expect letter.headline == match parcels.size {
@@ -100,6 +111,19 @@ fn expect_summary(letter: Letter, parcels: [ReadParcel], missing: [Item], whole:
   expect (apology is none) == (missing.is_empty() or parcels.is_empty())
   if apology is some(rest) {
     expect number_in(rest.cut(' ').0) == missing.sum(item => item.units)
+  }
+}
+
+fn expect_balance(letter: Letter, parcels: [ReadParcel]) {
+  figures = letter.balance.map(entry => (entry.label, read_amount(entry.detail)))
+  (sent, to_go) = (parcels.filter(it => it.is_shipped), parcels.filter(it => not it.is_shipped))
+  if sent.is_empty() {
+    expect figures.is_empty()
+  } else {
+    expect figures == [
+      (Text("Charged so far"), sent.sum(it => it.charge.total())),
+      (Text("Still to be charged"), to_go.sum(it => it.charge.total())),
+    ]
   }
 }
 
@@ -175,8 +199,11 @@ fn is_weekday(day: Int) -> Bool {
 }
 
 fn read_parcel(section: ParcelSection) -> ReadParcel {
-  (name, some(date)) =
-    after(section.notes[0], "Ships from ").cut_text(" on ") else panic("it says when it ships")
+  is_shipped = section.notes[0].starts_with("Shipped")
+  (name, some(date)) = after(
+    section.notes[0],
+    if is_shipped { "Shipped from " } else { "Ships from " },
+  ).cut_text(" on ") else panic("it says when it ships")
   ships = read_day(date.strip_suffix(".") else date)
   expect read_day(after(section.charge.label, "Charged on ")) == ships
   items = section.items.map(entry => read_item(entry.label))
@@ -190,6 +217,7 @@ fn read_parcel(section: ParcelSection) -> ReadParcel {
     arrives: read_day(after(section.arrives, "Arrives ")),
     items,
     charge: read_charge(section.items + section.shares, section.charge),
+    is_shipped,
   }
 }
 

@@ -9,11 +9,19 @@ pub data Shipment {
 
   // For each product that the parcel has to wait for, the day on which its stock is due.
   stock_due: Map<Product, Int> = Map(),
+  is_shipped: Bool = false,
 }
+
+pub fn Shipment.day(self) -> Int { @parcel.departure.day }
 
 // The product whose stock comes last, if the parcel has to wait for any.
 pub fn Shipment.awaited(self) -> Product? {
+  if @is_shipped { return none }
   @stock_due.keys().max_by(product => @stock_due[product])
+}
+
+pub fn shipped_among(shipments: [Shipment]) -> List<Shipment> {
+  shipments.filter(shipment => shipment.is_shipped)
 }
 
 pub fn parcels_of(shipments: [Shipment]) -> List<Parcel> {

@@ -6,7 +6,7 @@ import ./days
 import ./parcel { Parcel, arrival_span }
 import ./plan { Plan }
 import ./quote { Quote, Shortage }
-import ./shipment { parcels_of }
+import ./shipment { Shipment, parcels_of }
 import ./stock { Stock }
 
 // "4 ×", or "4 of 6 ×" if the rest of the line is somewhere else.
@@ -26,6 +26,10 @@ pub fn reason(shortage: Shortage) -> Text {
 }
 
 pub fn parcel_count(count: Int) -> Text { count.with_noun("parcel", "parcels") }
+
+pub fn ships(shipment: Shipment) -> Str {
+  if shipment.is_shipped { "Shipped" } else { "Ships" }
+}
 
 pub fn item_count(count: Int) -> Text { count.with_noun("item", "items") }
 

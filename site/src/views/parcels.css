@@ -53,3 +53,6 @@ li small { margin-inline-end: 6px }
 .unavailable h3 { display: flex; gap: 8px; align-items: center; color: var(--destructive) }
 .unavailable ul { grid-template-columns: repeat(auto-fill, minmax(min(100%, 300px), 1fr)) }
 .remedies:empty { display: none }
+
+.mark { display: flex; gap: 8px; align-items: center; min-height: 44px; margin: 0; padding: 0 14px; border-top: 1px solid var(--border); font-size: .85rem }
+.mark.is-shipped { background: var(--success-soft); color: var(--success) }

@@ -4,6 +4,7 @@ import ../desk
 import ../rules/basket { SetMark }
 import ../rules/catalog { Product, dollars }
 import ../rules/days { month_and_day, short_date }
+import ../rules/moves { can_toggle }
 import ../rules/quote { Quote }
 import ../rules/shipment { Shipment }
 import ../rules/wording
@@ -37,17 +38,42 @@ view ParcelCard(quote: Quote, shipment: Shipment, number: Int) {
             <span class="item">
               "{wording.portion(quantity, quote.basket.ordered(product))} {product.label}"
             </span>
-            <StockNote due={shipment.stock_due.get(product)} order_day={order_day}/>
+            if not shipment.is_shipped {
+              <StockNote due={shipment.stock_due.get(product)} order_day={order_day}/>
+            }
             <SetBadge set={quote.basket.set_of(product)}/>
           </div>
         </li>
       }
     </ul>
     <footer>
-      <span><b class="ships">"Ships {short_date(from.day, order_day)}"</b>"Charged that day"</span>
+      <span>
+        <b class="ships">"{wording.ships(shipment)} {short_date(from.day, order_day)}"</b>
+        "Charged that day"
+      </span>
       <strong>{dollars(shipment.charge.total())}</strong>
     </footer>
+    if desk.is_locked or shipment.is_shipped { <Mark shipment={shipment} number={number}/> }
   </article>
+}
+
+view Mark(shipment: Shipment, number: Int) {
+  is_due = can_toggle(shipment, desk.today.day_number())
+
+  <label class="mark" class.is-shipped={shipment.is_shipped}>
+    <input
+      type="checkbox"
+      aria-label="Parcel {number} has shipped"
+      checked={shipment.is_shipped}
+      disabled={not desk.is_locked or not is_due}
+      on.change={desk.advance(:mark(number - 1, checked))}
+    />
+    if is_due {
+      "Has shipped"
+    } else {
+      "Can be marked from {month_and_day(shipment.day(), desk.order_day)}"
+    }
+  </label>
 }
 
 view StockNote(due: Int?, order_day: Int) {

@@ -36,6 +36,7 @@ pub view Sheet(letter: Letter) {
       <dl>
         for entry in letter.totals { <Figure entry={entry}/> }
         <Figure entry={letter.total} class="sum"/>
+        for entry in letter.balance { <Figure entry={entry} class="balance"/> }
       </dl>
     </section>
   </article>

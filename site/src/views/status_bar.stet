@@ -26,6 +26,7 @@ pub view StatusBar() {
 table tone(status: Status) -> Literal {
   :draft     => ""
   :confirmed => "primary"
+  :shipped   => "success"
 }
 
 pub view StatusBadge(status: Status) { <span class="badge {tone(status)}">{status.label}</span> }

@@ -22,9 +22,13 @@ pub view Timeline(quote: Quote, scale: Scale) {
 
 view Journey(shipment: Shipment, number: Int, scale: Scale) {
   from = shipment.parcel.departure
+  leaves = if shipment.is_shipped { "Left" } else { "Leaves" }
 
   <li data-warehouse={from.warehouse.name}>
-    <span class="who"><b>"Parcel {number}"</b> " {from.warehouse.label}"</span>
+    <span class="who">
+      <b>"Parcel {number}"</b> " {from.warehouse.label}"
+      if shipment.is_shipped { " " <span class="badge success">"Shipped"</span> }
+    </span>
     <div class="track">
       for day in scale.weekend_days() {
         <i class="weekend" style.left="{scale.start_of(day)}%" style.width="{scale.width(1)}%"></i>
@@ -42,7 +46,7 @@ view Journey(shipment: Shipment, number: Int, scale: Scale) {
       }
       <span
         class="bar moving"
-        data-tip="Leaves {from.warehouse.label} on {short_date(from.day, scale.first)}"
+        data-tip="{leaves} {from.warehouse.label} on {short_date(from.day, scale.first)}"
         style.left="{scale.middle_of(from.day)}%"
         style.width="{scale.width(from.arrives() - from.day)}%"
       >
