@@ -16,6 +16,8 @@ pub data Terms { discount: Discount, tax_rate: Percent, delivery_fee: Amount }
 
 pub data Charge { goods: Usd, discount: Usd, tax: Usd, delivery: Usd }
 
+pub const no_charge = Charge { goods: 0, discount: 0, tax: 0, delivery: 0 }
+
 pub fn Charge.total(self) -> Usd {
   claim result.units == cents_due(self)
 
@@ -40,11 +42,13 @@ pub data Bill { order: Charge, parcels: List<Charge> }
 // 100%, in a Rate's units.
 const whole_rate = 100_000
 
-pub fn bill_for(plan: Plan, terms: Terms) -> Bill {
+// `paid` is what the parcels that have already shipped were charged. It's no part of this bill.
+pub fn bill_for(plan: Plan, terms: Terms, paid: Charge = no_charge) -> Bill {
+  require is_sound(paid)
   claim result.parcels.size == plan.parcels.size
   claim adds_up(result)
-  claim result.order == order_charge(value_of_sent(plan), terms)
-  claim follows_terms(result.order, terms)
+  claim result.order == charge_left(value_of_sent(plan), paid, terms)
+  claim if paid == no_charge { follows_terms(result.order, terms) }
 
   claim every i, charge in result.parcels {
     charge.goods.units == cents_for(plan.parcels[i].contents) and is_fair(charge, result.order)
@@ -52,7 +56,7 @@ pub fn bill_for(plan: Plan, terms: Terms) -> Bill {
 
   proof values_add_up(plan.parcels)
   values = plan.parcels.map(parcel => value_of(parcel.contents).units)
-  share_out(order_charge(value_of_sent(plan), terms), values)
+  share_out(charge_left(value_of_sent(plan), paid, terms), values)
 }
 
 fn share_out(order: Charge, values: [Int]) -> Bill {
@@ -84,7 +88,7 @@ fn share_out(order: Charge, values: [Int]) -> Bill {
 }
 
 // A charge is never a refund, and nothing is charged where there are no goods.
-pub spec fn is_sound(charge: Charge) -> Bool {
+pub fn is_sound(charge: Charge) -> Bool {
   0 <= charge.discount <= charge.goods
     and charge.tax >= 0
     and charge.delivery >= 0
@@ -152,6 +156,74 @@ pub fn order_charge(goods: Usd, terms: Terms) -> Charge {
 
   delivery: Usd = if goods == 0 { 0 } else { terms.delivery_fee }
   Charge { goods, discount, tax: percent_of(goods - discount, terms.tax_rate), delivery }
+}
+
+// What's left to charge for the goods that are still to be sent.
+pub fn charge_left(goods: Usd, paid: Charge, terms: Terms) -> Charge {
+  require goods >= 0 and is_sound(paid)
+  claim result.goods == goods and is_sound(result)
+  claim if paid == no_charge { result == order_charge(goods, terms) }
+  claim if goods == 0 { result == no_charge } else { is_what_is_left(result, paid, terms) }
+
+  // Shipping some of an order first costs the customer nothing, unless those parcels took more of
+  // something than the whole order now does, or left more discount than there are goods for.
+  claim if goods > 0 and order_charge(paid.goods + goods, terms) returns whole {
+    if 0 <= whole.discount - paid.discount <= goods
+        and paid.tax <= whole.tax
+        and paid.delivery <= whole.delivery {
+      cents_due(paid) + cents_due(result) == cents_due(whole)
+    }
+  }
+
+  if goods == 0 { return no_charge }
+  whole = order_charge(paid.goods + goods, terms)
+  discount = min(max(whole.discount - paid.discount, 0), goods)
+  tax = percent_of(whole.goods - paid.discount - discount, terms.tax_rate)
+
+  Charge {
+    goods,
+    discount,
+    tax: max(tax - paid.tax, 0),
+    delivery: max(whole.delivery - paid.delivery, 0),
+  }
+}
+
+// Each part is the whole order's, less what has been paid, and is never below 0. The discount stops
+// at the unshipped goods, and the tax is on all the goods less the discount that's really given.
+pub spec fn is_what_is_left(left: Charge, paid: Charge, terms: Terms) -> Bool {
+  goods = paid.goods.units + left.goods.units
+  given = paid.discount.units + left.discount.units
+  is_discount_right = every due: Int {
+    is_due = match terms.discount {
+      :percent(percent) => is_rounded(due, goods, percent)
+      :amount(amount) => due == min(amount.units, goods)
+    }
+
+    if is_due {
+      left.discount.units == min(max(due - paid.discount.units, 0), left.goods.units)
+    }
+  }
+
+  is_tax_right = every due: Int {
+    if is_rounded(due, goods - given, terms.tax_rate) {
+      left.tax.units == max(due - paid.tax.units, 0)
+    }
+  }
+
+  is_discount_right
+    and is_tax_right
+    and left.delivery.units == max(terms.delivery_fee.units - paid.delivery.units, 0)
+}
+
+// How much more an order's parcels charge than a draft's would, for the same goods and terms.
+pub fn refund_due(order: Charge, terms: Terms) -> Usd {
+  require is_sound(order)
+  claim result.units == max(cents_due(order) - cents_due(order_charge(order.goods, terms)), 0)
+
+  // Nobody is refunded more than they're charged.
+  claim 0 <= result.units <= cents_due(order)
+
+  max(order.total() - order_charge(order.goods, terms).total(), 0)
 }
 
 fn percent_of(amount: Usd, percent: Percent) -> Usd {

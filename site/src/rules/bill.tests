@@ -50,3 +50,39 @@ test "there's no delivery fee if nothing is sent" {
   bill = bill_for(Plan(basket_of([(:lamp, 1, none)]), stock_of([]), monday), terms)
   expect bill.parcels.is_empty() and bill.order.total() == 0
 }
+
+// The opening example's first three parcels, which leave a lamp of $64.00 to send.
+const three_parcels = Charge { goods: 586.97, discount: 58.70, tax: 36.98, delivery: 11.68 }
+
+fn opening_terms(discount: Discount) -> Terms {
+  Terms { discount, tax_rate: 7, delivery_fee: 12.95 }
+}
+
+test "the last parcel takes what's left of the discount, as far as its goods go" {
+  for (percent, discount, tax) in [
+    (Percent(10), Usd(6.40), Usd(4.03)), (15, 38.95, 1.75), (25, 64, 0),
+  ] {
+    expect charge_left(64, three_parcels, opening_terms(:percent(percent)))
+      == Charge { goods: 64, discount, tax, delivery: 1.27 }
+  }
+}
+
+test "a discount, a tax or a fee that's lowered takes nothing back from a later parcel" {
+  none_at_all = Terms { discount: :percent(0), tax_rate: 0, delivery_fee: 0 }
+  expect charge_left(64, three_parcels, none_at_all) == Charge { ..no_charge, goods: 64 }
+}
+
+test "tax is on the goods less the discount that has really been given" {
+  // 7% of $650.97 less $58.70 is $41.46, of which $36.98 has been charged.
+  expect charge_left(64, three_parcels, opening_terms(:percent(0))).tax == 4.48
+}
+
+test "with nothing left to send, nothing more is charged" (any_terms: Terms) {
+  expect charge_left(0, three_parcels, any_terms) == no_charge
+}
+
+test "a refund is what the parcels charge beyond the terms, and is never owed by the customer" {
+  expect refund_due(three_parcels, opening_terms(:percent(10))) == 0
+  charged = Charge { goods: 586.97, discount: 45.08, tax: 37.93, delivery: 11.68 }
+  expect refund_due(charged, opening_terms(:amount(50))) == 3.99
+}

@@ -1,8 +1,8 @@
 // A plan with its prices. Every screen and both forms of the confirmation are drawn from one Quote.
 import ./basket { Basket, SetMark }
 import ./bill {
-  Bill, Charge, Terms, adds_up, bill_for, cents_due, cents_for, follows_terms, is_fair,
-  order_charge, value_of_sent,
+  Bill, Charge, Terms, adds_up, bill_for, cents_due, cents_for, follows_terms, is_fair, charge_left,
+  is_sound, no_charge, value_of_sent,
 }
 import ./catalog { Product, Warehouse }
 import ./choices { plans_for, withholds_nothing }
@@ -28,7 +28,9 @@ pub data Quote {
   order: Charge,
 }
 
-pub fn quote_for(plan: Plan, terms: Terms) -> Quote {
+// `paid` is what any parcels that shipped before this plan were charged.
+pub fn quote_for(plan: Plan, terms: Terms, paid: Charge = no_charge) -> Quote {
+  require is_sound(paid)
   claim identical(result.basket, plan.basket) and result.order_day == plan.order_day
   claim result.shipments.size == plan.parcels.size
   claim every i, shipment in result.shipments { identical(shipment.parcel, plan.parcels[i]) }
@@ -51,14 +53,14 @@ pub fn quote_for(plan: Plan, terms: Terms) -> Quote {
 
   // The total is for the units that are sent. Each parcel pays for its own, and a fair share of the
   // rest.
-  claim result.order == order_charge(value_of_sent(plan), terms)
-  claim follows_terms(result.order, terms)
+  claim result.order == charge_left(value_of_sent(plan), paid, terms)
+  claim if paid == no_charge { follows_terms(result.order, terms) }
   claim every shipment in result.shipments {
     shipment.charge.goods.units == cents_for(shipment.parcel.contents)
       and is_fair(shipment.charge, result.order)
   }
 
-  priced = bill_for(plan, terms)
+  priced = bill_for(plan, terms, paid: paid)
   var shipments = List<Shipment>()
   for i, parcel in plan.parcels {
     shipments.push(Shipment {
@@ -78,10 +80,18 @@ pub fn quote_for(plan: Plan, terms: Terms) -> Quote {
 }
 
 // Whichever plan is chosen, the customer pays the same.
-pub proof fn total_is_the_same(basket: Basket, stock: Stock, order_day: Int, terms: Terms) {
+pub proof fn total_is_the_same(
+  basket: Basket,
+  stock: Stock,
+  order_day: Int,
+  terms: Terms,
+  paid: Charge,
+) {
+  require is_sound(paid)
   claim if plans_for(basket, stock, order_day) returns plans {
     every plan in plans {
-      if quote_for(plan, terms) returns quote and quote_for(plans[0], terms) returns soonest {
+      if quote_for(plan, terms, paid: paid) returns quote
+          and quote_for(plans[0], terms, paid: paid) returns soonest {
         quote.order == soonest.order
       }
     }
