@@ -73,7 +73,8 @@ fn follow(departures: [Departure], basket: Basket, stock: Stock, order_day: Int)
 }
 
 // The position of the plan that suits a preference. If none has few enough parcels, it's the last.
-pub fn Preference.pick(self, plans: [Plan]) -> Int {
+// Parcels that have already shipped count toward a limit.
+pub fn Preference.pick(self, plans: [Plan], shipped_count: Int = 0) -> Int {
   require not plans.is_empty()
   claim 0 <= result < plans.size
 
@@ -81,22 +82,23 @@ pub fn Preference.pick(self, plans: [Plan]) -> Int {
   claim match self {
     :soonest => result == 0
     :fewest => result == plans.size - 1
-    :at_most(limit) => (every plan in plans[..result] { plan.parcels.size > limit })
-      and (plans[result].parcels.size <= limit or result == plans.size - 1)
+    :at_most(limit) => (every plan in plans[..result] { shipped_count + plan.parcels.size > limit })
+      and (shipped_count + plans[result].parcels.size <= limit or result == plans.size - 1)
   }
 
   match self {
     :soonest => 0
-    :at_most(limit) => plans.find_where(plan => plan.parcels.size <= limit) else (plans.size - 1)
+    :at_most(limit) =>
+      plans.find_where(plan => shipped_count + plan.parcels.size <= limit) else (plans.size - 1)
     :fewest => plans.size - 1
   }
 }
 
 // What it says about the customer that they chose the plan at this position.
-pub fn Preference.of(plans: [Plan], position: Int) -> Preference {
+pub fn Preference.of(plans: [Plan], position: Int, shipped_count: Int = 0) -> Preference {
   if position == 0 { return :soonest }
   if position == plans.size - 1 { return :fewest }
-  :at_most(plans[position].parcels.size)
+  :at_most(shipped_count + plans[position].parcels.size)
 }
 
 // The days from the order to the doorstep, added up over every unit that's sent.

@@ -6,6 +6,9 @@ import zone
 // A date that someone may enter. The limits turn down a year that's only half typed.
 pub type EnteredDate = time.Date where 2000 <= it.year <= 2099, "Enter a date from 2000 to 2099."
 
+// A day that an order can speak of. A parcel that leaves late in 2099 arrives in January 2100.
+pub type Day = Int where 10_957 <= it <= 47_512
+
 pub fn date_of(day: Int) -> time.Date { time.Date.from_day_number(time.DayNumber(day)) }
 
 pub fn nearest_date(day: Int) -> EnteredDate { EnteredDate(date_of(day.clamp(10_957, 47_481))) }

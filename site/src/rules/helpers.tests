@@ -5,11 +5,33 @@ import ./bill { Amount, Discount, Percent, Rate, Terms }
 import ./catalog { Product, Usd, Warehouse }
 import ./choices { Preference }
 import ./days { EnteredDate }
+import ./examples { example_order }
+import ./moves { Move, make_move }
 import ./order { Order, OrderNumber }
 import ./stock { Count, DeliverySize, Stock }
 
 // March 1, 2027, which is also the day that a test's clock starts on.
 pub const monday = 20_878
+
+// A day of January 2027.
+pub fn january(day: Int) -> Int { 20_818 + day }
+
+pub fn moved(take order: Order, moves: [Move], today: Int) -> Order {
+  for move in moves { make_move(edit order, move, today) }
+  order
+}
+
+pub fn changed(take order: Order, make_change: fn(edit Order)) -> Order {
+  make_change(edit order)
+  order
+}
+
+// The opening example, confirmed on January 8, and now being revised with those parcels marked.
+pub fn revised_on(today: Int, numbers: [Int]) -> Order {
+  draft = example_order(:listening, 10_482, days.nearest_date(january(8)))
+  marks = numbers.map(number => Move.mark(number - 1, true))
+  moved(draft, [Move.confirm] + marks + [Move.revise], today)
+}
 
 pub fn basket_of(lines: [(Product, Quantity, SetMark?)]) -> Basket {
   Basket { lines: Map.of(lines, ((product, quantity, set)) => (product, Line { quantity, set })) }

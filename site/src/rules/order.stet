@@ -3,9 +3,9 @@ import json { Json }
 import ./basket { Basket }
 import ./bill { Terms }
 import ./choices { Preference }
-import ./days { EnteredDate }
+import ./days { Day, EnteredDate }
 import ./quote { Quote, Shortage }
-import ./shipment { Shipment, charge_for }
+import ./shipment { Shipment, charge_for, shipped_among }
 import ./stock { Stock }
 
 pub type OrderNumber = Int where 1 <= it
@@ -25,25 +25,58 @@ pub data Order is Json {
 }
 
 // What the customer was last told. It's kept, and not worked out again, so it can't drift.
-pub data Confirmed { shipments: List<Shipment>, shortages: List<Shortage> }
+pub data Confirmed {
+  shipments: List<Shipment>,
+  shortages: List<Shortage>,
+
+  // It's there only while the order is being revised.
+  reopened: Reopened? = none,
+}
+
+// The date of the revision that's under way, and the entries that discarding it brings back.
+pub data Reopened {
+  day: Day,
+  customer: Text,
+  address: Text,
+  basket: Basket,
+  stock: Stock,
+  terms: Terms,
+  preference: Preference,
+}
 
 pub table Status | label: Str {
   draft          | "Draft"
   confirmed      | "Confirmed"
+  revising       | "Being revised"
   shipped        | "Shipped"
 }
 
 pub fn Order.status(self) -> Status {
   confirmed = @confirmed else return :draft
+  if confirmed.reopened is not none { return :revising }
   parcels = confirmed.shipments
   if not parcels.is_empty() and parcels.all(it => it.is_shipped) { :shipped } else { :confirmed }
 }
 
-pub fn Order.is_locked(self) -> Bool { @confirmed is not none }
+pub fn Order.is_locked(self) -> Bool {
+  @confirmed is some(confirmed) and confirmed.reopened is none
+}
+
+pub fn Order.reopened(self) -> read Reopened? { (try @confirmed).reopened }
+
+// The day from which the unshipped units are planned.
+pub fn Order.plan_day(self) -> Int {
+  if @reopened() is some(reopened) { reopened.day } else { @day() }
+}
+
+pub fn Order.shipped(self) -> List<Shipment> {
+  if @confirmed is some(confirmed) { shipped_among(confirmed.shipments) } else { [] }
+}
 
 // An order that isn't locked gets its quote from a plan.
 pub fn Order.locked_quote(self) -> Quote? {
   confirmed = try @confirmed
+  if not @is_locked() { return none }
 
   Quote {
     basket: @basket,

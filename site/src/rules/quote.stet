@@ -6,6 +6,7 @@ import ./bill {
 }
 import ./catalog { Product, Warehouse }
 import ./choices { plans_for, withholds_nothing }
+import ./days { Day }
 import ./parcel { Departure, Parcel, packed, shipped }
 import ./plan { Plan }
 import ./shipment { Shipment }
@@ -165,11 +166,11 @@ pub fn Quote.sets_to_split(self, stock: Stock) -> List<SetMark> {
   })
 }
 
-fn stock_due(plan: Plan, parcel: Parcel) -> Map<Product, Int> {
-  var due = Map<Product, Int>()
+fn stock_due(plan: Plan, parcel: Parcel) -> Map<Product, Day> {
+  var due = Map<Product, Day>()
   for product, _ in parcel.contents {
     day = stocked_on(plan, parcel.departure, product)
-    if day > plan.order_day { due[product] = day }
+    if day > plan.order_day { due[product] = Day(day) }
   }
 
   due

@@ -1,6 +1,7 @@
 // A parcel as the customer is told of it, with its charge.
-import ./bill { Charge, sum_of }
+import ./bill { Charge, is_sound, sum_of }
 import ./catalog { Product }
+import ./days { Day }
 import ./parcel { Parcel }
 
 pub data Shipment {
@@ -8,9 +9,9 @@ pub data Shipment {
   charge: Charge,
 
   // For each product that the parcel has to wait for, the day on which its stock is due.
-  stock_due: Map<Product, Int> = Map(),
+  stock_due: Map<Product, Day> = Map(),
   is_shipped: Bool = false,
-}
+} where is_sound(charge) and Day.of(parcel.departure.day) is not none
 
 pub fn Shipment.day(self) -> Int { @parcel.departure.day }
 

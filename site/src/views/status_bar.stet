@@ -26,6 +26,7 @@ pub view StatusBar() {
 table tone(status: Status) -> Literal {
   :draft     => ""
   :confirmed => "primary"
+  :revising  => "warning"
   :shipped   => "success"
 }
 
