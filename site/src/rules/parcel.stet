@@ -66,6 +66,16 @@ pub spec fn shipped(parcels: [Parcel], product: Product, warehouse: Warehouse, d
   })
 }
 
+// How many units have left a departure's warehouse by the end of its day.
+pub fn units_gone(parcels: [Parcel], product: Product, from: Departure) -> Int {
+  claim result == shipped(parcels, product, from.warehouse, from.day)
+
+  parcels.sum(parcel => {
+    has_left = parcel.departure.warehouse == from.warehouse and parcel.departure.day <= from.day
+    if has_left { parcel.units(product) } else { 0 }
+  })
+}
+
 // How many units leave a warehouse in all.
 pub spec fn taken(parcels: [Parcel], product: Product, warehouse: Warehouse) -> Int {
   parcels.sum(parcel => if parcel.departure.warehouse == warehouse {

@@ -7,7 +7,7 @@ import ./bill {
 import ./catalog { Product, Warehouse }
 import ./choices { plans_for, withholds_nothing }
 import ./days { Day }
-import ./parcel { Departure, Parcel, packed, shipped }
+import ./parcel { Departure, Parcel, packed, shipped, units_gone }
 import ./plan { Plan }
 import ./shipment { Shipment }
 import ./stock { Stock, arrived, ever_arrives }
@@ -184,11 +184,7 @@ fn stocked_on(plan: Plan, from: Departure, product: Product) -> Int {
   claim plan.order_day <= result and arrived(plan.stock, product, warehouse, result) >= sent
   claim result == plan.order_day or arrived(plan.stock, product, warehouse, result - 1) < sent
 
-  needed = plan.parcels.sum(parcel => {
-    has_left = parcel.departure.warehouse == from.warehouse and parcel.departure.day <= from.day
-    if has_left { parcel.units(product) } else { 0 }
-  })
-
+  needed = units_gone(plan.parcels, product, from)
   changes =
     [plan.order_day] + plan.stock.deliveries.map(delivery => max(delivery.day(), plan.order_day))
   first = changes
