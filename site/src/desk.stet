@@ -3,13 +3,13 @@ import locale
 import storage
 import extra/undo
 import ./rules/book { Book, Step, read_book }
-import ./rules/choices { plans_for }
 import ./rules/days { EnteredDate }
 import ./rules/examples { Example, example_order }
 import ./rules/letter { letter_for }
 import ./rules/moves { Move }
 import ./rules/order { Order, OrderNumber }
-import ./rules/quote { quote_for }
+import ./rules/revision { chosen_among, unshipped_part, whole_quote }
+import ./rules/shipment { parcels_of }
 import ./views/refusals
 
 pub var today = local_today()
@@ -49,16 +49,24 @@ pub live is_opening_example = @saved.found is none and @single.found is none
 pub live is_unreadable =
   @saved.is_unreadable or @saved.value.is_partial or (@is_opening_example and @single.is_unreadable)
 
-// These three are apart from the rest, so that typing a name doesn't start the search again.
 pub live basket = @order.basket
 pub live stock = @order.stock
 pub live order_day = @order.day()
+pub live shipped = parcels_of(@order.shipped())
 
-pub live stale_day: Int? = if not @is_locked and @order.date < @today { @order_day } else { none }
+// This is apart from the rest, so that typing a name doesn't start the search again.
+pub live unshipped = unshipped_part(@order)
 
-pub live plans = plans_for(@basket, @stock, @order_day)
-pub live chosen = @order.preference.pick(@plans)
-pub live quote = @order.locked_quote() else quote_for(@plans[@chosen], @order.terms)
+pub live stale_day: Int? = if not @is_locked and @unshipped.day < @today.day_number() {
+  @unshipped.day
+} else {
+  none
+}
+
+// A locked order has its parcels, so nothing reads these two for it.
+pub live plans = @unshipped.plans()
+pub live chosen = chosen_among(@order, @plans)
+pub live quote = @order.locked_quote() else whole_quote(@order, @plans[@chosen])
 pub live letter = letter_for(@order, @quote)
 
 pub live can_undo = @history.can_undo()
@@ -104,6 +112,10 @@ pub fn advance(move: Move) {
 pub fn end_typing() { @last_field = none }
 
 pub fn set_date(date: EnteredDate) { change(it => it.date = date) }
+
+pub fn plan_from_today() {
+  if @order.status() == :draft { set_date(@today) } else { advance(:plan_from_today) }
+}
 
 pub fn start_order(example: Example?) {
   @saved.read_again()

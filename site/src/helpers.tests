@@ -23,7 +23,7 @@ pub fn enter(tab: BrowserTab, field: Str, text: Str) {
 // All that the page is telling the agent, in toasts, in notices or beside a form's fields.
 pub fn messages(tab: BrowserTab) -> List<Text> {
   read_all(tab, ".toast, #notices, .field-error")
-    .map(text => text.replace(" ×", "").replace(" Dismiss", ""))
+    .map(text => (text.strip_suffix(" ×") else text).replace(" Dismiss", ""))
 }
 
 pub fn charges(tab: BrowserTab) -> List<Text> { read_all(tab, ".parcel footer strong") }
@@ -83,4 +83,12 @@ pub fn statuses(tab: BrowserTab) -> List<Text> {
 
 pub fn mark_shipped(tab: BrowserTab, numbers: [Int]) {
   for number in numbers { tab.click("Parcel {number} has shipped") }
+}
+
+// The opening example, being revised on that day of January with those parcels marked.
+pub fn open_revised(day: Int, shipped: [Int]) -> BrowserTab {
+  tab = come_back(open_confirmed(), days_later: day - 8)
+  mark_shipped(tab, shipped)
+  tab.click("Revise")
+  tab
 }

@@ -1,7 +1,7 @@
 // The plans that an agent chooses among.
 import ./basket { Basket }
 import ./catalog { Product, Warehouse }
-import ./parcel { Departure, arrival, is_timetable, packed, shipped, taken }
+import ./parcel { Departure, Parcel, arrival, is_timetable, packed, shipped, taken }
 import ./plan { Plan, none_sends_more }
 import ./search
 import ./stock { Stock }
@@ -102,8 +102,8 @@ pub fn Preference.of(plans: [Plan], position: Int, shipped_count: Int = 0) -> Pr
 }
 
 // The days from the order to the doorstep, added up over every unit that's sent.
-pub fn total_wait(plan: Plan) -> Int {
-  plan.parcels.sum(parcel => parcel.unit_count() * (parcel.departure.arrives() - plan.order_day))
+pub fn total_wait(parcels: [Parcel], order_day: Int) -> Int {
+  parcels.sum(parcel => parcel.unit_count() * (parcel.departure.arrives() - order_day))
 }
 
 // Some units of a product, which come this many days later than they could.

@@ -12,6 +12,8 @@ fn outline(plan: Plan) -> Text {
     .join(", ")
 }
 
+fn wait_of(plan: Plan) -> Int { total_wait(plan.parcels, plan.order_day) }
+
 fn three_waves() -> List<Plan> {
   basket = basket_of([(:mug, 4, none), (:lamp, 1, none), (:pot, 1, none)])
   stock = stock_of([(:mug, :columbus, 4, 0), (:lamp, :columbus, 1, 7), (:pot, :columbus, 1, 9)])
@@ -24,7 +26,7 @@ test "each plan with one parcel fewer holds back whatever costs the least waitin
     "4 columbus +0, 2 columbus +9",
     "6 columbus +9",
   ]
-  expect three_waves().map(total_wait) == [28, 30, 66]
+  expect three_waves().map(wait_of) == [28, 30, 66]
 }
 
 test "a plan's delays account for all of its extra waiting" (seed: u32) {
@@ -32,7 +34,7 @@ test "a plan's delays account for all of its extra waiting" (seed: u32) {
   plans = plans_for(basket, stock, order_day)
   for plan in plans {
     extra = delays(plan, plans[0]).sum(delay => delay.quantity * delay.days)
-    expect extra == total_wait(plan) - total_wait(plans[0])
+    expect extra == wait_of(plan) - wait_of(plans[0])
   }
 }
 
@@ -116,14 +118,14 @@ test "the plans on offer are exactly those that no other plan beats" (seed: u32)
   all = every_plan(basket, stock, order_day)
   most = all.map(units_sent).max() else 0
   scores =
-    all.filter(plan => units_sent(plan) == most).map(plan => (plan.parcels.size, total_wait(plan)))
+    all.filter(plan => units_sent(plan) == most).map(plan => (plan.parcels.size, wait_of(plan)))
   var unbeaten = List<(Int, Int)>()
   for score in scores.sorted() {
     if unbeaten.all(other => score.1 < other.1) { unbeaten.push(score) }
   }
 
   offered = plans_for(basket, stock, order_day)
-  expect offered.map(plan => (plan.parcels.size, total_wait(plan))) == unbeaten.reversed()
+  expect offered.map(plan => (plan.parcels.size, wait_of(plan))) == unbeaten.reversed()
   expect offered.all(plan => units_sent(plan) == most)
 }
 

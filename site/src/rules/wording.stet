@@ -4,7 +4,6 @@ import ./catalog { Product, Usd, dollars }
 import ./choices { Delay, total_wait }
 import ./days
 import ./parcel { Parcel, arrival_span }
-import ./plan { Plan }
 import ./quote { Quote, Shortage }
 import ./shipment { Shipment, parcels_of }
 import ./stock { Stock }
@@ -51,9 +50,9 @@ pub fn arrival_range(parcels: [Parcel], order_day: Int) -> Text {
 }
 
 // The mean time from the order to the doorstep, for a plan that has a parcel.
-pub fn average_wait(plan: Plan) -> Text {
-  units = plan.parcels.sum(parcel => parcel.unit_count())
-  "{(F64(total_wait(plan)) / F64(units)).to_fixed(1)} days"
+pub fn average_wait(parcels: [Parcel], order_day: Int) -> Text {
+  units = parcels.sum(parcel => parcel.unit_count())
+  "{(F64(total_wait(parcels, order_day)) / F64(units)).to_fixed(1)} days"
 }
 
 pub fn delay(held: Delay) -> Text {

@@ -8,7 +8,7 @@ li + li { border-top: 1px solid var(--border) }
 li .about { grid-area: 1 / 2 / 2 / -1 }
 .about b { font-weight: 600 }
 
-.short { grid-column: 2 / -1; font-size: .8rem; line-height: 1.3 }
+.short, .gone { grid-column: 2 / -1; font-size: .8rem; line-height: 1.3 }
 
 .controls { grid-column: 2 / -1; display: flex; gap: 8px; align-items: center }
 .controls :global(:is(button, input, select)) { min-height: 28px; height: 28px; padding-block: 0 }

@@ -57,12 +57,17 @@ view About(product: Product) {
   <span class="about">
     <b>{product.label}</b>
     <small class="muted">
-      "{dollars(product.price)} · {wording.availability(desk.stock, product, desk.order_day)}"
+      {dollars(product.price)}
+      if not desk.is_locked {
+        " · {wording.availability(desk.unshipped.stock, product, desk.unshipped.day)}"
+      }
     </small>
   </span>
 }
 
 view LineRow(product: Product, line: Line) {
+  shipped = desk.shipped.sum(parcel => parcel.units(product))
+
   <li class.in-set={line.set is not none}>
     <Picture product={product}/>
     <About product={product}/>
@@ -105,6 +110,7 @@ view LineRow(product: Product, line: Line) {
         <Icon name={icons.trash_2}/>
       </button>
     </div>
+    if shipped > 0 { <span class="gone success">"{shipped} shipped"</span> }
     if desk.quote.shortages.first_where(shortage => shortage.product == product) is some(shortage) {
       <span class="short danger">
         "{shortage.quantity} unavailable. {wording.reason(shortage)}"

@@ -92,10 +92,10 @@ var new_quantity: DeliverySize? = 10
 
 // A date that the order has overtaken would add stock that's there at once.
 task suggest_due_date {
-  restart on desk.order_day
+  restart on desk.unshipped.day
 
-  if @new_due is some(due) and due.day_number() > desk.order_day { return }
-  @new_due = days.nearest_date(desk.order_day + 7)
+  if @new_due is some(due) and due.day_number() > desk.unshipped.day { return }
+  @new_due = days.nearest_date(desk.unshipped.day + 7)
 }
 
 view NewDelivery() {

@@ -28,7 +28,13 @@ pub view Notices() {
 // An order keeps its date, so that its confirmation doesn't change overnight.
 view StaleDate(day: Int) {
   <div class="alert warning" role="status">
-    <span>"This order is dated {full_date(day)}, so its parcels are planned from then."</span>
-    <button class="small" on.click={desk.set_date(desk.today)}>"Plan from today"</button>
+    <span>
+      if desk.order.status() == :draft {
+        "This order is dated {full_date(day)}, so its parcels are planned from then."
+      } else {
+        "This revision is dated {full_date(day)}, so its unshipped parcels are planned from then."
+      }
+    </span>
+    <button class="small" on.click={desk.plan_from_today()}>"Plan from today"</button>
   </div>
 }

@@ -37,8 +37,12 @@ pub view DateField(date: EnteredDate, on.set: EnteredDate, ...input) {
   var draft = "{date}"
   var is_typing = false
 
+  // Counts the dates that have been handed on, since one may be turned down and leave `date` as it
+  // was.
+  var entries = 0
+
   task follow_date {
-    restart on date
+    restart on date, @entries
 
     @draft = "{date}"
   }
@@ -48,6 +52,7 @@ pub view DateField(date: EnteredDate, on.set: EnteredDate, ...input) {
     if @draft == "{date}" { return }
     if read_date(@draft) is some(entered) {
       on.set(entered)
+      @entries += 1
     } else {
       refusals.turn_down("Enter a real date from 2000 to 2099, with its year in full.")
       @draft = "{date}"

@@ -10,17 +10,30 @@ pub view StatusBar() {
     <p id="open-order"><b role="status">{desk.order.reference()}</b>" {desk.order.customer}"</p>
     <span id="order-status" role="status"><StatusBadge status={desk.order.status()}/></span>
     <div class="row moves">
-      if not desk.is_locked {
-        <button
-          class="small"
-          disabled={not can_confirm(desk.order, desk.quote)}
-          on.click={desk.advance(:confirm)}
-        >
-          <Icon name={icons.check}/>"Confirm the order"
+      match desk.order.status() {
+        :draft => <Confirm label="Confirm the order"/>
+        :confirmed | :shipped => <button class="small" on.click={desk.advance(:revise)}>
+          <Icon name={icons.pencil}/>"Revise"
         </button>
+        :revising => {
+          <Confirm label="Confirm the revision"/>
+          <button class="small" on.click={desk.advance(:discard)}>
+            <Icon name={icons.x}/>"Discard the revision"
+          </button>
+        }
       }
     </div>
   </div>
+}
+
+view Confirm(label: Str) {
+  <button
+    class="small"
+    disabled={not can_confirm(desk.order, desk.quote)}
+    on.click={desk.advance(:confirm)}
+  >
+    <Icon name={icons.check}/>{label}
+  </button>
 }
 
 table tone(status: Status) -> Literal {

@@ -44,6 +44,9 @@ view Shelves() {
     <hgroup>
       <h2>"On the shelves"</h2>
       <p>"Working days to the customer: {transit_times()}."</p>
+      if not desk.shipped.is_empty() {
+        <p>"The stock here still counts the units that have shipped."</p>
+      }
     </hgroup>
     <data_table.Table table={@table} label="Units on the shelves" cards={false}>
       view cell(row, field) {

@@ -1,0 +1,151 @@
+// Revising an order. Each test starts on January 8, by confirming the opening example.
+import test_tabs { BrowserTab, css, open_tab, role }
+import ./helpers {
+  charges, come_back, download, enter, january_8, mark_shipped, messages, open_confirmed,
+  open_revised, read_all, saved_order, statuses,
+}
+
+with test_tabs, Clock = january_8()
+
+fn cards(tab: BrowserTab) -> List<Text> { read_all(tab, ".parcel :is(h3, ul, footer)") }
+
+test "removing the unshipped lamp leaves the shipped parcels as they were" {
+  tab = come_back(open_confirmed(), days_later: 7)
+  mark_shipped(tab, [1, 2, 3])
+  before = cards(tab)
+  tab.click("Revise")
+  tab.click("Remove Desk lamp")
+  expect cards(tab) == before[..9].list() and charges(tab) == ["$131.68", "$24.58", "$420.67"]
+  expect read_all(tab, ".totals dd") == ["$586.97", "-$58.70", "$36.98", "$11.68", "$576.93"]
+  expect tab.is_checked("Parcel 3 has shipped") and tab.is_disabled("Parcel 3 has shipped")
+  tab.click("Confirm the revision")
+  expect statuses(tab) == ["Shipped"] and cards(tab) == before[..9].list()
+  tab.click("Undo")
+  expect statuses(tab) == ["Being revised"]
+  for _ in 0..2 { tab.click("Undo") }
+  expect statuses(tab) == ["Confirmed"] and cards(tab) == before
+}
+
+test "a delivery that slips is planned around, and the order can be revised again" {
+  var tab = open_revised(12, [1, 2])
+  tab.click(role(:tab, "Stock"))
+  enter(tab, "Due date of Speaker to Dallas", "2027-01-28")
+  expect read_all(tab, ".outcome p")
+    == ["With this stock: 4 parcels, arriving Jan 12 – Jan 29. 1 item unavailable."]
+  tab.click(role(:tab, "Order"))
+  expect read_all(tab, ".plan .range") == ["Jan 12 – Jan 29", "Jan 12 – Feb 2"]
+
+  // From January 8, seven units wait 4 days, two wait 7, the lamp 17 and the set of three 21.
+  expect read_all(tab, ".plan small")[0] == "Average wait 9.4 days"
+  tab.click("Fewest parcels: 3 parcels")
+  expect read_all(tab, ".parcel:last-child :is(.origin span, .ships, footer strong)")
+    == ["Parcel 3 of 3", "From Reno", "Ships Tue, Jan 26", "$483.57"]
+  tab.click("Soonest: 4 parcels")
+  expect charges(tab) == ["$131.68", "$24.58", "$62.90", "$420.67"]
+  expect read_all(tab, ".parcel:nth-child(3) .item") == ["1 × Desk lamp"]
+  expect read_all(tab, ".parcel:last-child :is(.origin span, .ships)")
+    == ["Parcel 4 of 4", "From Reno", "Ships Fri, Jan 22"]
+  tab.click("Confirm the revision")
+
+  tab = come_back(tab, days_later: 1)
+  tab.click("Revise")
+  tab.click("Remove Desk lamp")
+  expect read_all(tab, ".ledger td span")[16..18] == ["$9.78", "$421.94"]
+  expect read_all(tab, ".total dd") == ["$578.20"]
+}
+
+test "more mugs come from what the shipped parcels left" {
+  tab = open_revised(11, [1, 2])
+  expect read_all(tab, ".lines small")[3] == "$12.50 · 38 in stock, 72 on the way"
+  expect read_all(tab, ".gone") == ["3 shipped", "6 shipped"]
+  enter(tab, "Quantity of Coffee mug", "8")
+  expect read_all(tab, ".parcel:nth-child(3) :is(.origin span, h3, .item, .ships)") == [
+    "Parcel 3 of 5",
+    "From Reno",
+    "Arrives Mon, Jan 18",
+    "2 of 8 × Coffee mug",
+    "Ships Mon, Jan 11",
+  ]
+  expect charges(tab) == ["$131.68", "$24.58", "$24.55", "$420.26", "$62.84"]
+  expect read_all(tab, ".total dd") == ["$663.91"]
+}
+
+test "a plan in between is remembered by all of its parcels, shipped or not" {
+  tab = open_revised(8, [1])
+  expect read_all(tab, ".plan strong") == ["4 parcels", "3 parcels", "2 parcels"]
+  tab.click("In between: 3 parcels")
+  expect charges(tab).size == 3 and saved_order(tab)?.preference == some(:at_most(3))
+}
+
+test "a change that goes against what has shipped is turned down, saying why, and is put back" {
+  tab = open_revised(15, [1, 2, 3])
+  before = saved_order(tab)
+  set_a = "Set A has already shipped, so it can't be changed or added to."
+  speakers = "Dallas had shipped 2 × Speaker by Thu, Jan 14, 2027, so it needs that stock by then."
+  (screen, control, typed, reason) = each(
+    (
+      "Order",
+      "Quantity of Coffee mug",
+      "5",
+      "The order has to keep the 6 × Coffee mug that it has already shipped.",
+    ),
+    (
+      "Order",
+      "Remove Jazz record",
+      "",
+      "The order has to keep the 3 × Jazz record that it has already shipped.",
+    ),
+    ("Order", "Quantity of Speaker", "3", set_a),
+    ("Order", "Set for Desk lamp", "Set A", set_a),
+    (
+      "Order",
+      "Set for Coffee mug",
+      "Set B",
+      "Coffee mug can't go in a set, since that line has units that have already shipped.",
+    ),
+    (
+      "Stock",
+      "Coffee mug in Columbus",
+      "3",
+      "Columbus had shipped 4 × Coffee mug by Fri, Jan 8, 2027, so it needs that stock by then.",
+    ),
+    ("Stock", "Due date of Speaker to Dallas", "2027-01-15", speakers),
+    ("Stock", "Cancel Speaker to Dallas", "", speakers),
+  )
+  tab.click(role(:tab, screen))
+  if typed.is_empty() {
+    tab.click(control)
+  } else {
+    shown = tab.value(control)
+    tab.type(control, typed)
+    tab.focus("New order")
+    expect tab.value(control) == shown
+  }
+
+  expect messages(tab) == [reason] and saved_order(tab) == before
+  tab.click("Undo")
+  expect statuses(tab) == ["Confirmed"]
+}
+
+test "a revision keeps its date until it's planned from today, and can be discarded" {
+  var tab = come_back(open_confirmed(), days_later: 3)
+  mark_shipped(tab, [1])
+  text = download(tab)
+  tab.click("Revise")
+  expect tab.is_disabled("Order date") and not tab.is_visible("Plan from today")
+  tab = come_back(tab, days_later: 1)
+  expect read_all(tab, ".parcel:nth-child(2) :is(h3, .ships)")
+    == ["Arrives Mon, Jan 18", "Ships Mon, Jan 11"]
+  expect tab.is_visible(
+    "This revision is dated Mon, Jan 11, 2027, so its unshipped parcels are planned from then."
+  )
+  tab.click("Plan from today")
+  expect read_all(tab, ".ships")[..2] == ["Shipped Fri, Jan 8", "Ships Tue, Jan 12"]
+  expect download(tab).contains("placed Fri, Jan 8, 2027") and not tab.is_visible("Plan from today")
+  tab.click(role(:tab, "Order"))
+  tab.click("Remove Desk lamp")
+  tab.click("Discard the revision")
+  expect statuses(tab) == ["Confirmed"] and download(tab) == text
+  tab.click("Undo")
+  expect statuses(tab) == ["Being revised"] and charges(tab).size == 3
+}
