@@ -2,6 +2,7 @@
 import locale
 import storage
 import extra/undo
+import ./rules/bill { refund_due }
 import ./rules/book { Book, Step, read_book }
 import ./rules/days { EnteredDate }
 import ./rules/examples { Example, example_order }
@@ -67,6 +68,7 @@ pub live stale_day: Int? = if not @is_locked and @unshipped.day < @today.day_num
 pub live plans = @unshipped.plans()
 pub live chosen = chosen_among(@order, @plans)
 pub live quote = @order.locked_quote() else whole_quote(@order, @plans[@chosen])
+pub live refund = refund_due(@quote.order, @order.terms)
 pub live letter = letter_for(@order, @quote)
 
 pub live can_undo = @history.can_undo()

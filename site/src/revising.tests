@@ -149,3 +149,58 @@ test "a revision keeps its date until it's planned from today, and can be discar
   tab.click("Undo")
   expect statuses(tab) == ["Being revised"] and charges(tab).size == 3
 }
+
+fn refund(tab: BrowserTab) -> List<Text> { read_all(tab, ".refund b") }
+
+test "a larger discount goes to the last parcel, and what that can't take is refunded by hand" {
+  tab = open_revised(15, [1, 2, 3])
+  enter(tab, "Discount", "15")
+  expect read_all(tab, ".ledger td span")[18..24]
+    == ["Parcel 4", "$64.00", "-$38.95", "$1.75", "$1.27", "$28.07"]
+  expect read_all(tab, ".total dd") == ["$605.00"] and refund(tab).is_empty()
+  enter(tab, "Discount", "25")
+  expect read_all(tab, ".ledger td span")[18..24]
+    == ["Parcel 4", "$64.00", "-$64.00", "$0.00", "$1.27", "$1.27"]
+  expect read_all(tab, ".total dd") == ["$578.20"] and refund(tab) == ["Refund $42.84 by hand."]
+}
+
+test "a refund stays on the screen once it's confirmed, and is no part of the confirmation" {
+  var tab = open_tab("/")
+  tab.type("Taken as", "Dollars off")
+  enter(tab, "Discount", "50")
+  tab.click("Confirm the order")
+  expect charges(tab) == ["$135.01", "$25.19", "$431.30", "$64.49"]
+  tab = come_back(tab, days_later: 7)
+  mark_shipped(tab, [1, 2, 3])
+  tab.click("Revise")
+  expect refund(tab).is_empty()
+  tab.click("Remove Desk lamp")
+  expect read_all(tab, ".totals dd") == ["$586.97", "-$45.08", "$37.93", "$11.68", "$591.50"]
+  expect refund(tab) == ["Refund $3.99 by hand."]
+  tab.click("Confirm the revision")
+  tab.reload()
+  for told in [download(tab), read_all(tab, ".sheet").join("")] {
+    expect told.contains("$591.50")
+      and not told.contains("3.99")
+      and not told.lower_ascii().contains("refund")
+  }
+
+  expect refund(tab) == ["Refund $3.99 by hand."]
+}
+
+test "the page warns of each unmarked parcel that was to ship before the revision's date" {
+  var tab = open_revised(11, [1])
+  expect read_all(tab, ".replanned li") == [
+    "Parcel 2 isn't marked as shipped, so it's being planned again. It was to leave Reno on Fri, Jan 8, 2027, with 2 × Coffee mug.",
+  ]
+
+  // Parcel 3 was to ship on the 14th.
+  for (days_later, count) in [(3, 1), (1, 2)] {
+    tab = come_back(tab, days_later: days_later)
+    tab.click("Plan from today")
+    expect tab.count(css(".replanned li")) == count
+  }
+
+  tab.click("Confirm the revision")
+  expect tab.count(css(".replanned")) == 0
+}

@@ -6,7 +6,7 @@ import ./order { Order }
 import ./plan { Plan }
 import ./quote { Quote, quote_for }
 import ./remainder { basket_left, stock_left }
-import ./shipment { charge_for, parcels_of }
+import ./shipment { Shipment, charge_for, parcels_of }
 import ./stock { Stock }
 
 // All that the search for plans depends on.
@@ -50,4 +50,21 @@ pub fn current_quote(order: Order) -> Quote {
   if order.locked_quote() is some(locked) { return locked }
   plans = unshipped_part(order).plans()
   whole_quote(order, plans[chosen_among(order, plans)])
+}
+
+// A parcel of the last confirmation, with the number that it had there.
+pub data Overdue { key number: Int, shipment: Shipment }
+
+// The unmarked parcels that were to ship before the revision's date, and may really have gone.
+pub fn overdue(order: Order) -> List<Overdue> {
+  confirmed = order.confirmed else return []
+  reopened = confirmed.reopened else return []
+  var found = List<Overdue>()
+  for i, shipment in confirmed.shipments {
+    if not shipment.is_shipped and shipment.day() < reopened.day {
+      found.push(Overdue { number: i + 1, shipment })
+    }
+  }
+
+  found
 }

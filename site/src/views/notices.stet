@@ -1,6 +1,8 @@
 // What the agent should know about the open order, whichever screen is showing.
 import ../desk
+import ../rules/catalog { Usd, dollars }
 import ../rules/days { full_date }
+import ../rules/revision { Overdue, overdue }
 
 // Pressing a button ends an entry, which may bring a notice or take one away. That would move the
 // button before it's released, so the notices wait. A release isn't always heard, hence the limit.
@@ -14,15 +16,20 @@ pub fn let_go() { hold_still.stop() }
 
 pub view Notices() {
   var stale_day = desk.stale_day
+  var refund = desk.refund
+  live replanned = overdue(desk.order)
 
   task follow_order {
     run while not hold_still.running
-    restart on desk.stale_day
+    restart on desk.stale_day, desk.refund
 
     @stale_day = desk.stale_day
+    @refund = desk.refund
   }
 
   if @stale_day is some(day) { <StaleDate day={day}/> }
+  if not @replanned.is_empty() { <Replanned parcels={@replanned}/> }
+  if @refund > 0 { <Refund amount={@refund}/> }
 }
 
 // An order keeps its date, so that its confirmation doesn't change overnight.
@@ -36,5 +43,33 @@ view StaleDate(day: Int) {
       }
     </span>
     <button class="small" on.click={desk.plan_from_today()}>"Plan from today"</button>
+  </div>
+}
+
+view Replanned(parcels: [Overdue]) {
+  <div class="alert warning replanned" role="status">
+    <ul>
+      for parcel in parcels {
+        from = parcel.shipment.parcel.departure
+        items = parcel.shipment.parcel.contents.map((product, units) => "{units} × {product.label}")
+        <li>
+          <b>"Parcel {parcel.number} isn't marked as shipped, so it's being planned again."</b>
+          " It was to leave {from.warehouse.label} on {full_date(from.day)}, with {items.join(", ")}."
+        </li>
+      }
+    </ul>
+    <span>"If a parcel has really gone, discard the revision and mark it first."</span>
+  </div>
+}
+
+// The page isn't told when a refund is made, so a later revision's figure includes it.
+view Refund(amount: Usd) {
+  <div class="alert warning refund" role="status">
+    <span>
+      <b>"Refund {dollars(amount)} by hand."</b>
+      " The parcels charge that much more than these goods and terms call for."
+      " Take off anything that's already been refunded on this order."
+      " The confirmation doesn't mention it."
+    </span>
   </div>
 }

@@ -1,0 +1,2 @@
+.replanned ul { flex-basis: 100%; margin: 0; padding: 0; list-style: none }
+.replanned li { margin-block: 0 4px }
