@@ -1,6 +1,7 @@
 // The confirmation's words and figures. The printed sheet and the plain text both lay out one
 // Letter, so they can't tell the customer different things.
 import ./catalog { Product, dollars }
+import ./changes { Promise, Revision, changed_products, filled_lines, outline_of }
 import ./days { full_date }
 import ./order { Order }
 import ./quote { Quote }
@@ -18,9 +19,15 @@ pub data ParcelSection {
   charge: Entry,
 }
 
+pub data Change { key label: Text, details: List<Text> }
+
+// `summary` is there only if the list of changes is empty.
+pub data RevisionSection { title: Text, summary: Text?, changes: List<Change> }
+
 pub data Letter {
   reference: Text,
   date: Text,
+  revision: RevisionSection?,
   recipient: List<Text>,
   headline: Text,
   opening: Text,
@@ -35,13 +42,15 @@ pub data Letter {
 }
 
 pub fn letter_for(order: Order, quote: Quote) -> Letter {
-  lines = [order.customer] + order.address.lines().map(line => Text(line))
+  revision = order.revision()
+  is_revised = revision is not none
 
   Letter {
     reference: order.reference(),
     date: full_date(order.day()),
-    recipient: lines.map(line => Text(line.trim())).filter(line => not line.is_empty()),
-    headline: headline(quote),
+    revision: revision.map(it => revision_section(it, order, quote)),
+    recipient: filled_lines("{order.customer}\n{order.address}"),
+    headline: headline(quote, is_revised),
     opening: opening(quote),
     parcels: List.filled_by(quote.shipments.size, i => section(quote, quote.shipments[i], i + 1)),
     unavailable: quote.shortages.map(shortage => {
@@ -53,12 +62,58 @@ pub fn letter_for(order: Order, quote: Quote) -> Letter {
     totals: entries(wording.breakdown(quote.order)),
     total: Entry { label: "Order total", detail: dollars(quote.order.total()) },
     balance: balance(quote),
-    footnotes: footnotes(quote),
+    footnotes: footnotes(quote, is_revised),
   }
 }
 
-fn headline(quote: Quote) -> Text {
-  if quote.basket.lines.is_empty() { return "There's nothing in this order yet" }
+fn revision_section(revision: Revision, order: Order, quote: Quote) -> RevisionSection {
+  (before, now) = (revision.before, outline_of(quote.basket, quote.shipments, order.address))
+  var changes = changed_products(before, now).map(product => {
+    compared(product.label, promised(before.promise_of(product)), promised(now.promise_of(product)))
+  })
+
+  if before.total != now.total {
+    changes.push(compared("Order total", dollars(before.total), dollars(now.total)))
+  }
+
+  if before.address != now.address {
+    details: List<Text> = if now.address.is_empty() { ["None is given."] } else { now.address }
+    changes.push(Change { label: "New address", details })
+  }
+
+  RevisionSection {
+    title: "Revision {revision.number}, dated {full_date(revision.day)}",
+    summary: if changes.is_empty() {
+      "Nothing has changed in your items, their arrival dates, the total or the address."
+    } else {
+      none
+    },
+    changes,
+  }
+}
+
+fn compared(label: Str, before: Str, now: Str) -> Change {
+  Change { label, details: ["Before: {before}", "Now: {now}"] }
+}
+
+// As in "6 ordered; 4 arriving Tue, Jan 12, 2027; 2 unavailable".
+fn promised(promise: Promise) -> Text {
+  if promise.ordered == 0 { return "not in the order" }
+  var parts: List<Text> = ["{promise.ordered} ordered"]
+  for day, units in promise.arrivals { parts.push("{units} arriving {full_date(day)}") }
+  if promise.unavailable() > 0 { parts.push("{promise.unavailable()} unavailable") }
+  parts.join("; ")
+}
+
+fn headline(quote: Quote, is_revised: Bool) -> Text {
+  if quote.basket.lines.is_empty() {
+    return if is_revised {
+      "There's nothing left in this order"
+    } else {
+      "There's nothing in this order yet"
+    }
+  }
+
   if quote.shipments.is_empty() { return "We're sorry, we can't send this order" }
   "Your order is coming in {wording.parcel_count(quote.shipments.size)}"
 }
@@ -119,9 +174,11 @@ fn balance(quote: Quote) -> List<Entry> {
   ]
 }
 
-fn footnotes(quote: Quote) -> List<Text> {
+fn footnotes(quote: Quote, is_revised: Bool) -> List<Text> {
   var notes = List<Text>()
-  if quote.shipments.size > 1 {
+  if quote.shipments.size > 1 and is_revised {
+    notes.push(wording.revised_sharing)
+  } else if quote.shipments.size > 1 {
     notes.push(
       "Extra parcels cost you nothing. The order's discount, tax and delivery fee are shared among them by the value of their goods."
     )

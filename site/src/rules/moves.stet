@@ -25,7 +25,11 @@ pub fn can_confirm(order: Order, quote: Quote) -> Bool {
 fn confirm(edit order: Order) {
   quote = current_quote(order)
   if not can_confirm(order, quote) { return }
-  order.confirmed = Confirmed { shipments: quote.shipments, shortages: quote.shortages }
+  order.confirmed = Confirmed {
+    shipments: quote.shipments,
+    shortages: quote.shortages,
+    revision: order.revision(),
+  }
 }
 
 // A mark can always be taken off, even if the device's clock has gone back.

@@ -2,6 +2,7 @@
 import json { Json }
 import ./basket { Basket }
 import ./bill { Terms }
+import ./changes { Revision, outline_of }
 import ./choices { Preference }
 import ./days { Day, EnteredDate }
 import ./quote { Quote, Shortage }
@@ -28,6 +29,9 @@ pub data Order is Json {
 pub data Confirmed {
   shipments: List<Shipment>,
   shortages: List<Shortage>,
+
+  // The first confirmation has none.
+  revision: Revision? = none,
 
   // It's there only while the order is being revised.
   reopened: Reopened? = none,
@@ -67,6 +71,18 @@ pub fn Order.reopened(self) -> read Reopened? { (try @confirmed).reopened }
 // The day from which the unshipped units are planned.
 pub fn Order.plan_day(self) -> Int {
   if @reopened() is some(reopened) { reopened.day } else { @day() }
+}
+
+// The revision that's under way, or else the one that was last confirmed.
+pub fn Order.revision(self) -> Revision? {
+  confirmed = try @confirmed
+  reopened = confirmed.reopened else return confirmed.revision
+
+  Revision {
+    number: (confirmed.revision?.number else 0) + 1,
+    day: reopened.day,
+    before: outline_of(reopened.basket, confirmed.shipments, reopened.address),
+  }
 }
 
 pub fn Order.shipped(self) -> List<Shipment> {

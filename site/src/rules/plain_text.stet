@@ -1,11 +1,16 @@
 // The confirmation as text, to paste into an email or a chat.
 import ./catalog { shop_name }
-import ./letter { Entry, Letter }
+import ./letter { Entry, Letter, RevisionSection }
 
 const width = 52
 
 pub fn plain_text(letter: Letter) -> Text {
   var blocks: List<List<Text>> = [[shop_name, "Order {letter.reference}, placed {letter.date}"]]
+  if letter.revision is some(revision) {
+    blocks[0].push(revision.title)
+    blocks.push(heading("What has changed") + change_lines(revision))
+  }
+
   blocks.push(["{letter.headline}."] + wrapped(letter.opening))
   if not letter.recipient.is_empty() {
     blocks.push([Text("Deliver to:")] + letter.recipient.map(line => "  {line}"))
@@ -34,6 +39,13 @@ fn heading(title: Str) -> List<Text> { [title.upper_ascii(), "-".repeat(width)] 
 fn figure_line(entry: Entry) -> Text {
   label = "  {in_ascii(entry.label)} "
   label + entry.detail.pad_start(max(width - label.size, 0))
+}
+
+fn change_lines(revision: RevisionSection) -> List<Text> {
+  if revision.summary is some(summary) { return wrapped(summary) }
+  revision.changes.flat_map(change => {
+    ["  {change.label}"] + change.details.flat_map(detail => wrapped(detail, indent: "    "))
+  })
 }
 
 fn shortage_lines(entry: Entry) -> List<Text> {

@@ -152,6 +152,7 @@ fn read_text(text: Str) -> Letter {
   Letter {
     reference: reference.replace("Order ", ""),
     date,
+    revision: none,
     recipient: [],
     headline: blocks[1][0].replace(".", ""),
     opening: blocks[1][1..].join(" "),

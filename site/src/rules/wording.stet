@@ -8,6 +8,8 @@ import ./quote { Quote, Shortage }
 import ./shipment { Shipment, parcels_of }
 import ./stock { Stock }
 
+pub const revised_sharing = "Any parcel that had shipped before this revision keeps its charge. The others share what's left of the discount, tax and delivery fee, by the value of their goods."
+
 // "4 ×", or "4 of 6 ×" if the rest of the line is somewhere else.
 pub fn portion(quantity: Int, ordered: Int) -> Text {
   if quantity == ordered { "{quantity} ×" } else { "{quantity} of {ordered} ×" }

@@ -126,7 +126,11 @@ pub view Ledger(quote: Quote) {
     <hgroup>
       <h2>"How the charges add up"</h2>
       <p>
-        "Each parcel takes a share of the discount, tax and delivery fee, by the value of its goods."
+        if desk.order.revision() is none {
+          "Each parcel takes a share of the discount, tax and delivery fee, by the value of its goods."
+        } else {
+          {wording.revised_sharing}
+        }
       </p>
     </hgroup>
     <data_table.Table table={@table} label="Charges by parcel" class="in-pane">

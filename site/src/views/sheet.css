@@ -6,6 +6,11 @@ header { display: flex; gap: 16px; justify-content: space-between; align-items: 
 .shop { font: italic 700 24px/1.1 var(--font-heading); color: #17635c }
 .reference { display: grid; text-align: end }
 
+.changes { padding-block: 12px; border-bottom: 1px solid #d9d4ca }
+.changes ul { padding: 0; list-style: none }
+.sheet .changes li { display: grid; column-gap: 16px; grid-template-columns: 8em minmax(0, 1fr); margin-top: 4px; break-inside: avoid }
+.changes span { grid-column: -2; overflow-wrap: anywhere }
+
 .opening { display: flex; gap: 12px 32px; justify-content: space-between; padding-block: 14px }
 .opening > div { flex: 1 }
 .opening h2 { margin-bottom: 4px; font-size: 22px }
@@ -37,5 +42,5 @@ dl > .share { flex: none; color: var(--faint); font-size: 12px }
   .sheet { padding: 20px 16px }
   .opening { flex-direction: column }
   address { max-width: none }
-  section { grid-template-columns: 1fr }
+  section, .sheet .changes li { grid-template-columns: minmax(0, 1fr) }
 }

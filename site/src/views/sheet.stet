@@ -1,13 +1,17 @@
 // The confirmation as a sheet of paper.
 import ../rules/catalog { shop_name }
-import ../rules/letter { Entry, Letter, ParcelSection }
+import ../rules/letter { Entry, Letter, ParcelSection, RevisionSection }
 
 pub view Sheet(letter: Letter) {
   <article class="sheet light" aria-label="Printable confirmation">
     <header>
       <p class="shop">{shop_name}</p>
-      <p class="reference"><b>"Order {letter.reference}"</b> <span>"Placed {letter.date}"</span></p>
+      <p class="reference">
+        <b>"Order {letter.reference}"</b> <span>"Placed {letter.date}"</span>
+        if letter.revision is some(revision) { <strong class="revision">{revision.title}</strong> }
+      </p>
     </header>
+    if letter.revision is some(revision) { <Changes revision={revision}/> }
     <div class="opening">
       <div><h2>{letter.headline}</h2><p>{letter.opening}</p></div>
       if not letter.recipient.is_empty() {
@@ -40,6 +44,24 @@ pub view Sheet(letter: Letter) {
       </dl>
     </section>
   </article>
+}
+
+view Changes(revision: RevisionSection) {
+  <div class="changes">
+    <h3>"What has changed"</h3>
+    if revision.summary is some(summary) {
+      <p>{summary}</p>
+    } else {
+      <ul>
+        for change in revision.changes {
+          <li>
+            <b>{change.label}</b>
+            for i, detail in change.details key i { <span>{detail}</span> }
+          </li>
+        }
+      </ul>
+    }
+  </div>
 }
 
 view ParcelPart(parcel: ParcelSection) {
