@@ -89,7 +89,7 @@ test "a tab that missed a change doesn't confirm what its agent hasn't seen" {
 }
 
 fn can_be_marked(tab: BrowserTab) -> List<Int> {
-  [1, 2, 3, 4].filter(number => tab.is_enabled("Parcel {number} has shipped"))
+  [1, 2, 3, 4].filter(number => tab.is_enabled("Mark parcel {number} as shipped"))
 }
 
 test "a parcel can be marked from its shipping day on, and only once the order is confirmed" {

@@ -82,7 +82,7 @@ pub fn statuses(tab: BrowserTab) -> List<Text> {
 }
 
 pub fn mark_shipped(tab: BrowserTab, numbers: [Int]) {
-  for number in numbers { tab.click("Parcel {number} has shipped") }
+  for number in numbers { tab.click("Mark parcel {number} as shipped") }
 }
 
 // The opening example, being revised on that day of January with those parcels marked.

@@ -1,5 +1,5 @@
 // Revising an order. Each test starts on January 8, by confirming the opening example.
-import test_tabs { BrowserTab, css, open_tab, role }
+import test_tabs { BrowserTab, css, open_blank_tab, open_tab, role }
 import ./helpers {
   charges, come_back, download, enter, january_8, mark_shipped, messages, open_confirmed,
   open_revised, read_all, saved_order, statuses,
@@ -17,7 +17,7 @@ test "removing the unshipped lamp leaves the shipped parcels as they were" {
   tab.click("Remove Desk lamp")
   expect cards(tab) == before[..9].list() and charges(tab) == ["$131.68", "$24.58", "$420.67"]
   expect read_all(tab, ".totals dd") == ["$586.97", "-$58.70", "$36.98", "$11.68", "$576.93"]
-  expect tab.is_checked("Parcel 3 has shipped") and tab.is_disabled("Parcel 3 has shipped")
+  expect tab.is_checked("Mark parcel 3 as shipped") and tab.is_disabled("Mark parcel 3 as shipped")
   tab.click("Confirm the revision")
   expect statuses(tab) == ["Shipped"] and cards(tab) == before[..9].list()
   tab.click("Undo")
@@ -191,7 +191,7 @@ test "a refund stays on the screen once it's confirmed, and is no part of the co
 test "the page warns of each unmarked parcel that was to ship before the revision's date" {
   var tab = open_revised(11, [1])
   expect read_all(tab, ".replanned li") == [
-    "Parcel 2 isn't marked as shipped, so it's being planned again. It was to leave Reno on Fri, Jan 8, 2027, with 2 × Coffee mug.",
+    "Parcel 2 of the last confirmation isn't marked as shipped, so it's being planned again. It was to leave Reno on Fri, Jan 8, 2027, with 2 × Coffee mug.",
   ]
 
   // Parcel 3 was to ship on the 14th.
@@ -203,4 +203,38 @@ test "the page warns of each unmarked parcel that was to ship before the revisio
 
   tab.click("Confirm the revision")
   expect tab.count(css(".replanned")) == 0
+}
+
+test "an order is confirmed, marked and revised by touch on a phone, and every screen fits" {
+  set_time_limit(120s)
+  tab = open_blank_tab()
+  tab.add_touch_screen()
+  tab.resize(360, 740)
+  tab.visit("/")
+  tab.tap(role(:tab, "Confirmation"))
+  enter(tab, "Order date", "2027-01-07")
+  tab.tap(role(:tab, "Order"))
+  for target in ["Confirm the order", "Mark parcel 1 as shipped", "Revise"] { tab.tap(target) }
+  enter(tab, "Discount", "100")
+  tab.tap(role(:tab, "Confirmation"))
+  tab.type("Address", "W".repeat(80))
+  expect refund(tab).size == 1 and tab.count(css(".replanned li")) == 1
+  for button in ["Confirm the revision", "Revise"] {
+    for screen in ["Order", "Stock", "Confirmation", "All orders"] {
+      tab.tap(role(:tab, screen))
+      expect not tab.overflows_horizontally(css("html, :has(> table)"))
+    }
+
+    tab.tap(button)
+  }
+
+  tab.tap("Discard the revision")
+  expect statuses(tab) == ["Confirmed"]
+}
+
+test "random clicking and typing never breaks a revision" {
+  set_time_limit(120s)
+  tab = open_revised(15, [1, 3])
+  tab.click(role(:tab, each("Order", "Stock")))
+  tab.run_random_steps(30)
 }

@@ -53,7 +53,9 @@ view Replanned(parcels: [Overdue]) {
         from = parcel.shipment.parcel.departure
         items = parcel.shipment.parcel.contents.map((product, units) => "{units} × {product.label}")
         <li>
-          <b>"Parcel {parcel.number} isn't marked as shipped, so it's being planned again."</b>
+          <b>
+            "Parcel {parcel.number} of the last confirmation isn't marked as shipped, so it's being planned again."
+          </b>
           " It was to leave {from.warehouse.label} on {full_date(from.day)}, with {items.join(", ")}."
         </li>
       }

@@ -63,15 +63,17 @@ view Mark(shipment: Shipment, number: Int) {
   <label class="mark" class.is-shipped={shipment.is_shipped}>
     <input
       type="checkbox"
-      aria-label="Parcel {number} has shipped"
+      aria-label="Mark parcel {number} as shipped"
       checked={shipment.is_shipped}
       disabled={not desk.is_locked or not is_due}
       on.change={desk.advance(:mark(number - 1, checked))}
     />
-    if is_due {
-      "Has shipped"
+    if shipment.is_shipped {
+      "Shipped"
+    } else if is_due {
+      "Mark as shipped"
     } else {
-      "Can be marked from {month_and_day(shipment.day(), desk.order_day)}"
+      "Mark from {month_and_day(shipment.day(), desk.order_day)}"
     }
   </label>
 }

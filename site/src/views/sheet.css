@@ -40,6 +40,8 @@ dl > .share { flex: none; color: var(--faint); font-size: 12px }
 
 @media screen and (max-width: 620px) {
   .sheet { padding: 20px 16px }
+  header { flex-wrap: wrap; gap: 4px 16px }
+  .sheet .reference { margin-inline-start: auto }
   .opening { flex-direction: column }
   address { max-width: none }
   section, .sheet .changes li { grid-template-columns: minmax(0, 1fr) }

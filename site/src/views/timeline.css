@@ -32,7 +32,7 @@ li:last-child .track { border-bottom: 1px solid var(--border) }
 
 /* On a phone, each parcel's words go above its track. */
 @media (max-width: 620px) {
-  .timeline { grid-template-columns: 1fr 1fr; padding-inline: 6px }
+  .timeline { grid-template-columns: minmax(0, 1fr) auto; padding-inline: 6px }
   .axis, .track { grid-column: 1 / -1 }
   .track { grid-row: 2; border-bottom: 1px solid var(--border) }
   li { margin-top: 6px }
