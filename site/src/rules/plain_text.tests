@@ -3,9 +3,9 @@ import ./bill { Terms }
 import ./days
 import ./examples { example_order }
 import ./helpers { basket_of, monday, random_order, stock_of }
-import ./letter { ParcelSection, letter_for }
+import ./letter { letter_for }
 import ./order { Order }
-import ./reader { chosen_quote, expect_true_to }
+import ./reader { chosen_quote, expect_true_to, read_text }
 
 fn text_for(order: Order) -> Text { plain_text(letter_for(order, chosen_quote(order))) }
 
@@ -108,63 +108,6 @@ test "the charges that are printed add up to the total that's printed" (
   text = text_for(Order { ..example, basket, terms, preference: :at_most(limit) })
   expect cents_after(text, "Charged on") == cents_after(text, "Order total")
   expect text.lines().all(line => line.char_count() <= width)
-}
-
-// A line such as "  4 of 5 x Coffee mug     $50.00".
-fn read_figure(line: Str) -> Entry {
-  (label, some(detail)) = line.cut_last(' ') else panic("it ends with an amount")
-  Entry { label: label.trim().replace(" x ", " × "), detail }
-}
-
-fn read_section(lines: [Str]) -> ParcelSection {
-  figures = lines.filter(line => line.starts_with(" ")).map(read_figure)
-
-  ParcelSection {
-    title: lines[0],
-    arrives: lines[2].replace(".", ""),
-    notes: lines[3..lines.size - figures.size].map(line => Text(line)),
-    items: figures[..figures.size - 4].list(),
-    shares: figures[figures.size - 4..figures.size - 1].list(),
-    charge: figures[figures.size - 1],
-  }
-}
-
-fn read_shortages(lines: [Str]) -> List<Entry> {
-  var entries = List<Entry>()
-  for line in lines {
-    if line.starts_with("    ") and edit entries.last() is some(entry) {
-      entry.detail = "{entry.detail} {line.trim()}".trim()
-    } else {
-      entries.push(Entry { label: line.trim().replace(" x ", " × "), detail: "" })
-    }
-  }
-
-  entries
-}
-
-// Takes the text apart again, but for the address and the footnotes.
-fn read_text(text: Str) -> Letter {
-  blocks = text.split_text("\n\n").map(block => block.lines())
-  (reference, some(date)) = blocks[0][1].cut_text(", placed ") else panic("it has a date")
-  missing = blocks.filter(lines => lines[0] == "UNAVAILABLE, AND NOT CHARGED")
-  whole = blocks.first_where(lines => lines[0] == "WHOLE ORDER") else panic("it has a total")
-
-  Letter {
-    reference: reference.replace("Order ", ""),
-    date,
-    revision: none,
-    recipient: [],
-    headline: blocks[1][0].replace(".", ""),
-    opening: blocks[1][1..].join(" "),
-    parcels: blocks
-      .filter(lines => lines[0].starts_with("PARCEL "))
-      .map(lines => read_section(lines)),
-    unavailable: missing.flat_map(lines => read_shortages(lines[2..])),
-    totals: whole[2..6].map(read_figure),
-    total: read_figure(whole[6]),
-    balance: whole[7..].map(read_figure),
-    footnotes: [],
-  }
 }
 
 test "the text of any order has the right units, sets, dates, charges and unavailable lines" (

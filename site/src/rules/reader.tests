@@ -29,6 +29,10 @@ pub fn chosen_quote(order: Order) -> Quote {
 }
 
 pub fn expect_true_to(order: Order, letter: Letter) {
+  expect_to_tell(order, chosen_quote(order), letter)
+}
+
+pub fn expect_to_tell(order: Order, quote: Quote, letter: Letter) {
   expect number_in(after(letter.reference, "AF-")) == order.number
   expect read_day(letter.date) == order.day()
   parcels = letter.parcels.map(read_parcel)
@@ -40,14 +44,18 @@ pub fn expect_true_to(order: Order, letter: Letter) {
   expect_balance(letter, parcels)
 
   // It's the plan that was chosen, and not just any that keeps the rules.
-  quote = chosen_quote(order)
   expect whole == quote.order and parcels.size == quote.shipments.size
   for i, shipment in quote.shipments {
     (parcel, from) = (parcels[i], shipment.parcel.departure)
     expect (parcel.from, parcel.ships, parcel.charge) == (from.warehouse, from.day, shipment.charge)
     expect parcel.is_shipped == shipment.is_shipped
     expect parcel.items.all(item => item.units == shipment.parcel.units(item.product))
-    expect_wait_explained(order, parcels[..i + 1], letter.parcels[i].notes[1..])
+    notes = letter.parcels[i].notes[1..]
+    if parcel.is_shipped {
+      expect notes.is_empty()
+    } else if not order.is_locked() {
+      expect_wait_explained(order, parcels[..i + 1], notes)
+    }
   }
 
   for i, item in missing { expect_reason(order, item, letter.unavailable[i].detail) }
@@ -91,6 +99,7 @@ fn expect_summary(letter: Letter, parcels: [ReadParcel], missing: [Item], whole:
   }
 
   expect letter.headline == match parcels.size {
+    0 if missing.is_empty() => "There's nothing left in this order"
     0 => "We're sorry, we can't send this order"
     1 => "Your order is coming in 1 parcel"
     else => "Your order is coming in {parcels.size} parcels"
@@ -130,7 +139,7 @@ fn expect_balance(letter: Letter, parcels: [ReadParcel]) {
 // The last of these parcels names a product only if it has to wait for one, and none comes later.
 fn expect_wait_explained(order: Order, parcels: [ReadParcel], notes: [Text]) {
   parcel = parcels[parcels.size - 1]
-  var day = order.day(), awaited = List<Text>()
+  var day = order.plan_day(), awaited = List<Text>()
   loop {
     lacking = parcel.items.filter(item => {
       received(order, item.product, parcel.from, day) < gone(parcels, parcel, item.product)
@@ -181,7 +190,7 @@ fn gone(parcels: [ReadParcel], parcel: ReadParcel, product: Product) -> Int {
     .sum(other => units_of(other.items, product))
 }
 
-fn received(order: Order, product: Product, warehouse: Warehouse, day: Int) -> Int {
+pub fn received(order: Order, product: Product, warehouse: Warehouse, day: Int) -> Int {
   (order.stock.shelves.get((product, warehouse)) else 0)
     + order.stock.deliveries
       .filter(
@@ -250,7 +259,7 @@ fn read_item(label: Str) -> Item {
 }
 
 // As in "Mon, Mar 1, 2027", whose weekday has to be right.
-fn read_day(text: Str) -> Int {
+pub fn read_day(text: Str) -> Int {
   plain = text.replace(",", "")
   [weekday, name, day, year] = plain.words().list() else panic("it's a whole date")
   month = 1 + (months.find(name) else panic("no such month"))
@@ -272,4 +281,63 @@ fn number_in(text: Str) -> Int { text.replace(",", "").to_int() else panic("it's
 
 fn after(text: Str, start: Str) -> Str {
   text.strip_prefix(start) else panic("it begins otherwise")
+}
+
+// A line such as "  4 of 5 x Coffee mug     $50.00".
+fn read_figure(line: Str) -> Entry {
+  (label, some(detail)) = line.cut_last(' ') else panic("it ends with an amount")
+  Entry { label: label.trim().replace(" x ", " × "), detail }
+}
+
+fn read_section(lines: [Str]) -> ParcelSection {
+  figures = lines.filter(line => line.starts_with(" ")).map(read_figure)
+
+  ParcelSection {
+    title: lines[0],
+    arrives: lines[2].replace(".", ""),
+    notes: lines[3..lines.size - figures.size].map(line => Text(line)),
+    items: figures[..figures.size - 4].list(),
+    shares: figures[figures.size - 4..figures.size - 1].list(),
+    charge: figures[figures.size - 1],
+  }
+}
+
+fn read_shortages(lines: [Str]) -> List<Entry> {
+  var entries = List<Entry>()
+  for line in lines {
+    if line.starts_with("    ") and edit entries.last() is some(entry) {
+      entry.detail = "{entry.detail} {line.trim()}".trim()
+    } else {
+      entries.push(Entry { label: line.trim().replace(" x ", " × "), detail: "" })
+    }
+  }
+
+  entries
+}
+
+// Takes the text apart again, but for what has changed, the address and the footnotes.
+pub fn read_text(text: Str) -> Letter {
+  blocks = text.split_text("\n\n")
+    .map(block => block.lines())
+    .filter(lines => lines[0] != "WHAT HAS CHANGED")
+  (reference, some(date)) = blocks[0][1].cut_text(", placed ") else panic("it has a date")
+  missing = blocks.filter(lines => lines[0] == "UNAVAILABLE, AND NOT CHARGED")
+  whole = blocks.first_where(lines => lines[0] == "WHOLE ORDER") else panic("it has a total")
+
+  Letter {
+    reference: reference.replace("Order ", ""),
+    date,
+    revision: none,
+    recipient: [],
+    headline: blocks[1][0].replace(".", ""),
+    opening: blocks[1][1..].join(" "),
+    parcels: blocks
+      .filter(lines => lines[0].starts_with("PARCEL "))
+      .map(lines => read_section(lines)),
+    unavailable: missing.flat_map(lines => read_shortages(lines[2..])),
+    totals: whole[2..6].map(read_figure),
+    total: read_figure(whole[6]),
+    balance: whole[7..].map(read_figure),
+    footnotes: [],
+  }
 }
