@@ -1,5 +1,6 @@
 // Every order that the agent has, and which of them is open.
 import json { Json }
+import ./coherence { is_coherent }
 import ./days { EnteredDate }
 import ./examples { Example, example_order }
 import ./moves { Move, make_move }
@@ -91,11 +92,23 @@ pub fn Book.start(edit self, example: Example?, given: OrderNumber, today: Enter
 // if the change is turned down.
 pub fn Book.change(edit self, number: OrderNumber, make_change: pure fn(edit Order)) -> Step? {
   claim agree_but_for(self, old self, number) and @orders.has(number) == old @orders.has(number)
+  claim if fails { identical(self, old self) }
+
+  // A confirmed order is locked, and a revision keeps its date placed and all that has shipped.
+  claim if (old @orders).get(number) is some(was) and @orders.get(number) is some(now) {
+    identical(now.confirmed, was.confirmed)
+      and (not was.is_locked() or identical(now, was))
+      and (was.confirmed is none or now.date == was.date)
+      and (not is_coherent(was) or is_coherent(now))
+  }
 
   before = copy try @orders.get(number)
   var after = copy before
   make_change(edit after)
   if after.number != number { panic("an order keeps its number") }
+
+  // Only a move changes what has been confirmed.
+  after.confirmed = copy before.confirmed
   if after == before { return none }
   if objection(before, after) is some(refusal) { fail refusal }
   @put(after)
@@ -106,6 +119,9 @@ pub fn Book.change(edit self, number: OrderNumber, make_change: pure fn(edit Ord
 pub fn Book.advance(edit self, shown: Order, move: Move, today: EnteredDate) -> Step? {
   claim agree_but_for(self, old self, shown.number)
   claim @orders.has(shown.number) == old @orders.has(shown.number)
+  claim if (old @orders).get(shown.number) is some(was) and @orders.get(shown.number) is some(now) {
+    not is_coherent(was) or is_coherent(now)
+  }
 
   before = copy try @orders.get(shown.number)
   if before != shown { fail Refusal.changed_elsewhere }

@@ -23,3 +23,12 @@ test "changing nothing, or an order that has gone, isn't a step" {
   expect book.change(8, order => order.customer = "Ada") is none
   expect book == before
 }
+
+test "no change unlocks a confirmed order" {
+  draft = example_order(:listening, 7, today)
+  var book = Book(draft)
+  expect book.advance(draft, :confirm, today) is not none
+  expect book.change(7, order => order.confirmed = none) is none
+  expect book.change(7, order => order.customer = "Ada") fails Refusal.locked
+  expect book.open_order().is_locked()
+}

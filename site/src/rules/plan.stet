@@ -260,7 +260,7 @@ proof fn earlier_parcels_have_left(parcels: [Parcel], next: Departure) {
 }
 
 // Once any unit of a set is packed, all of it is.
-proof fn sets_go_at_once(parcels: [Parcel], basket: Basket) {
+pub proof fn sets_go_at_once(parcels: [Parcel], basket: Basket) {
   require every parcel in parcels { keeps_sets_whole(parcel.contents, basket) }
   claim every product, line in basket.lines {
     every other, other_line in basket.lines {

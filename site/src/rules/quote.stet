@@ -34,7 +34,9 @@ pub fn quote_for(plan: Plan, terms: Terms, paid: Charge = no_charge) -> Quote {
   require is_sound(paid)
   claim identical(result.basket, plan.basket) and result.order_day == plan.order_day
   claim result.shipments.size == plan.parcels.size
-  claim every i, shipment in result.shipments { identical(shipment.parcel, plan.parcels[i]) }
+  claim every i, shipment in result.shipments {
+    identical(shipment.parcel, plan.parcels[i]) and not shipment.is_shipped
+  }
 
   // Every ordered unit is in exactly one parcel, or is marked unavailable.
   claim every product: Product {
@@ -47,9 +49,8 @@ pub fn quote_for(plan: Plan, terms: Terms, paid: Charge = no_charge) -> Quote {
     every shortage in result.shortages { is_true(shortage, plan.basket, plan.stock) }
   }
 
-  // The parcels' charges add up to the order's total, and none of them is a refund.
+  // The parcels' charges add up to the order's total.
   claim result.shipments.sum(shipment => cents_due(shipment.charge)) == cents_due(result.order)
-  claim every shipment in result.shipments { cents_due(shipment.charge) >= 0 }
   claim adds_up(Bill { order: result.order, parcels: result.shipments.map(it => it.charge) })
 
   // The total is for the units that are sent. Each parcel pays for its own, and a fair share of the

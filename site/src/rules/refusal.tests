@@ -47,7 +47,6 @@ test "two shipped parcels from one warehouse can't count on the same units" {
     == Refusal.stock_was_needed(:mug, :reno, january(11), 4)
 }
 
-test "a change can't move the date placed, or touch what was confirmed" {
+test "a change can't move the date placed" {
   expect said(it => it.date = days.nearest_date(january(15))) == Refusal.date_placed
-  expect said(it => it.confirmed = none) == Refusal.locked
 }

@@ -1,5 +1,5 @@
 // A parcel as the customer is told of it, with its charge.
-import ./bill { Charge, is_sound, sum_of }
+import ./bill { Bill, Charge, adds_up, is_sound, sum_of }
 import ./catalog { Product }
 import ./days { Day }
 import ./parcel { Parcel }
@@ -30,5 +30,8 @@ pub fn parcels_of(shipments: [Shipment]) -> List<Parcel> {
 }
 
 pub fn charge_for(shipments: [Shipment]) -> Charge {
+  claim adds_up(Bill { order: result, parcels: shipments.map(shipment => shipment.charge) })
+  claim is_sound(result)
+
   sum_of(shipments.map(shipment => shipment.charge))
 }
