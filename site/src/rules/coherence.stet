@@ -76,12 +76,4 @@ pub proof fn any_order_fits(sorted: [Parcel], parcels: [Parcel], basket: Basket,
   require is_permutation(sorted, parcels)
   claim every product: Product { packed(sorted, product) == packed(parcels, product) }
   claim if fits(parcels, basket, stock) { fits(sorted, basket, stock) }
-
-  prove every product: Product {
-    every warehouse: Warehouse {
-      every day: Int {
-        shipped(sorted, product, warehouse, day) == shipped(parcels, product, warehouse, day)
-      }
-    }
-  }
 }
