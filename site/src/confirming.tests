@@ -146,3 +146,26 @@ test "an order is shipped once every parcel is marked, and a mark can be undone 
   mark_shipped(tab, [1, 2, 4])
   expect saved_order(tab) == unmarked
 }
+
+test "two tabs mark the same order, and one that's revising it loses no mark" {
+  first = open_confirmed()
+  second = open_tab("/")
+  mark_shipped(first, [1])
+  mark_shipped(second, [2])
+  first.click("Revise")
+  second.click("Remove Desk lamp")
+  second.click("Confirm the revision")
+  for tab in [first, second] {
+    expect read_all(tab, ".ships")
+      == ["Shipped Fri, Jan 8", "Shipped Fri, Jan 8", "Ships Thu, Jan 14"]
+    expect statuses(tab) == ["Confirmed"]
+  }
+
+  expect first.is_disabled("Undo")
+}
+
+test "a double click on Revise doesn't also press the button that takes its place" {
+  tab = open_confirmed()
+  tab.double_click("Revise")
+  expect statuses(tab) == ["Being revised"]
+}

@@ -1,7 +1,7 @@
 // What the page makes of whatever it finds saved, by an earlier page or by another tab.
 import json
 import test_tabs { BrowserTab, css, open_blank_tab, open_tab, role }
-import ./helpers { read_all, reference, saved_order, start_order }
+import ./helpers { read_all, reference, saved_order, start_order, statuses }
 import ./rules/book { Book }
 
 with test_tabs
@@ -104,4 +104,29 @@ test "a long list comes in pages, and the search looks through them all" {
   expect read_all(tab, ".open-order").last() == "AF-10483" and tab.is_visible("1–100 of 101")
   tab.type("Find a reference or a name", "okaf")
   expect read_all(tab, ".open-order") == ["AF-10482"]
+}
+
+test "an order that was saved before orders could be confirmed is a draft, and can be" {
+  tab = open_tab("/")
+  tab.store(
+    :unsent,
+    "orders",
+    `{"orders":[[10490,` + single_order + `]],"open_number":10490,"revision":3}`,
+  )
+  tab.reload()
+  expect statuses(tab) == ["Draft"]
+  tab.click("Confirm the order")
+  tab.reload()
+  expect statuses(tab) == ["Confirmed"] and read_all(tab, ".total dd") == ["$39.70"]
+}
+
+test "an order whose saved parcels make no sense is left out, and the rest are kept" {
+  tab = open_tab("/")
+  tab.click("Confirm the order")
+  start_order(tab)
+  (sound, damaged) = each((`"tax":8.44`, `"tax":-8.44`), (`"day":20878`, `"day":-9999999`))
+  tab.store(:unsent, "orders", json.encode(saved_book(tab)).replace(sound, damaged))
+  tab.reload()
+  expect tab.is_visible("Some saved orders couldn't be read, and are missing from the list.")
+  expect statuses(tab) == ["Draft"]
 }
