@@ -150,6 +150,17 @@ test "a revision keeps its date until it's planned from today, and can be discar
   expect statuses(tab) == ["Being revised"] and charges(tab).size == 3
 }
 
+test "discarding brings back the order of the lines, even if that's all that differs" {
+  tab = open_confirmed()
+  (lines, before) = (read_all(tab, ".lines b"), cards(tab))
+  tab.click("Revise")
+  tab.click("Remove Jazz record")
+  for _ in 0..3 { enter(tab, "Add a product", "record") }
+  expect read_all(tab, ".lines b").last() == "Jazz record" and cards(tab) != before
+  tab.click("Discard the revision")
+  expect read_all(tab, ".lines b") == lines and cards(tab) == before
+}
+
 fn refund(tab: BrowserTab) -> List<Text> { read_all(tab, ".refund b") }
 
 test "a larger discount goes to the last parcel, and what that can't take is refunded by hand" {

@@ -3,13 +3,13 @@
 import ./basket { Basket }
 import ./bill { Bill, adds_up, cents_due }
 import ./catalog { Product, Warehouse }
-import ./choices { is_for, plans_for }
+import ./choices { plans_for }
 import ./coherence {
   accounts_for, any_order_fits, fits, is_coherent, marked, parcels_gone, parcels_in,
 }
 import ./order { Order }
 import ./parcel { Contents, Parcel, arrival, packed, shipped, taken, units_in }
-import ./plan { Plan, is_within_stock, keeps_sets_whole, sets_go_at_once }
+import ./plan { Plan, keeps_sets_whole, sets_go_at_once }
 import ./quote { Quote, quote_for }
 import ./remainder { basket_left, is_less_by, stock_left }
 import ./shipment { Shipment, charge_for, parcels_of }
