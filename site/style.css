@@ -72,7 +72,7 @@ fieldset.column { min-width: 0; margin: 0; padding: 0; border: 0 }
 .product-option { padding-block: 3px }
 
 /* A confirmed order's entries are locked, but they still have to be read. */
-main :is(input:not([type=checkbox]), select, textarea):disabled { opacity: .8 }
+main :is(input:not([type=checkbox]), select, textarea):disabled { opacity: .8; border-color: var(--border); background-color: var(--secondary) }
 
 /* A refusal's button would only do what its × does. See views/refusals.stet. */
 .toast[data-kind=error] :is(button:not(:last-child), kbd) { display: none }
