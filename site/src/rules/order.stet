@@ -70,6 +70,9 @@ pub fn Order.reopened(self) -> read Reopened? { (try @confirmed).reopened }
 
 // The day from which the unshipped units are planned.
 pub fn Order.plan_day(self) -> Int {
+  claim if @confirmed is none { result == @date.day_number() }
+  claim if @confirmed is some(confirmed) and confirmed.reopened is some(it) { result == it.day }
+
   if @reopened() is some(reopened) { reopened.day } else { @day() }
 }
 
