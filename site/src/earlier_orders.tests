@@ -1,0 +1,239 @@
+// The opening example, as the page saved and worded it before an order had its own travel times.
+import test_tabs { BrowserTab, open_tab }
+import ./helpers { download, january_8, statuses }
+
+with test_tabs, Clock = january_8()
+
+const start = `{"number":10482,"date":"2027-01-08",`
+
+const entries: Text =
+  `"customer":"Maya Okafor","address":"418 Juniper Street\nPittsburgh, PA 15222",`
+    + `"basket":{"lines":[["turntable",{"quantity":1,"set":"a"}],["speaker",{"quantity":2,`
+    + `"set":"a"}],["record",{"quantity":3}],["mug",{"quantity":6}],["lamp",{"quantity":1}],`
+    + `["clock",{"quantity":1}]]},"stock":{"shelves":[[["turntable","columbus"],0],[["turntable",`
+    + `"dallas"],3],[["turntable","reno"],2],[["speaker","columbus"],0],[["speaker","dallas"],1],`
+    + `[["speaker","reno"],0],[["record","columbus"],14],[["record","dallas"],0],[["record",`
+    + `"reno"],20],[["armchair","columbus"],1],[["armchair","dallas"],0],[["armchair","reno"],1],`
+    + `[["lamp","columbus"],0],[["lamp","dallas"],0],[["lamp","reno"],0],[["bulb","columbus"],60],`
+    + `[["bulb","dallas"],25],[["bulb","reno"],48],[["pot","columbus"],0],[["pot","dallas"],7],`
+    + `[["pot","reno"],3],[["bowl","columbus"],18],[["bowl","dallas"],4],[["bowl","reno"],0],`
+    + `[["mug","columbus"],4],[["mug","dallas"],0],[["mug","reno"],40],[["glass","columbus"],2],`
+    + `[["glass","dallas"],36],[["glass","reno"],12],[["clock","columbus"],0],[["clock","dallas"],`
+    + `0],[["clock","reno"],0],[["planter","columbus"],9],[["planter","dallas"],5],[["planter",`
+    + `"reno"],0]],"deliveries":[{"id":1,"product":"speaker","warehouse":"dallas",`
+    + `"due":"2027-01-14","quantity":12},{"id":2,"product":"armchair","warehouse":"columbus",`
+    + `"due":"2027-01-18","quantity":4},{"id":3,"product":"lamp","warehouse":"columbus",`
+    + `"due":"2027-01-21","quantity":6},{"id":4,"product":"mug","warehouse":"columbus",`
+    + `"due":"2027-01-21","quantity":24},{"id":5,"product":"speaker","warehouse":"reno",`
+    + `"due":"2027-01-22","quantity":8},{"id":6,"product":"lamp","warehouse":"reno",`
+    + `"due":"2027-01-26","quantity":10},{"id":7,"product":"bowl","warehouse":"columbus",`
+    + `"due":"2027-01-27","quantity":30},{"id":8,"product":"mug","warehouse":"dallas",`
+    + `"due":"2027-01-29","quantity":48}]},"terms":{"discount":{"percent":10.000},"tax_rate":7.000,`
+    + `"delivery_fee":12.95},"preference":"soonest"`
+
+const confirmed: Text =
+  `,"confirmed":{"shipments":[{"parcel":{"departure":{"warehouse":"columbus","day":20826},`
+    + `"contents":[["record",3],["mug",4]]},"charge":{"goods":133.97,"discount":13.40,"tax":8.44,`
+    + `"delivery":2.67},"stock_due":[],"is_shipped":false},`
+    + `{"parcel":{"departure":{"warehouse":"reno","day":20826},"contents":[["mug",2]]},`
+    + `"charge":{"goods":25.00,"discount":2.50,"tax":1.58,"delivery":0.50},"stock_due":[],`
+    + `"is_shipped":false},{"parcel":{"departure":{"warehouse":"dallas","day":20832},`
+    + `"contents":[["turntable",1],["speaker",2]]},"charge":{"goods":428.00,"discount":42.80,`
+    + `"tax":26.96,"delivery":8.51},"stock_due":[["speaker",20832]],"is_shipped":false},`
+    + `{"parcel":{"departure":{"warehouse":"columbus","day":20839},"contents":[["lamp",1]]},`
+    + `"charge":{"goods":64.00,"discount":6.40,"tax":4.03,"delivery":1.27},"stock_due":[["lamp",`
+    + `20839]],"is_shipped":false}],"shortages":[{"product":"clock","quantity":1,`
+    + `"cause":"out_of_stock"}]`
+
+const draft_order: Text = start + entries + `}`
+const confirmed_order: Text = start + entries + confirmed + `}}`
+
+// Reno's parcel has shipped, and the lamp has been removed.
+fn revised_order() -> Text {
+  until_mark = `"delivery":0.50},"stock_due":[],"is_shipped":`
+  start
+    + entries.replace(`["lamp",{"quantity":1}],`, "")
+    + confirmed.replace("{until_mark}false", "{until_mark}true")
+    + `,"reopened":{"day":20826,`
+    + entries
+    + `}}}`
+}
+
+const first_text = """
+  Alder & Finch
+  Order AF-10482, placed Fri, Jan 8, 2027
+
+  Your order is coming in 4 parcels.
+  We charge for each parcel when it ships, so you'll
+  see 4 charges on your card. Together they come to
+  $639.83. We're sorry that we can't send 1 item,
+  listed below.
+
+  Deliver to:
+    Maya Okafor
+    418 Juniper Street
+    Pittsburgh, PA 15222
+
+  PARCEL 1 OF 4
+  ----------------------------------------------------
+  Arrives Tue, Jan 12, 2027.
+  Ships from Columbus on Fri, Jan 8, 2027.
+    3 x Jazz record                             $83.97
+    4 of 6 x Coffee mug                         $50.00
+    Discount                                   -$13.40
+    Tax                                          $8.44
+    Delivery                                     $2.67
+    Charged on Fri, Jan 8, 2027                $131.68
+
+  PARCEL 2 OF 4
+  ----------------------------------------------------
+  Arrives Fri, Jan 15, 2027.
+  Ships from Reno on Fri, Jan 8, 2027.
+    2 of 6 x Coffee mug                         $25.00
+    Discount                                    -$2.50
+    Tax                                          $1.58
+    Delivery                                     $0.50
+    Charged on Fri, Jan 8, 2027                 $24.58
+
+  PARCEL 3 OF 4
+  ----------------------------------------------------
+  Arrives Tue, Jan 19, 2027.
+  Ships from Dallas on Thu, Jan 14, 2027.
+  Waiting for stock: Speaker.
+    1 x Turntable (Set A)                      $249.00
+    2 x Speaker (Set A)                        $179.00
+    Discount                                   -$42.80
+    Tax                                         $26.96
+    Delivery                                     $8.51
+    Charged on Thu, Jan 14, 2027               $420.67
+
+  PARCEL 4 OF 4
+  ----------------------------------------------------
+  Arrives Mon, Jan 25, 2027.
+  Ships from Columbus on Thu, Jan 21, 2027.
+  Waiting for stock: Desk lamp.
+    1 x Desk lamp                               $64.00
+    Discount                                    -$6.40
+    Tax                                          $4.03
+    Delivery                                     $1.27
+    Charged on Thu, Jan 21, 2027                $62.90
+
+  UNAVAILABLE, AND NOT CHARGED
+  ----------------------------------------------------
+    1 x Wall clock
+      Out of stock, with no more on the way.
+
+  WHOLE ORDER
+  ----------------------------------------------------
+    Goods                                      $650.97
+    Discount                                   -$65.10
+    Tax                                         $41.01
+    Delivery                                    $12.95
+    Order total                                $639.83
+
+  Extra parcels cost you nothing. The order's
+  discount, tax and delivery fee are shared among them
+  by the value of their goods.
+
+  Items in the same set travel together.
+
+  """
+
+const revised_text = """
+  Alder & Finch
+  Order AF-10482, placed Fri, Jan 8, 2027
+  Revision 1, dated Fri, Jan 8, 2027
+
+  WHAT HAS CHANGED
+  ----------------------------------------------------
+    Desk lamp
+      Before: 1 ordered; 1 arriving Mon, Jan 25, 2027
+      Now: not in the order
+    Order total
+      Before: $639.83
+      Now: $578.20
+
+  Your order is coming in 3 parcels.
+  We charge for each parcel when it ships, so you'll
+  see 3 charges on your card. Together they come to
+  $578.20. We're sorry that we can't send 1 item,
+  listed below.
+
+  Deliver to:
+    Maya Okafor
+    418 Juniper Street
+    Pittsburgh, PA 15222
+
+  PARCEL 1 OF 3
+  ----------------------------------------------------
+  Arrives Tue, Jan 12, 2027.
+  Ships from Columbus on Fri, Jan 8, 2027.
+    3 x Jazz record                             $83.97
+    4 of 6 x Coffee mug                         $50.00
+    Discount                                   -$13.40
+    Tax                                          $8.44
+    Delivery                                     $2.97
+    Charged on Fri, Jan 8, 2027                $131.98
+
+  PARCEL 2 OF 3 (SHIPPED)
+  ----------------------------------------------------
+  Arrives Fri, Jan 15, 2027.
+  Shipped from Reno on Fri, Jan 8, 2027.
+    2 of 6 x Coffee mug                         $25.00
+    Discount                                    -$2.50
+    Tax                                          $1.58
+    Delivery                                     $0.50
+    Charged on Fri, Jan 8, 2027                 $24.58
+
+  PARCEL 3 OF 3
+  ----------------------------------------------------
+  Arrives Tue, Jan 19, 2027.
+  Ships from Dallas on Thu, Jan 14, 2027.
+  Waiting for stock: Speaker.
+    1 x Turntable (Set A)                      $249.00
+    2 x Speaker (Set A)                        $179.00
+    Discount                                   -$42.80
+    Tax                                         $26.96
+    Delivery                                     $9.48
+    Charged on Thu, Jan 14, 2027               $421.64
+
+  UNAVAILABLE, AND NOT CHARGED
+  ----------------------------------------------------
+    1 x Wall clock
+      Out of stock, with no more on the way.
+
+  WHOLE ORDER
+  ----------------------------------------------------
+    Goods                                      $586.97
+    Discount                                   -$58.70
+    Tax                                         $36.98
+    Delivery                                    $12.95
+    Order total                                $578.20
+    Charged so far                              $24.58
+    Still to be charged                        $553.62
+
+  Any parcel that had shipped before this revision
+  keeps its charge. The others share what's left of
+  the discount, tax and delivery fee, by the value of
+  their goods.
+
+  Items in the same set travel together.
+
+  """
+
+fn open_saved(order: Str) -> BrowserTab {
+  tab = open_tab("/")
+  tab.store(:unsent, "orders", `{"orders":[[10482,` + order + `]],"open_number":10482}`)
+  tab.reload()
+  tab
+}
+
+test "a draft, a confirmed order and a revision that were saved earlier have the same text" {
+  (order, status, text) = each(
+    (draft_order, "Draft", first_text),
+    (confirmed_order, "Confirmed", first_text),
+    (revised_order(), "Being revised", revised_text),
+  )
+  tab = open_saved(order)
+  expect statuses(tab) == [status] and download(tab) == text
+}
