@@ -1,12 +1,13 @@
 import ./choices { plans_for }
 import ./helpers { basket_of, monday, stock_of }
+import ./travel { usual_times }
 
 const terms = Terms { discount: :percent(10), tax_rate: 8.25, delivery_fee: 10 }
 
 // Three mugs at $12.50, which come one at a time, and a lamp that never does.
 fn three_mugs() -> List<Plan> {
   stock = stock_of([(:mug, :reno, 1, 0), (:mug, :reno, 1, 1), (:mug, :reno, 1, 2)])
-  plans_for(basket_of([(:mug, 3, none), (:lamp, 1, none)]), stock, monday)
+  plans_for(basket_of([(:mug, 3, none), (:lamp, 1, none)]), stock, usual_times, monday)
 }
 
 test "the odd cents go to the first of equal parcels, and what's unavailable isn't charged" {
@@ -47,7 +48,7 @@ test "a discount stops at the price of the goods" {
 }
 
 test "there's no delivery fee if nothing is sent" {
-  bill = bill_for(Plan(basket_of([(:lamp, 1, none)]), stock_of([]), monday), terms)
+  bill = bill_for(Plan(basket_of([(:lamp, 1, none)]), stock_of([]), usual_times, monday), terms)
   expect bill.parcels.is_empty() and bill.order.total() == 0
 }
 

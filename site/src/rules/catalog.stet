@@ -20,11 +20,10 @@ pub table Product | label: Str     | price: Price {
   planter         | "Clay planter" | 23.40
 }
 
-// `transit_days` is how many working days a parcel takes to reach the customer.
-pub table Warehouse | label: Str | transit_days: u8 {
-  columbus          | "Columbus" | 2
-  dallas            | "Dallas"   | 3
-  reno              | "Reno"     | 5
+pub table Warehouse | label: Str {
+  columbus          | "Columbus"
+  dallas            | "Dallas"
+  reno              | "Reno"
 }
 
 // Writes an amount that isn't negative, as in "$1,204.50".

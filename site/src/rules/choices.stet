@@ -6,27 +6,37 @@ import ./plan { Plan, none_sends_more }
 import ./search
 import ./stock { Stock }
 import ./supply { are_enough, sendable, within_reach }
+import ./travel { TravelTimes }
 
 // What the customer asked for. It outlasts a change to the basket, which changes the plans.
 pub type Preference = soonest | at_most(parcels: Int) | fewest
 
 // The plans worth offering, from the soonest to the one with the fewest parcels.
-pub fn plans_for(basket: Basket, stock: Stock, order_day: Int) -> List<Plan> {
+pub fn plans_for(basket: Basket, stock: Stock, travel: TravelTimes, order_day: Int) -> List<Plan> {
   claim not result.is_empty()
   claim every plan in result {
-    is_for(plan, basket, stock, order_day) and withholds_nothing(plan)
+    is_for(plan, basket, stock, travel, order_day) and withholds_nothing(plan)
   }
 
   var plans = List<Plan>()
-  for departures in search.best_departures(basket, stock, order_day) {
-    plans.push(follow(departures, basket, stock, order_day))
+  for departures in search.best_departures(basket, stock, travel, order_day) {
+    plans.push(follow(departures, basket, stock, travel, order_day))
   }
 
   plans
 }
 
-pub spec fn is_for(plan: Plan, basket: Basket, stock: Stock, order_day: Int) -> Bool {
-  identical(plan.basket, basket) and identical(plan.stock, stock) and plan.order_day == order_day
+pub spec fn is_for(
+  plan: Plan,
+  basket: Basket,
+  stock: Stock,
+  travel: TravelTimes,
+  order_day: Int,
+) -> Bool {
+  identical(plan.basket, basket)
+    and identical(plan.stock, stock)
+    and plan.travel == travel
+    and plan.order_day == order_day
 }
 
 // A unit is only unavailable if there'll never be the stock to send it.
@@ -36,11 +46,17 @@ pub spec fn withholds_nothing(plan: Plan) -> Bool {
   }
 }
 
-fn follow(departures: [Departure], basket: Basket, stock: Stock, order_day: Int) -> Plan {
+fn follow(
+  departures: [Departure],
+  basket: Basket,
+  stock: Stock,
+  travel: TravelTimes,
+  order_day: Int,
+) -> Plan {
   proved require is_timetable(departures, order_day) and are_enough(departures, basket, stock)
-  claim is_for(result, basket, stock, order_day) and withholds_nothing(result)
+  claim is_for(result, basket, stock, travel, order_day) and withholds_nothing(result)
 
-  var plan = Plan(basket, stock, order_day)
+  var plan = Plan(basket, stock, travel, order_day)
   for at, departure in departures {
     invariant every parcel in plan.parcels {
       at > 0 and arrival(parcel.departure) <= arrival(departures[at - 1])

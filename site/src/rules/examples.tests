@@ -5,7 +5,7 @@ import ./plan { Plan }
 
 fn plans_on(example: Example, day: Int) -> List<Plan> {
   order = example_order(example, 1, EnteredDate(days.date_of(day)))
-  plans_for(order.basket, order.stock, order.day())
+  plans_for(order.basket, order.stock, order.travel, order.day())
 }
 
 test "each example shows what its title says, on any day of the week" {

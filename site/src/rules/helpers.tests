@@ -9,6 +9,7 @@ import ./examples { example_order }
 import ./moves { Move, make_move }
 import ./order { Order, OrderNumber }
 import ./stock { Count, DeliverySize, Stock }
+import ./travel { TravelDays, TravelTimes, usual_times }
 
 // March 1, 2027, which is also the day that a test's clock starts on.
 pub const monday = 20_878
@@ -50,6 +51,18 @@ pub fn stock_of(lots: [(Product, Warehouse, Int, Int)]) -> Stock {
   }
 
   stock
+}
+
+// The usual times, or ones that are short and often tie, or any at all.
+pub fn random_times(edit rng: random.Rng) -> TravelTimes {
+  if rng.below(3) == 0 { return usual_times }
+  longest = [3, 15][rng.below(2)]
+
+  TravelTimes {
+    columbus: TravelDays(1 + rng.below(longest)),
+    dallas: TravelDays(1 + rng.below(longest)),
+    reno: TravelDays(1 + rng.below(longest)),
+  }
 }
 
 // An order of any products, in ones or in hundreds, whose stock is about enough. It's placed on any
@@ -94,5 +107,6 @@ pub fn random_order(seed: u32, max_deliveries: Int = 16) -> Order {
       delivery_fee: Amount(Usd.units([0, 2, rng.below(3_000)][rng.below(3)])),
     },
     preference: preferences[rng.below(3)],
+    travel: random_times(edit rng),
   }
 }

@@ -97,6 +97,7 @@ fn revise(edit order: Order, today: Int) {
     address: order.address,
     basket: order.basket,
     stock: order.stock,
+    travel: order.travel,
     terms: order.terms,
     preference: order.preference,
   }
@@ -120,6 +121,7 @@ fn discard(edit order: Order) {
     address: was.address,
     basket: was.basket,
     stock: was.stock,
+    travel: was.travel,
     terms: was.terms,
     preference: was.preference,
     confirmed: Confirmed { ..confirmed, reopened: none },

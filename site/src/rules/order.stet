@@ -8,6 +8,7 @@ import ./days { Day, EnteredDate }
 import ./quote { Quote, Shortage }
 import ./shipment { Shipment, charge_for, shipped_among }
 import ./stock { Stock }
+import ./travel { TravelTimes, usual_times }
 
 pub type OrderNumber = Int where 1 <= it
 
@@ -18,6 +19,7 @@ pub data Order is Json {
   address: Text = "",
   basket: Basket = Basket {},
   stock: Stock,
+  travel: TravelTimes = usual_times,
   terms: Terms,
   preference: Preference = :soonest,
 
@@ -44,6 +46,7 @@ pub data Reopened {
   address: Text,
   basket: Basket,
   stock: Stock,
+  travel: TravelTimes = usual_times,
   terms: Terms,
   preference: Preference,
 }
@@ -110,8 +113,9 @@ pub fn Order.day(self) -> Int { @date.day_number() }
 
 pub fn Order.reference(self) -> Text { "AF-{@number.zero_pad(5)}" }
 
-// An empty draft for the next customer, with the same stock, tax rate and delivery fee.
+// An empty draft for the next customer, with the same stock, tax rate and delivery fee. They live
+// somewhere else, so the travel times start afresh.
 pub fn Order.next(take self, number: OrderNumber, today: EnteredDate) -> Order {
   terms = Terms { ..@terms, discount: :percent(0) }
-  Order { number, date: today, stock: @stock, terms, confirmed: none }
+  Order { number, date: today, stock: @stock, travel: usual_times, terms, confirmed: none }
 }

@@ -2,27 +2,47 @@
 import ./basket { Quantity }
 import ./catalog { Product, Warehouse }
 import ./days
+import ./travel { TravelDays, TravelTimes, usual_times }
 
 pub type Contents = Map<Product, Quantity>
 
 // Where a parcel leaves from, and on which day.
-pub data Departure { warehouse: Warehouse, day: Int }
+pub data Departure {
+  warehouse: Warehouse,
+  day: Int,
+
+  // The travel time that it was planned with, so that a parcel that has shipped keeps its dates
+  // when the order's times change. One that was saved before they could change has none.
+  planned_days: TravelDays? = none,
+}
+
+pub fn Departure.new(warehouse: Warehouse, day: Int, travel: TravelTimes) -> Departure {
+  Departure { warehouse, day, planned_days: travel.days_from(warehouse) }
+}
+
+pub fn Departure.travel_days(self) -> TravelDays {
+  @planned_days else usual_times.days_from(@warehouse)
+}
+
+pub fn Departure.is_timed_by(self, travel: TravelTimes) -> Bool {
+  @travel_days() == travel.days_from(@warehouse)
+}
 
 pub fn Departure.arrives(self) -> Int {
-  claim days.working_days_in(@day, result) == @warehouse.transit_days
+  claim days.working_days_in(@day, result) == @travel_days()
   claim result == arrival(self)
 
   // Nobody is told to expect a parcel at the weekend, or before it has left.
   claim not days.is_weekend(result) and @day < result
 
-  days.working_days_after(@day, @warehouse.transit_days)
+  days.working_days_after(@day, @travel_days())
 }
 
 // The same day as a formula, which is easier for a proof to compare. Each weekend on the way adds
 // two days, and a journey that starts at the weekend ends when one from Friday would.
 pub spec fn arrival(departure: Departure) -> Int {
   since_monday = (departure.day - 4).floor_mod(7)
-  steps = min(since_monday, 4) + departure.warehouse.transit_days
+  steps = min(since_monday, 4) + departure.travel_days()
   departure.day - since_monday + steps + 2 * (steps / 5)
 }
 

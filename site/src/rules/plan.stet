@@ -6,10 +6,12 @@ import ./days
 import ./parcel { Contents, Departure, Parcel, arrival, packed, shipped, taken, units_in }
 import ./stock { Stock, arrived }
 import ./supply { has_whole_set, sendable, shippable }
+import ./travel { TravelTimes }
 
 pub type Plan {
   pub readonly basket: Basket,
   pub readonly stock: Stock,
+  pub readonly travel: TravelTimes,
   pub readonly order_day: Int,
   pub readonly parcels: List<Parcel>,
 }
@@ -20,6 +22,7 @@ pub type Plan {
   claim every parcel in @parcels { not parcel.contents.is_empty() }
   claim every parcel in @parcels { parcel.departure.day >= @order_day }
   claim every parcel in @parcels { not days.is_weekend(parcel.departure.day) }
+  claim every parcel in @parcels { parcel.departure.is_timed_by(@travel) }
   // The parcels are in the order that they arrive.
   claim every later in 0..@parcels.size {
     every earlier in 0..later {
@@ -68,21 +71,29 @@ pub spec fn leaves_nothing_behind(
   }
 }
 
-pub fn Plan.new(basket: Basket, stock: Stock, order_day: Int) -> Plan {
-  Plan { basket, stock, order_day, parcels: [] }
+pub fn Plan.new(basket: Basket, stock: Stock, travel: TravelTimes, order_day: Int) -> Plan {
+  Plan { basket, stock, travel, order_day, parcels: [] }
 }
 
 // A parcel can leave on any working day since the order, unless it would overtake an earlier one.
-pub spec fn can_follow(parcels: [Parcel], departure: Departure, order_day: Int) -> Bool {
+// It has to take the order's travel time.
+pub spec fn can_follow(
+  parcels: [Parcel],
+  departure: Departure,
+  travel: TravelTimes,
+  order_day: Int,
+) -> Bool {
   departure.day >= order_day
+    and departure.is_timed_by(travel)
     and not days.is_weekend(departure.day)
     and every parcel in parcels { arrival(parcel.departure) <= arrival(departure) }
 }
 
 fn Plan.can_send(self, departure: Departure) -> Bool {
-  claim result == can_follow(@parcels, departure, @order_day)
+  claim result == can_follow(@parcels, departure, @travel, @order_day)
 
   if departure.day < @order_day or days.is_weekend(departure.day) { return false }
+  if not departure.is_timed_by(@travel) { return false }
   last = @parcels.last() else return true
   last.departure.arrives() <= departure.arrives()
 }
@@ -90,7 +101,7 @@ fn Plan.can_send(self, departure: Departure) -> Bool {
 // Sends a parcel with all that's still to go and is ready at that warehouse, if there's any.
 pub fn Plan.send(edit self, departure: Departure) {
   claim identical(@basket, old @basket) and identical(@stock, old @stock)
-  claim @order_day == old @order_day
+  claim @travel == old @travel and @order_day == old @order_day
 
   claim identical(@parcels, old @parcels)
     or (@parcels.last() is some(sent)
@@ -98,7 +109,7 @@ pub fn Plan.send(edit self, departure: Departure) {
       and identical(@parcels, old @parcels + [sent]))
 
   // That holds even if there was nothing to send.
-  claim if can_follow(old @parcels, departure, @order_day) {
+  claim if can_follow(old @parcels, departure, @travel, @order_day) {
     leaves_nothing_behind(@parcels, departure, @basket, @stock)
   }
 

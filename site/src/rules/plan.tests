@@ -1,8 +1,12 @@
 import ./helpers { basket_of, monday, stock_of }
+import ./travel { usual_times }
 
 fn sent(basket: Basket, stock: Stock, departures: [(Warehouse, Int)]) -> Plan {
-  var plan = Plan(basket, stock, monday)
-  for (warehouse, wait) in departures { plan.send(Departure { warehouse, day: monday + wait }) }
+  var plan = Plan(basket, stock, usual_times, monday)
+  for (warehouse, wait) in departures {
+    plan.send(Departure(warehouse, monday + wait, usual_times))
+  }
+
   plan
 }
 
@@ -41,6 +45,15 @@ test "a set that no one warehouse has all of is unavailable" {
 test "nothing leaves before the order or at the weekend" {
   stock = stock_of([(:mug, :reno, 2, 0)])
   expect sent(basket_of([(:mug, 1, none)]), stock, [(:reno, each(-3, 5, 6))]).parcels.is_empty()
+}
+
+test "a parcel is turned down unless it takes the order's travel time" {
+  basket = basket_of([(:mug, 1, none)])
+  var plan = Plan(basket, stock_of([(:mug, :reno, 1, 0)]), TravelTimes { reno: 1 }, monday)
+  plan.send(Departure(:reno, monday, usual_times))
+  expect plan.parcels.is_empty()
+  plan.send(Departure(:reno, monday, plan.travel))
+  expect plan.parcels.map(parcel => parcel.departure.arrives()) == [monday + 1]
 }
 
 test "an earlier parcel doesn't take the stock that a later one was given" {

@@ -12,6 +12,7 @@ import ./plan { Plan }
 import ./shipment { Shipment }
 import ./stock { Stock, arrived, ever_arrives }
 import ./supply { has_whole_set, sendable }
+import ./travel { TravelTimes }
 
 // Why some units can't be sent.
 pub type Cause =
@@ -85,12 +86,13 @@ pub fn quote_for(plan: Plan, terms: Terms, paid: Charge = no_charge) -> Quote {
 pub proof fn total_is_the_same(
   basket: Basket,
   stock: Stock,
+  travel: TravelTimes,
   order_day: Int,
   terms: Terms,
   paid: Charge,
 ) {
   require is_sound(paid)
-  claim if plans_for(basket, stock, order_day) returns plans {
+  claim if plans_for(basket, stock, travel, order_day) returns plans {
     every plan in plans {
       if quote_for(plan, terms, paid: paid) returns quote
           and quote_for(plans[0], terms, paid: paid) returns soonest {

@@ -2,10 +2,11 @@ import ./basket { Basket }
 import ./choices { plans_for }
 import ./helpers { basket_of, monday, random_order, stock_of }
 import ./stock { Stock }
+import ./travel { usual_times }
 
 fn soonest(basket: Basket, stock: Stock) -> Quote {
   terms = Terms { discount: :amount(0), tax_rate: 0, delivery_fee: 0 }
-  quote_for(plans_for(basket, stock, monday)[0], terms)
+  quote_for(plans_for(basket, stock, usual_times, monday)[0], terms)
 }
 
 test "each shortage has its cause" {

@@ -24,7 +24,7 @@ data ReadParcel {
 }
 
 pub fn chosen_quote(order: Order) -> Quote {
-  plans = plans_for(order.basket, order.stock, order.day())
+  plans = plans_for(order.basket, order.stock, order.travel, order.day())
   quote_for(plans[order.preference.pick(plans)], order.terms)
 }
 
@@ -48,13 +48,13 @@ pub fn expect_to_tell(order: Order, quote: Quote, letter: Letter) {
   for i, shipment in quote.shipments {
     (parcel, from) = (parcels[i], shipment.parcel.departure)
     expect (parcel.from, parcel.ships, parcel.charge) == (from.warehouse, from.day, shipment.charge)
-    expect parcel.is_shipped == shipment.is_shipped
+    expect parcel.arrives == from.arrives() and parcel.is_shipped == shipment.is_shipped
     expect parcel.items.all(item => item.units == shipment.parcel.units(item.product))
     notes = letter.parcels[i].notes[1..]
     if parcel.is_shipped {
       expect notes.is_empty()
     } else if not order.is_locked() {
-      expect_wait_explained(order, parcels[..i + 1], notes)
+      expect_wait_explained(order, parcels, parcel, notes)
     }
   }
 
@@ -76,7 +76,10 @@ fn expect_rules_kept(order: Order, parcels: [ReadParcel], missing: [Item], whole
   for i, parcel in parcels {
     expect order.day() <= parcel.ships and is_weekday(parcel.ships) and is_weekday(parcel.arrives)
     on_the_road = List.filled_by(parcel.arrives - parcel.ships, passed => parcel.ships + passed + 1)
-    expect on_the_road.count(is_weekday) == parcel.from.transit_days
+
+    // One that had shipped before a revision keeps its dates, even if its mark is then taken off.
+    may_be_older = order.revision() is not none and (parcel.is_shipped or order.is_locked())
+    expect may_be_older or on_the_road.count(is_weekday) == order.travel.days_from(parcel.from)
     expect i == 0 or parcels[i - 1].arrives <= parcel.arrives
     expect not parcel.items.is_empty()
     for item in parcel.items {
@@ -136,9 +139,8 @@ fn expect_balance(letter: Letter, parcels: [ReadParcel]) {
   }
 }
 
-// The last of these parcels names a product only if it has to wait for one, and none comes later.
-fn expect_wait_explained(order: Order, parcels: [ReadParcel], notes: [Text]) {
-  parcel = parcels[parcels.size - 1]
+// A parcel names a product only if it has to wait for one, and none comes later.
+fn expect_wait_explained(order: Order, parcels: [ReadParcel], parcel: ReadParcel, notes: [Text]) {
   var day = order.plan_day(), awaited = List<Text>()
   loop {
     lacking = parcel.items.filter(item => {

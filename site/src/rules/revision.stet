@@ -14,9 +14,10 @@ import ./quote { Quote, quote_for }
 import ./remainder { basket_left, is_less_by, stock_left }
 import ./shipment { Shipment, charge_for, parcels_of }
 import ./stock { Stock, arrived }
+import ./travel { TravelTimes }
 
 // All that the search for plans depends on.
-pub data Unshipped { basket: Basket, stock: Stock, day: Int }
+pub data Unshipped { basket: Basket, stock: Stock, travel: TravelTimes, day: Int }
 
 pub fn unshipped_part(order: Order) -> Unshipped {
   claim is_left_by(parcels_gone(order), result.basket, result.stock, result.day, order)
@@ -27,6 +28,7 @@ pub fn unshipped_part(order: Order) -> Unshipped {
   Unshipped {
     basket: basket_left(order.basket, gone),
     stock: stock_left(order.stock, gone, day),
+    travel: order.travel,
     day,
   }
 }
@@ -43,7 +45,7 @@ spec fn is_left_by(gone: [Parcel], basket: Basket, stock: Stock, day: Int, order
     }
 }
 
-pub fn Unshipped.plans(self) -> List<Plan> { plans_for(@basket, @stock, @day) }
+pub fn Unshipped.plans(self) -> List<Plan> { plans_for(@basket, @stock, @travel, @day) }
 
 pub fn chosen_among(order: Order, plans: [Plan]) -> Int {
   order.preference.pick(plans, shipped_count: order.shipped().size)

@@ -33,6 +33,28 @@ test "a shipped parcel comes first in a tie, and keeps its place once that's con
     == charges(order)[2]
 }
 
+test "a shipped parcel keeps its dates when its warehouse's time changes, and may be overtaken" {
+  order = changed(revised_on(january(11), [1, 2]), it => {
+    it.basket.set_quantity(:mug, 8)
+    (it.travel.columbus, it.travel.reno) = (15, 2)
+  })
+
+  // Two more mugs leave Reno on the 11th, and come before the two that left on the 8th.
+  expect arrivals(order) == [12, 13, 15, 19, 28]
+  expect current_quote(order).shipments.map(it => it.is_shipped)
+    == [true, false, true, false, false]
+  unmarked = moved(order, [:confirm, :mark(0, false), :mark(2, false)], january(11))
+  expect arrivals(unmarked) == arrivals(order)
+  expect arrivals(moved(unmarked, [:revise], january(11))) == [13, 19, 28]
+}
+
+test "discarding a revision brings back the times that were confirmed, and not the usual ones" {
+  retimed = changed(revised_on(january(8), []), it => it.travel.dallas = 9)
+  confirmed = moved(retimed, [:confirm], january(8))
+  altered = changed(moved(confirmed, [:revise], january(8)), it => it.travel.dallas = 1)
+  expect moved(altered, [:discard], january(8)) == confirmed
+}
+
 test "a limit on parcels counts those that have shipped" {
   for (limit, count) in [(4, 4), (3, 3), (2, 3)] {
     order = changed(revised_on(january(12), [1, 2]), it => it.preference = :at_most(limit))
@@ -62,6 +84,7 @@ test "discarding a revision brings back all that was entered" {
   altered = changed(revised, it => {
     it.basket.remove(:lamp)
     it.stock.deliveries.clear()
+    it.travel.reno = 1
     (it.customer, it.address, it.terms.tax_rate, it.preference) = ("Ada", "1 Elm St", 0, :fewest)
   })
 

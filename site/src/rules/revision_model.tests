@@ -7,7 +7,7 @@ import ./bill { Percent, Terms, refund_due }
 import ./book { Book }
 import ./catalog { Product, Warehouse }
 import ./days { nearest_date }
-import ./helpers { random_order, stock_of }
+import ./helpers { random_order, random_times, stock_of }
 import ./letter { letter_for }
 import ./moves { Move }
 import ./order { Order }
@@ -17,6 +17,7 @@ import ./reader { chosen_quote, expect_to_tell, read_day, read_text, received }
 import ./revision { current_quote }
 import ./shipment { Shipment, parcels_of }
 import ./stock { Count }
+import ./travel { TravelTimes }
 
 fn units(shipments: [Shipment], product: Product) -> Int {
   shipments.sum(it => it.parcel.units(product))
@@ -152,7 +153,7 @@ fn drawn_change(order: Order, edit rng: random.Rng) -> Order {
   )]
   ordered = order.basket.ordered(product)
   at = rng.below(order.stock.deliveries.size + 1)
-  match rng.below(12) {
+  match rng.below(15) {
     0 => after.basket.add(product)
     1 => after.basket.remove(product)
     2 | 3 => after.basket.set_quantity(product, Quantity(1 + rng.below(min(ordered + 3, 999))))
@@ -165,6 +166,7 @@ fn drawn_change(order: Order, edit rng: random.Rng) -> Order {
     8 => after.terms.discount = random_order(u32(rng.below(1_000))).terms.discount
     9 => after.terms = random_order(u32(rng.below(1_000))).terms
     10 => after.preference = random_order(u32(rng.below(1_000))).preference
+    11..=13 => after.travel = random_times(edit rng)
     else => after.address = "{rng.below(2)} Elm St"
   }
 
@@ -182,6 +184,20 @@ fn expect_true_text(order: Order) {
   text = plain_text(letter_for(order, quote))
   expect_to_tell(order, quote, read_text(text))
   expect text.lines().all(line => line.char_count() <= 52)
+}
+
+fn expect_same_bill(order: Order, retimed: Order) {
+  (quote, other) = (current_quote(order), current_quote(retimed))
+  expect quote.order == other.order and quote.shortages == other.shortages
+}
+
+test "a draft's total and unavailable units are the same with any travel times" (
+  seed: u32,
+  travel: TravelTimes,
+) {
+  set_time_limit(120s)
+  order = random_order(seed, max_deliveries: 6)
+  expect_same_bill(order, Order { ..order, travel })
 }
 
 test "a draft is planned and charged as it was before orders could be revised" (seed: u32) {
@@ -225,6 +241,7 @@ test "every revision of a drawn order agrees with the model" (seed: u32) {
     revised = copy book.open_order()
     expect_revision(revised, last, number, day)
     expect_true_text(revised)
+    expect_same_bill(revised, Order { ..revised, travel: random_times(edit rng) })
     expect json.try_decode<Book>(json.encode(book)) == book
     if rng.below(4) == 0 {
       expect advanced(edit book, :discard, today) == last

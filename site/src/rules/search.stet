@@ -10,6 +10,7 @@ import ./days
 import ./parcel { Departure, arrival, is_timetable }
 import ./stock { Stock, arrived }
 import ./supply { are_enough, sendable, shippable, within_reach }
+import ./travel { TravelTimes }
 
 part search_proof
 
@@ -33,13 +34,18 @@ data Progress { delivered: Int, routes: Routes = Map() }
 
 // Lists the ways to deliver all that can be delivered, from the soonest to the one with the fewest
 // parcels. Each has the least waiting for its number of parcels.
-pub fn best_departures(basket: Basket, stock: Stock, order_day: Int) -> List<List<Departure>> {
+pub fn best_departures(
+  basket: Basket,
+  stock: Stock,
+  travel: TravelTimes,
+  order_day: Int,
+) -> List<List<Departure>> {
   claim not result.is_empty()
   claim every departures in result {
     is_timetable(departures, order_day) and are_enough(departures, basket, stock)
   }
 
-  candidates = candidates_for(basket, stock, order_day)
+  candidates = candidates_for(basket, stock, travel, order_day)
   reached = explore(basket, candidates, order_day)
   best = best_routes(reached)
   prove every _, route in best {
@@ -52,7 +58,12 @@ pub fn best_departures(basket: Basket, stock: Stock, order_day: Int) -> List<Lis
 }
 
 // A parcel is only worth sending on the first working day, or as soon as a delivery has come.
-fn departures_to_try(basket: Basket, stock: Stock, order_day: Int) -> Set<Departure> {
+fn departures_to_try(
+  basket: Basket,
+  stock: Stock,
+  travel: TravelTimes,
+  order_day: Int,
+) -> Set<Departure> {
   claim every departure in result {
     departure.day >= order_day and not days.is_weekend(departure.day)
   }
@@ -65,7 +76,7 @@ fn departures_to_try(basket: Basket, stock: Stock, order_day: Int) -> Set<Depart
 
   var departures = Set<Departure>()
   for warehouse in Warehouse.all {
-    departures.add(Departure { warehouse, day: days.first_working_day(order_day) })
+    departures.add(Departure(warehouse, days.first_working_day(order_day), travel))
   }
 
   for at, delivery in stock.deliveries {
@@ -77,13 +88,18 @@ fn departures_to_try(basket: Basket, stock: Stock, order_day: Int) -> Set<Depart
 
     if not basket.lines.has(delivery.product) { continue }
     day = days.first_working_day(max(order_day, delivery.day()))
-    departures.add(Departure { warehouse: delivery.warehouse, day })
+    departures.add(Departure(delivery.warehouse, day, travel))
   }
 
   departures
 }
 
-fn candidates_for(basket: Basket, stock: Stock, order_day: Int) -> List<Candidate> {
+fn candidates_for(
+  basket: Basket,
+  stock: Stock,
+  travel: TravelTimes,
+  order_day: Int,
+) -> List<Candidate> {
   claim are_in_order(result, basket, order_day)
   claim every candidate in result { knows_stock(candidate, stock) }
   claim every warehouse: Warehouse {
@@ -94,7 +110,7 @@ fn candidates_for(basket: Basket, stock: Stock, order_day: Int) -> List<Candidat
   }
 
   var candidates = List<Candidate>()
-  for departure in departures_to_try(basket, stock, order_day) {
+  for departure in departures_to_try(basket, stock, travel, order_day) {
     received =
       Product.all.map(product => stock.received_by(product, departure.warehouse, departure.day))
     candidates.push(Candidate { departure, received })

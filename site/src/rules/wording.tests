@@ -14,7 +14,7 @@ fn read_day(text: Str, start: Int) -> Int {
 test "a plan's range of dates reads as its first and its last arrival" (seed: u32) {
   set_time_limit(120s)
   order = random_order(seed, max_deliveries: 6)
-  for plan in plans_for(order.basket, order.stock, order.day()) {
+  for plan in plans_for(order.basket, order.stock, order.travel, order.day()) {
     if plan.parcels.is_empty() { continue }
     range = arrival_range(plan.parcels, order.day())
     (from, rest) = range.cut_text(" – ")

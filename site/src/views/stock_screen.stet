@@ -6,6 +6,7 @@ import ../desk
 import ../rules/catalog { Product, Warehouse }
 import ../rules/examples { example_stock }
 import ../rules/stock { Count }
+import ../rules/travel { TravelTimes }
 import ../rules/wording
 import ./deliveries { Deliveries }
 import ./number_fields { CountField }
@@ -43,7 +44,7 @@ view Shelves() {
   <section class="panel shelves" aria-label="On the shelves">
     <hgroup>
       <h2>"On the shelves"</h2>
-      <p>"Working days to the customer: {transit_times()}."</p>
+      <p>"Working days to the customer: {transit_times(desk.order.travel)}."</p>
       if not desk.shipped.is_empty() {
         <p>"The stock here still counts the units that have shipped."</p>
       }
@@ -60,8 +61,8 @@ view Shelves() {
   </section>
 }
 
-fn transit_times() -> Text {
-  Warehouse.all.map(warehouse => "{warehouse.transit_days} from {warehouse.label}").join(", ")
+fn transit_times(travel: TravelTimes) -> Text {
+  Warehouse.all.map(warehouse => "{travel.days_from(warehouse)} from {warehouse.label}").join(", ")
 }
 
 view ProductName(product: Product) {
