@@ -27,7 +27,7 @@ test "nothing in a confirmed order's basket, terms, plan, stock or address can b
   tab.type("Set for Wall clock", "Set A")
   (screen, controls) = each(
     ("Order", ".workspace :is(input:not(.mark *), select, button:not(.primary))"),
-    ("Stock", "main :is(td, .outcome, form) :is(input, select, button)"),
+    ("Stock", "main :is(td, .outcome, .travel, form) :is(input, select, button)"),
     ("Confirmation", ".confirmation :is(input, textarea)"),
   )
   tab.click(role(:tab, screen))

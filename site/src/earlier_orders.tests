@@ -1,6 +1,6 @@
 // The opening example, as the page saved and worded it before an order had its own travel times.
 import test_tabs { BrowserTab, open_tab }
-import ./helpers { download, january_8, statuses }
+import ./helpers { download, january_8, set_time, statuses, travel_times }
 
 with test_tabs, Clock = january_8()
 
@@ -236,4 +236,13 @@ test "a draft, a confirmed order and a revision that were saved earlier have the
   )
   tab = open_saved(order)
   expect statuses(tab) == [status] and download(tab) == text
+  expect travel_times(tab) == ["2", "3", "5"]
+}
+
+test "a parcel that had shipped keeps its dates when its time changes, and discarding still works" {
+  tab = open_saved(revised_order())
+  set_time(tab, "Reno", "15")
+  expect download(tab) == revised_text
+  tab.click("Discard the revision")
+  expect travel_times(tab) == ["2", "3", "5"]
 }

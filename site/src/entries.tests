@@ -49,6 +49,7 @@ const entries: List<(Str, Str, [Str; 3])> = [
   ("Order", "Discount", ["5", "12.5", "20"]),
   ("Order", "Delivery fee ($)", ["5", "0", "19.99"]),
   ("Stock", "Coffee mug in Columbus", ["6", "0", "15"]),
+  ("Stock", "Working days from Reno", ["1", "15", "4"]),
   ("Stock", "Units of Speaker to Dallas", ["9,999", "1", "30"]),
   ("Stock", "Due date of Speaker to Dallas", ["2027-04-06", "2027-03-02", "2028-01-10"]),
   ("Confirmation", "Order date", ["2027-03-09", "2027-02-24", "2027-02-01"]),

@@ -92,3 +92,14 @@ pub fn open_revised(day: Int, shipped: [Int]) -> BrowserTab {
   tab.click("Revise")
   tab
 }
+
+// Those of Columbus, Dallas and Reno. It leaves the tab on the stock screen.
+pub fn travel_times(tab: BrowserTab) -> List<Text> {
+  tab.click(role(:tab, "Stock"))
+  ["Columbus", "Dallas", "Reno"].map(warehouse => tab.value("Working days from {warehouse}"))
+}
+
+pub fn set_time(tab: BrowserTab, warehouse: Str, days: Str) {
+  tab.click(role(:tab, "Stock"))
+  enter(tab, "Working days from {warehouse}", days)
+}

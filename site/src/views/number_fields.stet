@@ -4,6 +4,7 @@ import ../rules/basket { Quantity }
 import ../rules/bill { Amount, Percent, Rate }
 import ../rules/catalog { Usd, dollars }
 import ../rules/stock { Count, DeliverySize }
+import ../rules/travel { TravelDays }
 import ./refusals
 
 pub view QuantityField(quantity: Quantity, on.set: Quantity, ...input) {
@@ -33,6 +34,17 @@ pub view DeliverySizeField(size: DeliverySize, on.set: DeliverySize, ...input) {
     shown="{size}"
     parse={read_delivery_size}
     hint="Enter a whole number from 1 to 9,999."
+    inputmode="numeric"
+    on.set={on.set(value)}
+    ...
+  />
+}
+
+pub view TravelDaysField(days: TravelDays, on.set: TravelDays, ...input) {
+  <Field
+    shown="{days}"
+    parse={read_travel_days}
+    hint="Enter a whole number of working days from 1 to 15."
     inputmode="numeric"
     on.set={on.set(value)}
     ...
@@ -83,6 +95,8 @@ fn read_quantity(typed: Str) -> Quantity? { Quantity.of(try read_whole(typed)) }
 fn read_count(typed: Str) -> Count? { Count.of(try read_whole(typed)) }
 
 fn read_delivery_size(typed: Str) -> DeliverySize? { DeliverySize.of(try read_whole(typed)) }
+
+fn read_travel_days(typed: Str) -> TravelDays? { TravelDays.of(try read_whole(typed)) }
 
 // A comma is only taken where it marks the thousands, as in "9,999".
 fn read_whole(typed: Str) -> Int? {

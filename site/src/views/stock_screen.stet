@@ -6,11 +6,11 @@ import ../desk
 import ../rules/catalog { Product, Warehouse }
 import ../rules/examples { example_stock }
 import ../rules/stock { Count }
-import ../rules/travel { TravelTimes }
 import ../rules/wording
 import ./deliveries { Deliveries }
 import ./number_fields { CountField }
 import ./parts { Picture }
+import ./travel_panel { TravelPanel }
 
 pub view StockScreen() {
   <div class="column">
@@ -24,7 +24,10 @@ pub view StockScreen() {
         <Icon name={icons.rotate_ccw}/>"Restore the made-up stock"
       </button>
     </div>
-    <div class="halves"><Shelves/><Deliveries/></div>
+    <div class="halves">
+      <div class="column"><TravelPanel/><Shelves/></div>
+      <Deliveries/>
+    </div>
   </div>
 }
 
@@ -44,7 +47,6 @@ view Shelves() {
   <section class="panel shelves" aria-label="On the shelves">
     <hgroup>
       <h2>"On the shelves"</h2>
-      <p>"Working days to the customer: {transit_times(desk.order.travel)}."</p>
       if not desk.shipped.is_empty() {
         <p>"The stock here still counts the units that have shipped."</p>
       }
@@ -59,10 +61,6 @@ view Shelves() {
       }
     </data_table.Table>
   </section>
-}
-
-fn transit_times(travel: TravelTimes) -> Text {
-  Warehouse.all.map(warehouse => "{travel.days_from(warehouse)} from {warehouse.label}").join(", ")
 }
 
 view ProductName(product: Product) {
