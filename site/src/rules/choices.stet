@@ -1,7 +1,7 @@
 // The plans that an agent chooses among.
 import ./basket { Basket }
 import ./catalog { Product, Warehouse }
-import ./parcel { Departure, Parcel, arrival, is_timetable, packed, shipped, taken }
+import ./parcel { Departure, Parcel, are_timed_by, arrival, is_timetable, packed, shipped, taken }
 import ./plan { Plan, none_sends_more }
 import ./search
 import ./stock { Stock }
@@ -54,6 +54,7 @@ fn follow(
   order_day: Int,
 ) -> Plan {
   proved require is_timetable(departures, order_day) and are_enough(departures, basket, stock)
+  proved require are_timed_by(departures, travel)
   claim is_for(result, basket, stock, travel, order_day) and withholds_nothing(result)
 
   var plan = Plan(basket, stock, travel, order_day)

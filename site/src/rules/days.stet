@@ -37,15 +37,25 @@ pub fn working_days_after(start: Int, count: u8) -> Int {
   claim result >= start + count
   claim working_days_in(start, result) == count
   claim if count == 0 { result == start } else { not is_weekend(result) }
+  claim count == 0 or result == ends_on(start, count)
 
   var day = start
   for done in 0..count {
     invariant working_days_in(start, day) == done
+    invariant day == if done == 0 { start } else { ends_on(start, done) }
 
     day = first_working_day(day + 1)
   }
 
   day
+}
+
+// The same day as a formula, which is easier for a proof to compare. Each weekend on the way adds
+// two days, and what starts at the weekend ends when it would have from Friday.
+pub spec fn ends_on(start: Int, count: Int) -> Int {
+  since_monday = (start - 4).floor_mod(7)
+  steps = min(since_monday, 4) + count
+  start - since_monday + steps + 2 * (steps / 5)
 }
 
 // How many working days there are after `start`, up to and including `end`. Day 4 was a Monday.

@@ -38,12 +38,8 @@ pub fn Departure.arrives(self) -> Int {
   days.working_days_after(@day, @travel_days())
 }
 
-// The same day as a formula, which is easier for a proof to compare. Each weekend on the way adds
-// two days, and a journey that starts at the weekend ends when one from Friday would.
 pub spec fn arrival(departure: Departure) -> Int {
-  since_monday = (departure.day - 4).floor_mod(7)
-  steps = min(since_monday, 4) + departure.travel_days()
-  departure.day - since_monday + steps + 2 * (steps / 5)
+  days.ends_on(departure.day, departure.travel_days())
 }
 
 // These leave on working days since the order, and none overtakes one that's listed before it.
@@ -53,6 +49,10 @@ pub spec fn is_timetable(departures: [Departure], order_day: Int) -> Bool {
       and not days.is_weekend(departure.day)
       and every earlier in 0..at { arrival(departures[earlier]) <= arrival(departure) }
   }
+}
+
+pub spec fn are_timed_by(departures: [Departure], travel: TravelTimes) -> Bool {
+  every departure in departures { departure.is_timed_by(travel) }
 }
 
 pub data Parcel { departure: Departure, contents: Contents }

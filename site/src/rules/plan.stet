@@ -114,7 +114,7 @@ pub fn Plan.send(edit self, departure: Departure) {
   }
 
   if not @can_send(departure) { return }
-  proof earlier_parcels_have_left(@parcels, departure)
+  proof earlier_parcels_have_left(@parcels, departure, @travel)
   contents = @contents_for(departure)
   if contents.is_empty() { return }
   parcel = Parcel { departure, contents }
@@ -258,9 +258,11 @@ pub proof fn none_sends_more(plan: Plan, product: Product) {
   }
 }
 
-// Parcels from one warehouse arrive in the order that they leave.
-proof fn earlier_parcels_have_left(parcels: [Parcel], next: Departure) {
-  require not days.is_weekend(next.day)
+// A plan's parcels from one warehouse all take as long, so they arrive in the order that they
+// leave.
+proof fn earlier_parcels_have_left(parcels: [Parcel], next: Departure, travel: TravelTimes) {
+  require not days.is_weekend(next.day) and next.is_timed_by(travel)
+  require every parcel in parcels { parcel.departure.is_timed_by(travel) }
   require every parcel in parcels {
     not days.is_weekend(parcel.departure.day) and arrival(parcel.departure) <= arrival(next)
   }

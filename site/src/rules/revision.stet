@@ -1,7 +1,7 @@
 // Joins the parcels that have shipped to a plan for the rest of the order. A draft is planned in
 // just the same way, with none shipped.
 import ./basket { Basket }
-import ./bill { Bill, adds_up, cents_due }
+import ./bill { Bill, adds_up, cents_due, value_of_sent }
 import ./catalog { Product, Warehouse }
 import ./choices { plans_for }
 import ./coherence {
@@ -10,7 +10,7 @@ import ./coherence {
 import ./order { Order }
 import ./parcel { Contents, Parcel, arrival, packed, shipped, taken, units_in }
 import ./plan { Plan, keeps_sets_whole, sets_go_at_once }
-import ./quote { Quote, quote_for }
+import ./quote { Quote, lacking, quote_for }
 import ./remainder { basket_left, is_less_by, stock_left }
 import ./shipment { Shipment, charge_for, parcels_of }
 import ./stock { Stock, arrived }
@@ -21,6 +21,7 @@ pub data Unshipped { basket: Basket, stock: Stock, travel: TravelTimes, day: Int
 
 pub fn unshipped_part(order: Order) -> Unshipped {
   claim is_left_by(parcels_gone(order), result.basket, result.stock, result.day, order)
+  claim result.travel == order.travel
 
   gone = parcels_of(order.shipped())
   day = order.plan_day()
@@ -66,6 +67,7 @@ pub fn whole_quote(order: Order, plan: Plan) -> Quote {
   claim if charge_for(order.shipped()) returns paid
       and quote_for(plan, order.terms, paid: paid) returns rest {
     is_permutation(result.shipments, marked(order) + rest.shipments)
+      and identical(result.shortages, rest.shortages)
   }
 
   gone = order.shipped()
@@ -124,9 +126,59 @@ pub fn current_quote(order: Order) -> Quote {
     accounts_for(result.shipments, result.shortages, order.basket, order.stock)
   }
 
+  // Every parcel that's being planned takes this order's own time from its warehouse.
+  claim order.is_locked() or every shipment in result.shipments {
+    shipment.is_shipped or shipment.parcel.departure.is_timed_by(order.travel)
+  }
+
   if order.locked_quote() is some(locked) { return locked }
   plans = unshipped_part(order).plans()
   whole_quote(order, plans[chosen_among(order, plans)])
+}
+
+// Travel times never change an order's total, or which of its units are unavailable.
+pub proof fn times_change_no_total(order: Order, travel: TravelTimes) {
+  claim if current_quote(order) returns quote
+      and current_quote(Order { ..order, travel }) returns retimed {
+    cents_due(retimed.order) == cents_due(quote.order) and every product: Product {
+      lacking(retimed.shortages, product) == lacking(quote.shortages, product)
+    }
+  }
+
+  spec other = Order { ..order, travel }
+  if not order.is_locked()
+      and unshipped_part(order) returns first
+      and unshipped_part(other) returns second {
+    prove identical(first.basket, second.basket) and identical(first.stock, second.stock)
+    if first.plans() returns plans and second.plans() returns others {
+      spec (plan, retimed) =
+        (plans[chosen_among(order, plans)], others[chosen_among(other, others)])
+      prove every product: Product {
+        packed(plan.parcels, product) == packed(retimed.parcels, product)
+      }
+
+      prove value_of_sent(plan) == value_of_sent(retimed)
+      total_is_paid_and_rest(order, plan)
+      total_is_paid_and_rest(other, retimed)
+    }
+  }
+}
+
+proof fn total_is_paid_and_rest(order: Order, plan: Plan) {
+  claim if whole_quote(order, plan) returns whole
+      and charge_for(order.shipped()) returns paid
+      and quote_for(plan, order.terms, paid: paid) returns rest {
+    cents_due(whole.order) == cents_due(paid) + cents_due(rest.order)
+  }
+
+  if whole_quote(order, plan) returns whole
+      and charge_for(order.shipped()) returns paid
+      and quote_for(plan, order.terms, paid: paid) returns rest {
+    prove cents_due(whole.order) == whole.shipments.sum(it => cents_due(it.charge))
+    prove whole.shipments.sum(it => cents_due(it.charge))
+      == (marked(order) + rest.shipments).sum(it => cents_due(it.charge))
+    prove cents_due(paid) == marked(order).sum(it => cents_due(it.charge))
+  }
 }
 
 // A marked parcel keeps its contents, warehouse, dates and every cent, and no other is marked.

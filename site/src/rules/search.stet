@@ -7,7 +7,7 @@
 import ./basket { Basket, SetMark }
 import ./catalog { Product, Warehouse }
 import ./days
-import ./parcel { Departure, arrival, is_timetable }
+import ./parcel { Departure, are_timed_by, arrival, is_timetable }
 import ./stock { Stock, arrived }
 import ./supply { are_enough, sendable, shippable, within_reach }
 import ./travel { TravelTimes }
@@ -45,6 +45,8 @@ pub fn best_departures(
     is_timetable(departures, order_day) and are_enough(departures, basket, stock)
   }
 
+  claim every departures in result { are_timed_by(departures, travel) }
+
   candidates = candidates_for(basket, stock, travel, order_day)
   reached = explore(basket, candidates, order_day)
   best = best_routes(reached)
@@ -52,6 +54,10 @@ pub fn best_departures(
     is_timetable(stops(route.trail), order_day) and are_enough(stops(route.trail), basket, stock)
   } by {
     most_is_enough(route, reached, basket, stock, candidates, order_day)
+  }
+
+  prove every _, route in best { are_timed_by(stops(route.trail), travel) } by {
+    takes_its_times(route, reached, basket, candidates, travel, order_day)
   }
 
   worth_offering(best).map(route => route.trail.departures())
@@ -65,7 +71,9 @@ fn departures_to_try(
   order_day: Int,
 ) -> Set<Departure> {
   claim every departure in result {
-    departure.day >= order_day and not days.is_weekend(departure.day)
+    departure.day >= order_day
+      and not days.is_weekend(departure.day)
+      and departure.is_timed_by(travel)
   }
 
   claim every warehouse: Warehouse {
@@ -101,7 +109,10 @@ fn candidates_for(
   order_day: Int,
 ) -> List<Candidate> {
   claim are_in_order(result, basket, order_day)
-  claim every candidate in result { knows_stock(candidate, stock) }
+  claim every candidate in result {
+    knows_stock(candidate, stock) and candidate.departure.is_timed_by(travel)
+  }
+
   claim every warehouse: Warehouse {
     any candidate in result {
       candidate.departure.warehouse == warehouse
@@ -110,14 +121,23 @@ fn candidates_for(
   }
 
   var candidates = List<Candidate>()
-  for departure in departures_to_try(basket, stock, travel, order_day) {
+  departures = departures_to_try(basket, stock, travel, order_day)
+  for departure in departures {
+    invariant every candidate in candidates {
+      knows_stock(candidate, stock) and departures.has(candidate.departure)
+    }
+
+    invariant every other in departures {
+      _rest.has(other) or any candidate in candidates { candidate.departure == other }
+    }
+
     received =
       Product.all.map(product => stock.received_by(product, departure.warehouse, departure.day))
     candidates.push(Candidate { departure, received })
   }
 
   candidates.sort_by(candidate => (candidate.departure.arrives(), candidate.departure.day))
-  proof sorted_candidates_are_in_order(candidates, basket, stock, order_day)
+  proof sorted_candidates_are_in_order(candidates, basket, stock, travel, order_day)
   candidates
 }
 

@@ -37,7 +37,8 @@ spec fn offered(candidate: Candidate, basket: Basket, product: Product) -> Int {
   if has_whole_set(candidate, basket, set) { basket.ordered(product) } else { 0 }
 }
 
-// The candidates make a timetable, in which a warehouse never offers less than it did before.
+// The candidates make a timetable, in which a warehouse never offers less than it did before, and
+// always takes as long.
 spec fn are_in_order(candidates: [Candidate], basket: Basket, order_day: Int) -> Bool {
   every at, candidate in candidates {
     candidate.departure.day >= order_day
@@ -48,9 +49,11 @@ spec fn are_in_order(candidates: [Candidate], basket: Basket, order_day: Int) ->
 
 spec fn comes_before(first: Candidate, second: Candidate, basket: Basket) -> Bool {
   arrival(first.departure) <= arrival(second.departure)
-    and (first.departure.warehouse != second.departure.warehouse or every product: Product {
-      offered(first, basket, product) <= offered(second, basket, product)
-    })
+    and (first.departure.warehouse != second.departure.warehouse
+      or (first.departure.travel_days() == second.departure.travel_days()
+        and every product: Product {
+          offered(first, basket, product) <= offered(second, basket, product)
+        }))
 }
 
 // Each warehouse's latest parcel is its own, and is among the first `done` candidates.
@@ -89,7 +92,8 @@ spec fn covered_in_all(latest: [Int?], basket: Basket, candidates: [Candidate]) 
   basket.lines.keys().sum(product => covered(latest, basket, candidates, product))
 }
 
-// These departures have each of the latest parcels, and none that arrives after its warehouse's.
+// These departures have each of the latest parcels, and none that arrives after its warehouse's or
+// has another travel time.
 spec fn leads_to(
   departures: [Departure],
   latest: [Int?],
@@ -107,6 +111,7 @@ spec fn leads_to(
         and latest[Int(departure.warehouse)] is some(at)
         and 0 <= at < candidates.size
         and arrival(departure) <= arrival(candidates[at].departure)
+        and departure.travel_days() == candidates[at].departure.travel_days()
     }
 }
 
@@ -197,10 +202,12 @@ proof fn sorted_candidates_are_in_order(
   candidates: [Candidate],
   basket: Basket,
   stock: Stock,
+  travel: TravelTimes,
   order_day: Int,
 ) {
   require every at, candidate in candidates {
     knows_stock(candidate, stock)
+      and candidate.departure.is_timed_by(travel)
       and candidate.departure.day >= order_day
       and not days.is_weekend(candidate.departure.day)
       and every earlier in 0..at {
@@ -410,6 +417,21 @@ proof fn reaches_what_it_covers(
   prove latest.sum(it => offered_at(it, basket, candidates, product)) == Warehouse.all.sum(
     warehouse => offered_at(latest[Int(warehouse)], basket, candidates, product)
   )
+}
+
+// Each of a route's parcels takes as long as its warehouse's latest, which is a candidate.
+proof fn takes_its_times(
+  route: Route,
+  reached: Map<Latest, Progress>,
+  basket: Basket,
+  candidates: [Candidate],
+  travel: TravelTimes,
+  order_day: Int,
+) {
+  require every candidate in candidates { candidate.departure.is_timed_by(travel) }
+  require are_sound(reached, basket, candidates, candidates.size, order_day)
+  require delivers_most(route, reached)
+  claim are_timed_by(stops(route.trail), travel)
 }
 
 // A route that delivers the most delivers as many units as the fullest, and so all of every line.

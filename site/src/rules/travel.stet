@@ -21,6 +21,10 @@ pub fn TravelTimes.days_from(self, warehouse: Warehouse) -> TravelDays {
 }
 
 pub fn TravelTimes.set(edit self, warehouse: Warehouse, days: TravelDays) {
+  claim every other: Warehouse {
+    @days_from(other) == if other == warehouse { days } else { (old self).days_from(other) }
+  }
+
   match warehouse {
     :columbus => @columbus = days
     :dallas => @dallas = days
