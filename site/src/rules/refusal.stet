@@ -149,6 +149,7 @@ proof fn days_between_are_safe(gone: [Parcel], stock: Stock) {
       prove shipped(gone, product, warehouse, day) == shipped(gone, product, warehouse, last)
       prove arrived(stock, product, warehouse, last) <= arrived(stock, product, warehouse, day)
     } else {
+      // Nothing has left that warehouse yet.
       prove shipped(gone, product, warehouse, day) == 0
     }
   }

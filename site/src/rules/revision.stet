@@ -72,6 +72,10 @@ pub fn whole_quote(order: Order, plan: Plan) -> Quote {
 
   gone = order.shipped()
   rest = quote_for(plan, order.terms, paid: charge_for(gone))
+
+  // The marked parcels are just those that had gone.
+  prove identical(gone.filter(shipment => shipment.is_shipped), marked(order))
+    and rest.shipments.filter(shipment => shipment.is_shipped).is_empty()
   var shipments = gone + rest.shipments
   spec joined = shipments
   sort_by_arrival(edit shipments)
@@ -177,7 +181,6 @@ proof fn total_is_paid_and_rest(order: Order, plan: Plan) {
     prove cents_due(whole.order) == whole.shipments.sum(it => cents_due(it.charge))
     prove whole.shipments.sum(it => cents_due(it.charge))
       == (marked(order) + rest.shipments).sum(it => cents_due(it.charge))
-    prove cents_due(paid) == marked(order).sum(it => cents_due(it.charge))
   }
 }
 

@@ -363,6 +363,7 @@ proof fn covers_what_is_sendable(
       <= shippable(basket, stock, product, warehouse, Int.max_value())
   } by {
     if latest[Int(warehouse)] is some(at) {
+      // It offers what could ship on its day, and that only grows.
       offers_what_is_shippable(candidates[at], basket, stock)
       supply.shippable_grows(
         basket,
