@@ -124,7 +124,11 @@ test "an order whose saved parcels make no sense is left out, and the rest are k
   tab = open_tab("/")
   tab.click("Confirm the order")
   start_order(tab)
-  (sound, damaged) = each((`"tax":8.44`, `"tax":-8.44`), (`"day":20878`, `"day":-9999999`))
+  (sound, damaged) = each(
+    (`"tax":8.44`, `"tax":-8.44`),
+    (`"day":20878`, `"day":-9999999`),
+    (`"planned_days":5`, `"planned_days":0`),
+  )
   tab.store(:unsent, "orders", json.encode(saved_book(tab)).replace(sound, damaged))
   tab.reload()
   expect tab.is_visible("Some saved orders couldn't be read, and are missing from the list.")

@@ -55,6 +55,14 @@ test "discarding a revision brings back the times that were confirmed, and not t
   expect moved(altered, [:discard], january(8)) == confirmed
 }
 
+test "the slowest parcels, sent on the calendar's last day, can be confirmed and revised" {
+  var order = example_order(:listening, 1, days.nearest_date(99_999))
+  order.travel = TravelTimes { columbus: 15, dallas: 15, reno: 15 }
+  revision = moved(order, [:confirm, :revise], order.day()).revision() else panic("it's begun")
+  expect revision.before.promise_of(:mug).arrivals.keys().map(day => days.full_date(day))
+    == ["Thu, Jan 21, 2100"]
+}
+
 test "a limit on parcels counts those that have shipped" {
   for (limit, count) in [(4, 4), (3, 3), (2, 3)] {
     order = changed(revised_on(january(12), [1, 2]), it => it.preference = :at_most(limit))
