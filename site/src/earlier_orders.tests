@@ -1,5 +1,6 @@
-// The opening example, as the page saved and worded it before an order had its own travel times.
-import test_tabs { BrowserTab, open_tab }
+// The opening example, as the page saved and worded it before an order had its own travel times, or
+// a parcel its own address.
+import test_tabs { BrowserTab, open_tab, role }
 import ./helpers { download, january_8, set_time, statuses, travel_times }
 
 with test_tabs, Clock = january_8()
@@ -49,10 +50,10 @@ const draft_order: Text = start + entries + `}`
 const confirmed_order: Text = start + entries + confirmed + `}}`
 
 // Reno's parcel has shipped, and the lamp has been removed.
-fn revised_order() -> Text {
+fn revised_order(entered: Str = entries) -> Text {
   until_mark = `"delivery":0.50},"stock_due":[],"is_shipped":`
   start
-    + entries.replace(`["lamp",{"quantity":1}],`, "")
+    + entered.replace(`["lamp",{"quantity":1}],`, "")
     + confirmed.replace("{until_mark}false", "{until_mark}true")
     + `,"reopened":{"day":20826,`
     + entries
@@ -245,4 +246,68 @@ test "a parcel that had shipped keeps its dates when its time changes, and disca
   expect download(tab) == revised_text
   tab.click("Discard the revision")
   expect travel_times(tab) == ["2", "3", "5"]
+}
+
+fn to_elm(entered: Str) -> Text {
+  entered
+    .replace("418 Juniper Street", "9 Elm Street")
+    .replace("Pittsburgh, PA 15222", "Austin, TX 78701")
+}
+
+// Parcels 1 to 3 had shipped when a revision to Elm Street was confirmed.
+fn moved_order() -> Text {
+  start
+    + to_elm(entries)
+    + confirmed.replace("false", "true").replace(`true}],`, `false}],`)
+    + `,"revision":{"number":1,"day":20833,"before":{"products":[["turntable",{"ordered":1,`
+    + `"arrivals":[[20837,1]]}],["speaker",{"ordered":2,"arrivals":[[20837,2]]}],["record",`
+    + `{"ordered":3,"arrivals":[[20830,3]]}],["mug",{"ordered":6,"arrivals":[[20830,4],[20833,2]]}],`
+    + `["lamp",{"ordered":1,"arrivals":[[20843,1]]}],["clock",{"ordered":1,"arrivals":[]}]],`
+    + `"total":639.83,"address":["418 Juniper Street","Pittsburgh, PA 15222"]}}}}`
+}
+
+fn moved_text() -> Text {
+  var text = to_elm(first_text)
+  for (was, now) in [
+    (
+      "2027\n\nYour",
+      "2027\nRevision 1, dated Fri, Jan 15, 2027\n\nWHAT HAS CHANGED\n{"-".repeat(52)}\n  New address\n    9 Elm Street\n    Austin, TX 78701\n\nYour",
+    ),
+    ("1 OF 4", "1 OF 4 (SHIPPED)"),
+    ("2 OF 4", "2 OF 4 (SHIPPED)"),
+    ("3 OF 4", "3 OF 4 (SHIPPED)"),
+    ("Ships from Columbus on Fri", "Shipped from Columbus on Fri"),
+    ("Ships from Reno", "Shipped from Reno"),
+    ("Ships from Dallas", "Shipped from Dallas"),
+    ("Waiting for stock: Speaker.\n", ""),
+    (
+      "$639.83\n\n",
+      "$639.83\n  Charged so far{"$576.93".pad_start(36)}\n  Still to be charged{"$62.90".pad_start(31)}\n\n",
+    ),
+    (
+      "Extra parcels cost you nothing. The order's\ndiscount, tax and delivery fee are shared among them\nby the value of their goods.",
+      "Any parcel that had shipped before this revision\nkeeps its charge. The others share what's left of\nthe discount, tax and delivery fee, by the value of\ntheir goods.",
+    ),
+  ] {
+    text = text.replace(was, now)
+  }
+
+  text
+}
+
+test "an order whose new address was confirmed earlier has the text that it had" {
+  expect download(open_saved(moved_order())) == moved_text()
+}
+
+test "parcels that were saved earlier take their order's last confirmed address" {
+  (order, last, count) = each(
+    (moved_order(), "9 Elm Street", 3),
+    (revised_order(entered: to_elm(entries)), "418 Juniper Street", 1),
+  )
+  tab = open_saved(order)
+  if statuses(tab) == ["Confirmed"] { tab.click("Revise") }
+  tab.click(role(:tab, "Confirmation"))
+  tab.type("Address", "70 Bay Road")
+  tab.click("Confirm the revision")
+  expect download(tab).split_text("Addressed to:\n  {last}\n").list().size == count + 1
 }
