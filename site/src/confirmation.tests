@@ -102,6 +102,7 @@ fn read_part(tab: BrowserTab, part: Str) -> ParcelSection {
   ParcelSection {
     title: read_all(tab, "{part} h3").join(""),
     arrives: read_all(tab, "{part} .arrives").join(""),
+    address: read_all(tab, "{part} .addressed span"),
     notes: read_all(tab, "{part} .note"),
     items: entries(tab, "{part} dl > :not(.share, .sum)"),
     shares: entries(tab, "{part} .share"),

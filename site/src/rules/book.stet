@@ -1,6 +1,6 @@
 // Every order that the agent has, and which of them is open.
 import json { Json }
-import ./coherence { is_coherent }
+import ./coherence { is_coherent, marked }
 import ./days { EnteredDate }
 import ./examples { Example, example_order }
 import ./moves { Move, make_move }
@@ -97,6 +97,7 @@ pub fn Book.change(edit self, number: OrderNumber, make_change: pure fn(edit Ord
   // A confirmed order is locked, and a revision keeps its date placed and all that has shipped.
   claim if (old @orders).get(number) is some(was) and @orders.get(number) is some(now) {
     identical(now.confirmed, was.confirmed)
+      and identical(marked(now), marked(was))
       and (not was.is_locked() or identical(now, was))
       and (was.confirmed is none or now.date == was.date)
       and (not is_coherent(was) or is_coherent(now))

@@ -42,10 +42,14 @@ pub spec fn parcels_in(shipments: [Shipment]) -> [Parcel] {
   shipments.map(shipment => shipment.parcel)
 }
 
-// The shipments that are marked as shipped, each with its contents, warehouse, day and charge.
+// The shipments that are marked as shipped, each with its contents, warehouse, day, charge and
+// address. One that was saved with no address has the order's last confirmed one.
 pub spec fn marked(order: Order) -> [Shipment] {
   confirmed = order.confirmed else return []
-  confirmed.shipments.filter(shipment => shipment.is_shipped)
+  usual = if confirmed.reopened is some(was) { was.address } else { order.address }
+  confirmed.shipments
+    .filter(shipment => shipment.is_shipped)
+    .map(shipment => Shipment { ..shipment, address: shipment.address else usual })
 }
 
 pub spec fn parcels_gone(order: Order) -> [Parcel] { parcels_in(marked(order)) }

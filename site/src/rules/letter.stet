@@ -1,5 +1,6 @@
 // The confirmation's words and figures. The printed sheet and the plain text both lay out one
 // Letter, so they can't tell the customer different things.
+import ./address { other_address }
 import ./catalog { Product, dollars }
 import ./changes { Promise, Revision, changed_products, filled_lines, outline_of }
 import ./days { full_date }
@@ -13,6 +14,9 @@ pub data Entry { key label: Text, detail: Text }
 pub data ParcelSection {
   key title: Text,
   arrives: Text,
+
+  // It's empty unless the parcel goes somewhere other than the order's address.
+  address: List<Text>,
   notes: List<Text>,
   items: List<Entry>,
   shares: List<Entry>,
@@ -52,7 +56,10 @@ pub fn letter_for(order: Order, quote: Quote) -> Letter {
     recipient: filled_lines("{order.customer}\n{order.address}"),
     headline: headline(quote, is_revised),
     opening: opening(quote),
-    parcels: List.filled_by(quote.shipments.size, i => section(quote, quote.shipments[i], i + 1)),
+    parcels: List.filled_by(
+      quote.shipments.size,
+      i => section(order, quote, quote.shipments[i], i + 1),
+    ),
     unavailable: quote.shortages.map(shortage => {
       Entry {
         label: item(quote, shortage.product, shortage.quantity),
@@ -132,7 +139,7 @@ fn opening(quote: Quote) -> Text {
   "{charges} We're sorry that we can't send {wording.item_count(missing)}, listed below."
 }
 
-fn section(quote: Quote, shipment: Shipment, number: Int) -> ParcelSection {
+fn section(order: Order, quote: Quote, shipment: Shipment, number: Int) -> ParcelSection {
   from = shipment.parcel.departure
   var notes: List<Text> = [
     "{wording.ships(shipment)} from {from.warehouse.label} on {full_date(from.day)}.",
@@ -142,6 +149,7 @@ fn section(quote: Quote, shipment: Shipment, number: Int) -> ParcelSection {
   ParcelSection {
     title: "Parcel {number} of {quote.shipments.size}{if shipment.is_shipped { " (shipped)" } else { "" }}",
     arrives: "Arrives {full_date(from.arrives())}",
+    address: filled_lines(other_address(shipment, order) else ""),
     notes,
     items: shipment.parcel.contents.map((product, quantity) => {
       Entry { label: item(quote, product, quantity), detail: dollars(product.price * quantity) }

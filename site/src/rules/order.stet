@@ -91,8 +91,15 @@ pub fn Order.revision(self) -> Revision? {
   }
 }
 
+// The address as it was before any revision that's under way.
+pub fn Order.confirmed_address(self) -> Str {
+  if @reopened() is some(reopened) { reopened.address } else { @address }
+}
+
+// Each has its address, so that it takes that along into a revision.
 pub fn Order.shipped(self) -> List<Shipment> {
-  if @confirmed is some(confirmed) { shipped_among(confirmed.shipments) } else { [] }
+  confirmed = @confirmed else return []
+  shipped_among(confirmed.shipments).map(it => it.addressed(@confirmed_address()))
 }
 
 // An order that isn't locked gets its quote from a plan.
@@ -103,7 +110,7 @@ pub fn Order.locked_quote(self) -> Quote? {
   Quote {
     basket: @basket,
     order_day: @day(),
-    shipments: confirmed.shipments,
+    shipments: confirmed.shipments.map(it => it.addressed(@address)),
     shortages: confirmed.shortages,
     order: charge_for(confirmed.shipments),
   }

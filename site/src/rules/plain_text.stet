@@ -12,13 +12,12 @@ pub fn plain_text(letter: Letter) -> Text {
   }
 
   blocks.push(["{letter.headline}."] + wrapped(letter.opening))
-  if not letter.recipient.is_empty() {
-    blocks.push([Text("Deliver to:")] + letter.recipient.map(line => "  {line}"))
-  }
+  if not letter.recipient.is_empty() { blocks.push(address_lines("Deliver to", letter.recipient)) }
 
   for parcel in letter.parcels {
     figures = (parcel.items + parcel.shares + [parcel.charge]).map(figure_line)
-    blocks.push(heading(parcel.title) + ["{parcel.arrives}."] + parcel.notes + figures)
+    address = address_lines("Addressed to", parcel.address)
+    blocks.push(heading(parcel.title) + ["{parcel.arrives}."] + address + parcel.notes + figures)
   }
 
   if not letter.unavailable.is_empty() {
@@ -35,6 +34,10 @@ pub fn plain_text(letter: Letter) -> Text {
 }
 
 fn heading(title: Str) -> List<Text> { [title.upper_ascii(), "-".repeat(width)] }
+
+fn address_lines(title: Str, address: [Text]) -> List<Text> {
+  if address.is_empty() { [] } else { ["{title}:"] + address.map(line => "  {line}") }
+}
 
 fn figure_line(entry: Entry) -> Text {
   label = "  {in_ascii(entry.label)} "

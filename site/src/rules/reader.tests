@@ -292,12 +292,15 @@ fn read_figure(line: Str) -> Entry {
 }
 
 fn read_section(lines: [Str]) -> ParcelSection {
-  figures = lines.filter(line => line.starts_with(" ")).map(read_figure)
+  first_note =
+    lines.find_where(line => line.starts_with("Ship")) else panic("it says when it ships")
+  figures = lines[first_note..].filter(line => line.starts_with(" ")).map(read_figure)
 
   ParcelSection {
     title: lines[0],
     arrives: lines[2].replace(".", ""),
-    notes: lines[3..lines.size - figures.size].map(line => Text(line)),
+    address: lines[min(4, first_note)..first_note].map(line => Text(line.trim())),
+    notes: lines[first_note..lines.size - figures.size].map(line => Text(line)),
     items: figures[..figures.size - 4].list(),
     shares: figures[figures.size - 4..figures.size - 1].list(),
     charge: figures[figures.size - 1],
@@ -317,7 +320,7 @@ fn read_shortages(lines: [Str]) -> List<Entry> {
   entries
 }
 
-// Takes the text apart again, but for what has changed, the address and the footnotes.
+// Takes the text apart again, but for what has changed, the recipient and the footnotes.
 pub fn read_text(text: Str) -> Letter {
   blocks = text.split_text("\n\n")
     .map(block => block.lines())

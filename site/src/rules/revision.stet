@@ -64,6 +64,11 @@ pub fn whole_quote(order: Order, plan: Plan) -> Quote {
   }
 
   // The other parcels are the plan's, and are priced for what the shipped ones left.
+  claim charge_for(order.shipped()) returns _
+  claim if charge_for(order.shipped()) returns paid {
+    quote_for(plan, order.terms, paid: paid) returns _
+  }
+
   claim if charge_for(order.shipped()) returns paid
       and quote_for(plan, order.terms, paid: paid) returns rest {
     is_permutation(result.shipments, marked(order) + rest.shipments)
@@ -150,6 +155,7 @@ pub proof fn times_change_no_total(order: Order, travel: TravelTimes) {
   }
 
   spec other = Order { ..order, travel }
+  prove identical(other.shipped(), order.shipped())
   if not order.is_locked()
       and unshipped_part(order) returns first
       and unshipped_part(other) returns second {
@@ -184,7 +190,8 @@ proof fn total_is_paid_and_rest(order: Order, plan: Plan) {
   }
 }
 
-// A marked parcel keeps its contents, warehouse, dates and every cent, and no other is marked.
+// A marked parcel keeps its contents, warehouse, dates, address and every cent, and no other is
+// marked.
 pub spec fn keeps_shipped(quote: Quote, order: Order) -> Bool {
   is_permutation(quote.shipments.filter(shipment => shipment.is_shipped), marked(order))
 }

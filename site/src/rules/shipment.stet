@@ -11,9 +11,17 @@ pub data Shipment {
   // For each product that the parcel has to wait for, the day on which its stock is due.
   stock_due: Map<Product, Day> = Map(),
   is_shipped: Bool = false,
+
+  // Where it's sent. One that has none goes to its order's address, as that was when the parcel was
+  // confirmed or is while it's being planned.
+  address: Text? = none,
 } where is_sound(charge) and Day.of(parcel.departure.day) is not none
 
 pub fn Shipment.day(self) -> Int { @parcel.departure.day }
+
+pub fn Shipment.addressed(self, usual: Str) -> Shipment {
+  Shipment { ..self, address: @address else Text(usual) }
+}
 
 // The product whose stock comes last, if the parcel has to wait for any.
 pub fn Shipment.awaited(self) -> Product? {

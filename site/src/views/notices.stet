@@ -1,5 +1,6 @@
 // What the agent should know about the open order, whichever screen is showing.
 import ../desk
+import ../rules/address { out_of_reach }
 import ../rules/catalog { Usd, dollars }
 import ../rules/days { full_date }
 import ../rules/revision { Overdue, overdue }
@@ -18,6 +19,7 @@ pub view Notices() {
   var stale_day = desk.stale_day
   var refund = desk.refund
   live replanned = overdue(desk.order)
+  live misdirected = out_of_reach(desk.order, desk.quote)
 
   task follow_order {
     run while not hold_still.running
@@ -29,6 +31,7 @@ pub view Notices() {
 
   if @stale_day is some(day) { <StaleDate day={day}/> }
   if not @replanned.is_empty() { <Replanned parcels={@replanned}/> }
+  if not @misdirected.is_empty() { <Misdirected numbers={@misdirected}/> }
   if @refund > 0 { <Refund amount={@refund}/> }
 }
 
@@ -61,6 +64,20 @@ view Replanned(parcels: [Overdue]) {
       }
     </ul>
     <span>"If a parcel has really gone, discard the revision and mark it first."</span>
+  </div>
+}
+
+view Misdirected(numbers: [Int]) {
+  names = numbers.map(number => "{number}")
+  last = names.last() else return
+  subject = if names.size == 1 {
+    "Parcel {last} has"
+  } else {
+    "Parcels {names[..names.size - 1].join(", ")} and {last} have"
+  }
+
+  <div class="alert warning misdirected" role="status">
+    <b>"{subject} already shipped, and won't go to the new address."</b>
   </div>
 }
 

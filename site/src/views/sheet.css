@@ -19,6 +19,7 @@ h3 { font-size: 11px; font-weight: 700; letter-spacing: .06em; text-transform: u
 
 section { display: grid; gap: 6px 24px; grid-template-columns: 1fr 1.15fr; margin: 0; padding-block: 9px; border-top: 1px solid #d9d4ca; break-inside: avoid }
 .arrives { font: 700 17px/1.4 var(--font-heading) }
+.sheet .addressed { display: grid; margin-block: 2px 4px; overflow-wrap: anywhere }
 .note, .missing span { color: var(--faint); font-size: 12px }
 .missing h3 { color: #a3281d }
 .missing ul { display: grid; gap: 4px; padding: 0; list-style: none }

@@ -69,6 +69,12 @@ view ParcelPart(parcel: ParcelSection) {
     <div>
       <h3>{parcel.title}</h3>
       <p class="arrives">{parcel.arrives}</p>
+      if not parcel.address.is_empty() {
+        <p class="addressed">
+          <b>"Addressed to"</b>
+          for i, line in parcel.address key i { <span>{line}</span> }
+        </p>
+      }
       for note in parcel.notes { <p class="note">{note}</p> }
     </div>
     <dl>
