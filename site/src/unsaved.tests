@@ -1,6 +1,7 @@
 // What the agent is told, and what's kept, when the browser won't save.
-import test_tabs { BrowserTab, css, open_blank_tab, role }
-import ./helpers { enter, january_8, read_all }
+import random
+import test_tabs { BrowserTab, css, open_blank_tab, open_tab, role }
+import ./helpers { enter, january_8, read_all, start_order }
 
 with test_tabs, Clock = january_8()
 
@@ -9,7 +10,8 @@ const not_saved = "Your changes aren't saved."
 fn warning(tab: BrowserTab) -> List<Text> { read_all(tab, ".unsaved b") }
 
 fn dismiss_all(tab: BrowserTab) {
-  while tab.is_visible("Dismiss") { tab.click("Dismiss") }
+  button = css("#notices button, .alert button")
+  while tab.is_visible(button) { tab.click(button) }
 }
 
 test "with storage blocked, every screen warns of it whatever is dismissed, but the printout doesn't" {
@@ -28,4 +30,41 @@ test "with storage blocked, every screen warns of it whatever is dismissed, but 
 
   tab.set_printing(true)
   expect tab.screen().contains("$570.18") and not tab.screen().contains("saved")
+}
+
+fn all_stored(tab: BrowserTab) -> List<Text?> {
+  ["orders", "highest number"].map(key => tab.stored(:unsent, key))
+}
+
+// Takes one of the steps that the page offers. The same number picks the same step.
+fn take_step(tab: BrowserTab, drawn: Int) {
+  tab.click(role(:tab, "All orders"))
+  var buttons = read_all(tab, ".moves button:enabled")
+    + ["Undo", "Redo"].filter(name => tab.is_enabled(name)).map(name => Text(name))
+  if read_all(tab, ".open-order[aria-current=false]").first() is some(other) {
+    buttons += ["Open {other}", "Delete {other}"]
+  }
+
+  match drawn % (buttons.size + 2) {
+    0 => start_order(tab, choice: "Example: A set that no warehouse has all of")
+    1 => {
+      tab.click(role(:tab, "Stock"))
+      if tab.is_enabled("Wall clock in Reno") { enter(tab, "Wall clock in Reno", "{drawn}") }
+    }
+    else => tab.click(buttons[drawn % (buttons.size + 2) - 2])
+  }
+}
+
+test "the page warns just when it has saved less than a browser with room would have" {
+  set_time_limit(120s)
+  var rng = random.new(each(0..3))
+  (tab, roomy) = (open_tab("/"), open_tab("/", browser: "roomy"))
+  for _ in 0..16 {
+    tab.set_storage_full(rng.below(3) > 0)
+    drawn = rng.below(1_000)
+    for each_tab in [tab, roomy] { take_step(each_tab, drawn) }
+    dismiss_all(tab)
+    is_warned = tab.screen().contains("saved")
+    expect is_warned == (all_stored(tab) != all_stored(roomy))
+  }
 }
