@@ -28,7 +28,7 @@ var last_field: Text? = none
 
 // The highest number that this browser has given, which starts just before the opening example's.
 // It's saved by itself, so that it outlasts whatever becomes of the orders.
-live given = storage.slot("highest number", OrderNumber(10_481), area: :unsent)
+live given = storage.slot("highest number", OrderNumber(10_481), area: :unsent, shows_notice: false)
 
 // The page once kept a single order here. It's only read now, to begin the book. The book has
 // another key, so that a tab that still has that page can't write over it.
@@ -39,6 +39,7 @@ live saved = storage.slot(
   Book(@single.value),
   from_text: read_book,
   area: :unsent,
+  shows_notice: false,
   on.outside_change: follow_other_tab(),
 )
 
@@ -49,6 +50,8 @@ pub live is_opening_example = @saved.found is none and @single.found is none
 
 pub live is_unreadable =
   @saved.is_unreadable or @saved.value.is_partial or (@is_opening_example and @single.is_unreadable)
+
+pub live is_unsaved = @saved.has_failed or @given.has_failed
 
 pub live basket = @order.basket
 pub live stock = @order.stock
@@ -167,7 +170,7 @@ fn note_change() {
   @own_revision = @saved.value.revision
   end_typing()
   number = @order.number
-  if number > @given.value { @given.change(it => it = max(it, number)) }
+  if number > @given.value or @given.has_failed { @given.change(it => it = max(it, number)) }
 }
 
 // After another tab has changed an order, Undo here could erase that work. A tab that was asleep

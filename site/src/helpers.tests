@@ -22,7 +22,7 @@ pub fn enter(tab: BrowserTab, field: Str, text: Str) {
 
 // All that the page is telling the agent, in toasts, in notices or beside a form's fields.
 pub fn messages(tab: BrowserTab) -> List<Text> {
-  read_all(tab, ".toast, #notices, .field-error")
+  read_all(tab, ".toast, #notices, .unsaved, .field-error")
     .map(text => (text.strip_suffix(" ×") else text).replace(" Dismiss", ""))
 }
 

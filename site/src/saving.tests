@@ -64,7 +64,7 @@ test "when the browser fills up, the agent is told, and all is saved once there'
   start_order(tab)
   tab.set_storage_full(true)
   for _ in 0..2 { start_order(tab) }
-  expect tab.has_text(css("#notices"), "saved")
+  expect tab.has_text(css(".unsaved"), "aren't saved")
   tab.set_storage_full(false)
   start_order(tab)
   expect saved_book(tab).orders.keys() == [10_482, 10_483, 10_484, 10_485, 10_486]

@@ -1,7 +1,7 @@
 // What the agent is told, and what's kept, when the browser won't save.
 import random
-import test_tabs { BrowserTab, css, open_blank_tab, open_tab, role }
-import ./helpers { enter, january_8, read_all, start_order }
+import test_tabs { BrowserTab, css, open_blank_tab, open_tab, role, wait }
+import ./helpers { enter, january_8, messages, read_all, start_order }
 
 with test_tabs, Clock = january_8()
 
@@ -64,7 +64,30 @@ test "the page warns just when it has saved less than a browser with room would 
     drawn = rng.below(1_000)
     for each_tab in [tab, roomy] { take_step(each_tab, drawn) }
     dismiss_all(tab)
-    is_warned = tab.screen().contains("saved")
+    is_warned = messages(tab).any(message => message.contains("saved"))
     expect is_warned == (all_stored(tab) != all_stored(roomy))
   }
+}
+
+test "the warning is in sight when the page is scrolled down, and fits a phone" {
+  tab = open_tab("/")
+  tab.resize(360, 740)
+  tab.click("Confirm the order")
+  tab.set_storage_full(true)
+  tab.click("Mark parcel 2 as shipped")
+  box = tab.bounding_box(css(".unsaved"))
+  expect tab.bounding_box(css(".status-bar")).y < 0 and 0 <= box.y and box.y + box.height < 250
+  expect not tab.overflows_horizontally(css("html"))
+}
+
+test "a click that ends an entry isn't lost when that brings the warning" {
+  tab = open_tab("/")
+  tab.resize(1280, 1400)
+  tab.set_storage_full(true)
+  tab.type("Discount", "20")
+  tab.point_at("Remove Coffee mug", 8, 8)
+  tab.pointer_down()
+  wait(100ms)
+  tab.pointer_up()
+  expect warning(tab) == [not_saved] and not tab.is_visible("Remove Coffee mug")
 }

@@ -1,4 +1,4 @@
-// What the agent should know about the open order, whichever screen is showing.
+// What the agent should know about their work, whichever screen is showing.
 import ../desk
 import ../rules/address { out_of_reach }
 import ../rules/catalog { Usd, dollars }
@@ -16,6 +16,7 @@ pub action hold_still() {
 pub fn let_go() { hold_still.stop() }
 
 pub view Notices() {
+  var is_unsaved = desk.is_unsaved
   var stale_day = desk.stale_day
   var refund = desk.refund
   live replanned = overdue(desk.order)
@@ -23,16 +24,29 @@ pub view Notices() {
 
   task follow_order {
     run while not hold_still.running
-    restart on desk.stale_day, desk.refund
+    restart on desk.is_unsaved, desk.stale_day, desk.refund
 
+    @is_unsaved = desk.is_unsaved
     @stale_day = desk.stale_day
     @refund = desk.refund
   }
 
+  if @is_unsaved { <Unsaved/> }
   if @stale_day is some(day) { <StaleDate day={day}/> }
   if not @replanned.is_empty() { <Replanned parcels={@replanned}/> }
   if not @misdirected.is_empty() { <Misdirected numbers={@misdirected}/> }
   if @refund > 0 { <Refund amount={@refund}/> }
+}
+
+view Unsaved() {
+  <div class="alert danger unsaved" role="alert">
+    <span>
+      <b>"Your changes aren't saved."</b>
+      " This browser's storage is full or blocked."
+      " Delete orders in All orders, in this tab, or let this site store data."
+      " Until this warning goes, copy what you need before you reload or close the page."
+    </span>
+  </div>
 }
 
 // An order keeps its date, so that its confirmation doesn't change overnight.
