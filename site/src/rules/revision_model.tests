@@ -179,9 +179,12 @@ fn advanced(edit book: Book, move: Move, today: Int) -> Order {
   book.open_order()
 }
 
-fn expect_true_text(order: Order) {
+// `heading` is all that stands under the reference, but for a revision's date.
+fn expect_true_text(order: Order, heading: [Text]) {
   quote = current_quote(order)
   text = plain_text(letter_for(order, quote))
+  expect text.cut_text("\n\n").0.lines()[2..].map(line => Text(line.cut_text(", dated ").0))
+    == heading
   expect_to_tell(order, quote, read_text(text))
   expect text.lines().all(line => line.char_count() <= 52)
 }
@@ -210,6 +213,7 @@ test "every revision of a drawn order agrees with the model" (seed: u32) {
   set_time_limit(120s)
   draft = random_order(seed, max_deliveries: 6)
   var rng = random.new(seed), book = Book(draft), today = draft.day(), number = 1
+  expect_true_text(draft, ["Not yet confirmed"])
   is_draft = advanced(edit book, :confirm, today).status() == :draft
   expect is_draft == chosen_quote(draft).shipments.is_empty()
   if is_draft { return }
@@ -226,7 +230,7 @@ test "every revision of a drawn order agrees with the model" (seed: u32) {
 
     last = copy book.open_order()
     expect current_quote(last).shipments == marked
-    expect_true_text(last)
+    expect_true_text(last, if number == 1 { [] } else { ["Revision {number - 1}"] })
     shipped = marked.filter(it => it.is_shipped)
     day = ([today, draft.day()] + shipped.map(it => it.day())).max() else today
     _ = advanced(edit book, :revise, today)
@@ -240,7 +244,7 @@ test "every revision of a drawn order agrees with the model" (seed: u32) {
 
     revised = copy book.open_order()
     expect_revision(revised, last, number, day)
-    expect_true_text(revised)
+    expect_true_text(revised, ["Proposed revision", "Not yet confirmed"])
     expect_same_bill(revised, Order { ..revised, travel: random_times(edit rng) })
     expect json.try_decode<Book>(json.encode(book)) == book
     if rng.below(4) == 0 {
