@@ -10,10 +10,11 @@ const nothing = "Nothing has changed in your items, their arrival dates, the tot
 fn changes(tab: BrowserTab) -> List<Text> {
   text = download(tab).words().list().join(" ")
   [title] = read_all(tab, ".revision") else panic("it's a revision")
+  heading = read_all(tab, ".revision, .caveat").join(" ")
   lines = read_all(tab, ".changes :is(p, b, span)")
   expect read_all(tab, ".reference :is(b, span)") == ["Order AF-10482", "Placed Fri, Jan 8, 2027"]
   expect text.starts_with(
-    "Alder & Finch Order AF-10482, placed Fri, Jan 8, 2027 {title} WHAT HAS CHANGED {"-".repeat(52)} {lines.join(" ")} {read_all(tab, ".sheet h2")[0]}."
+    "Alder & Finch Order AF-10482, placed Fri, Jan 8, 2027 {heading} WHAT HAS CHANGED {"-".repeat(52)} {lines.join(" ")} {read_all(tab, ".sheet h2")[0]}."
   )
   tab.click(role(:tab, "Order"))
   [title] + lines
@@ -24,7 +25,7 @@ test "removing the lamp changes it and the total, before and after that's confir
   tab.click("Remove Desk lamp")
   said = changes(tab)
   expect said == [
-    "Revision 1, dated Fri, Jan 15, 2027",
+    "Proposed revision, dated Fri, Jan 15, 2027",
     "Desk lamp",
     "Before: 1 ordered; 1 arriving Mon, Jan 25, 2027",
     "Now: not in the order",
@@ -33,7 +34,8 @@ test "removing the lamp changes it and the total, before and after that's confir
     "Now: $576.93",
   ]
   tab.click("Confirm the revision")
-  expect changes(come_back(tab, days_later: 3)) == said
+  expect changes(come_back(tab, days_later: 3))
+    == [Text("Revision 1, dated Fri, Jan 15, 2027")] + said[1..]
 }
 
 test "each revision is compared with the last one that was confirmed" {
@@ -42,7 +44,7 @@ test "each revision is compared with the last one that was confirmed" {
   enter(tab, "Due date of Speaker to Dallas", "2027-01-28")
   first = changes(tab)
   expect first == [
-    "Revision 1, dated Tue, Jan 12, 2027",
+    "Proposed revision, dated Tue, Jan 12, 2027",
     "Turntable",
     "Before: 1 ordered; 1 arriving Tue, Jan 19, 2027",
     "Now: 1 ordered; 1 arriving Fri, Jan 29, 2027",
@@ -55,8 +57,8 @@ test "each revision is compared with the last one that was confirmed" {
 
   // One that's discarded doesn't use up a number.
   for button in ["Revise", "Remove Wall clock", "Discard the revision"] { tab.click(button) }
-  expect changes(tab) == first
-  for button in ["Revise", "Remove Desk lamp"] { tab.click(button) }
+  expect changes(tab) == [Text("Revision 1, dated Tue, Jan 12, 2027")] + first[1..]
+  for button in ["Revise", "Remove Desk lamp", "Confirm the revision"] { tab.click(button) }
   expect changes(tab) == [
     "Revision 2, dated Wed, Jan 13, 2027",
     "Desk lamp",
@@ -111,7 +113,7 @@ test "other stock, another name and spaces in the address aren't changes, and it
   tab.click(role(:tab, "Confirmation"))
   tab.type("Name", "M. Okafor")
   tab.type("Address", "418 Juniper Street \n\nPittsburgh, PA 15222")
-  expect changes(tab) == ["Revision 1, dated Fri, Jan 15, 2027", nothing]
+  expect changes(tab) == ["Proposed revision, dated Fri, Jan 15, 2027", nothing]
 }
 
 test "an order can be revised down to nothing, and Plan from today moves the revision's date" {
@@ -120,7 +122,7 @@ test "an order can be revised down to nothing, and Plan from today moves the rev
     tab.click("Remove {name}")
   }
 
-  expect changes(tab)[0] == "Revision 1, dated Mon, Jan 11, 2027"
+  expect changes(tab)[0] == "Proposed revision, dated Mon, Jan 11, 2027"
   for button in ["Plan from today", "Confirm the revision"] { tab.click(button) }
   said = changes(tab)
   expect said[0] == "Revision 1, dated Tue, Jan 12, 2027" and said.last() == "Now: $0.00"

@@ -116,6 +116,7 @@ fn read_sheet(tab: BrowserTab) -> Letter {
     reference: read_all(tab, ".reference b").join("").replace("Order ", ""),
     date: read_all(tab, ".reference span").join("").replace("Placed ", ""),
     revision: none,
+    caveat: read_all(tab, ".caveat").first(),
     recipient: read_all(tab, "address span"),
     headline: read_all(tab, ".sheet h2").join(""),
     opening: read_all(tab, ".opening p").join(""),

@@ -12,7 +12,8 @@ test "confirming keeps the parcels, the charges and the text, and is a step of U
   draft = download(tab)
   expect statuses(tab) == ["Draft"]
   tab.click("Confirm the order")
-  expect download(tab) == draft and statuses(tab) == ["Confirmed"]
+  expect download(tab) == draft.replace("Not yet confirmed\n", "")
+    and statuses(tab) == ["Confirmed"]
   expect read_all(tab, ".parcel h3")
     == ["Arrives Tue, Jan 12", "Arrives Fri, Jan 15", "Arrives Tue, Jan 19", "Arrives Mon, Jan 25"]
   expect charges(tab) == ["$131.68", "$24.58", "$420.67", "$62.90"]

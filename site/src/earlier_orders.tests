@@ -143,7 +143,8 @@ const first_text = """
 const revised_text = """
   Alder & Finch
   Order AF-10482, placed Fri, Jan 8, 2027
-  Revision 1, dated Fri, Jan 8, 2027
+  Proposed revision, dated Fri, Jan 8, 2027
+  Not yet confirmed
 
   WHAT HAS CHANGED
   ----------------------------------------------------
@@ -229,9 +230,9 @@ fn open_saved(order: Str) -> BrowserTab {
   tab
 }
 
-test "a draft, a confirmed order and a revision that were saved earlier have the same text" {
+test "a draft, a confirmed order and a revision that were saved earlier keep their text" {
   (order, status, text) = each(
-    (draft_order, "Draft", first_text),
+    (draft_order, "Draft", first_text.replace("2027\n\nYour", "2027\nNot yet confirmed\n\nYour")),
     (confirmed_order, "Confirmed", first_text),
     (revised_order(), "Being revised", revised_text),
   )

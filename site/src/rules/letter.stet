@@ -32,6 +32,9 @@ pub data Letter {
   reference: Text,
   date: Text,
   revision: RevisionSection?,
+
+  // The heading's warning, on a draft or a revision that's under way.
+  caveat: Text?,
   recipient: List<Text>,
   headline: Text,
   opening: Text,
@@ -53,6 +56,7 @@ pub fn letter_for(order: Order, quote: Quote) -> Letter {
     reference: order.reference(),
     date: full_date(order.day()),
     revision: revision.map(it => revision_section(it, order, quote)),
+    caveat: if order.is_locked() { none } else { "Not yet confirmed" },
     recipient: filled_lines("{order.customer}\n{order.address}"),
     headline: headline(quote, is_revised),
     opening: opening(quote),
@@ -88,8 +92,11 @@ fn revision_section(revision: Revision, order: Order, quote: Quote) -> RevisionS
     changes.push(Change { label: "New address", details })
   }
 
+  // A revision that's discarded leaves its number to the next.
+  name = if order.is_locked() { "Revision {revision.number}" } else { "Proposed revision" }
+
   RevisionSection {
-    title: "Revision {revision.number}, dated {full_date(revision.day)}",
+    title: "{name}, dated {full_date(revision.day)}",
     summary: if changes.is_empty() {
       "Nothing has changed in your items, their arrival dates, the total or the address."
     } else {

@@ -11,6 +11,7 @@ pub fn plain_text(letter: Letter) -> Text {
     blocks.push(heading("What has changed") + change_lines(revision))
   }
 
+  if letter.caveat is some(caveat) { blocks[0].push(caveat) }
   blocks.push(["{letter.headline}."] + wrapped(letter.opening))
   if not letter.recipient.is_empty() { blocks.push(address_lines("Deliver to", letter.recipient)) }
 

@@ -25,6 +25,7 @@ test "the text has each parcel's dates, contents and charge" {
   expect text_for(small_order()) == """
     Alder & Finch
     Order AF-00007, placed Mon, Mar 1, 2027
+    Not yet confirmed
 
     Your order is coming in 2 parcels.
     We charge for each parcel when it ships, so you'll

@@ -35,6 +35,7 @@ pub fn expect_true_to(order: Order, letter: Letter) {
 pub fn expect_to_tell(order: Order, quote: Quote, letter: Letter) {
   expect number_in(after(letter.reference, "AF-")) == order.number
   expect read_day(letter.date) == order.day()
+  expect (letter.caveat == "Not yet confirmed") == (order.status() is :draft | :revising)
   parcels = letter.parcels.map(read_parcel)
   missing = letter.unavailable.map(entry => read_item(entry.label))
   whole = read_charge(letter.totals, letter.total)
@@ -333,6 +334,9 @@ pub fn read_text(text: Str) -> Letter {
     reference: reference.replace("Order ", ""),
     date,
     revision: none,
+    caveat: blocks[0][2..]
+      .first_where(line => not line.contains(", dated "))
+      .map(line => Text(line)),
     recipient: [],
     headline: blocks[1][0].replace(".", ""),
     opening: blocks[1][1..].join(" "),

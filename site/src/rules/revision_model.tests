@@ -123,7 +123,7 @@ fn unit_by_unit(quote: Quote, product: Product) -> List<Int?> {
   arrivals
 }
 
-fn expect_revision(order: Order, last: Order, number: Int, day: Int) {
+fn expect_revision(order: Order, last: Order, day: Int) {
   (quote, told) = (current_quote(order), current_quote(last))
   shipped = told.shipments.filter(it => it.is_shipped)
   unshipped = quote.shipments.filter(it => not it.is_shipped)
@@ -136,7 +136,7 @@ fn expect_revision(order: Order, last: Order, number: Int, day: Int) {
 
   revision = letter_for(order, quote).revision else panic("it's a revision")
   (name, some(date)) = revision.title.cut_text(", dated ") else panic("it has a date")
-  expect name == "Revision {number}" and read_day(date) == day
+  expect name == "Proposed revision" and read_day(date) == day
   var named = Product.all
     .filter(it => unit_by_unit(quote, it) != unit_by_unit(told, it))
     .map(it => Text(it.label))
@@ -243,7 +243,7 @@ test "every revision of a drawn order agrees with the model" (seed: u32) {
     }
 
     revised = copy book.open_order()
-    expect_revision(revised, last, number, day)
+    expect_revision(revised, last, day)
     expect_true_text(revised, ["Proposed revision", "Not yet confirmed"])
     expect_same_bill(revised, Order { ..revised, travel: random_times(edit rng) })
     expect json.try_decode<Book>(json.encode(book)) == book
@@ -251,8 +251,13 @@ test "every revision of a drawn order agrees with the model" (seed: u32) {
       expect advanced(edit book, :discard, today) == last
     } else {
       confirmed = advanced(edit book, :confirm, today)
-      expect letter_for(confirmed, current_quote(confirmed))
-        == letter_for(revised, current_quote(revised))
+      var letter = letter_for(revised, current_quote(revised))
+      letter.caveat = none
+      if edit letter.revision is some(it) {
+        it.title = it.title.replace("Proposed revision", "Revision {number}")
+      }
+
+      expect letter_for(confirmed, current_quote(confirmed)) == letter
       number += 1
     }
   }

@@ -5,6 +5,7 @@
 header { display: flex; gap: 16px; justify-content: space-between; align-items: end; margin: 0; padding-bottom: 10px; border-bottom: 3px double #17635c }
 .shop { font: italic 700 24px/1.1 var(--font-heading); color: #17635c }
 .reference { display: grid; text-align: end }
+.caveat { font-size: 16px; color: #a3281d }
 
 .changes { padding-block: 12px; border-bottom: 1px solid #d9d4ca }
 .changes ul { padding: 0; list-style: none }

@@ -9,6 +9,7 @@ pub view Sheet(letter: Letter) {
       <p class="reference">
         <b>"Order {letter.reference}"</b> <span>"Placed {letter.date}"</span>
         if letter.revision is some(revision) { <strong class="revision">{revision.title}</strong> }
+        if letter.caveat is some(caveat) { <strong class="caveat">{caveat}</strong> }
       </p>
     </header>
     if letter.revision is some(revision) { <Changes revision={revision}/> }
