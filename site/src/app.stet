@@ -5,6 +5,7 @@ import widgets/shortcuts { Command }
 import widgets/tabs
 import widgets/toasts
 import widgets/tooltips
+import ./calendar { Calendar, DeviceCalendar }
 import ./desk
 import ./views/confirmation_screen { ConfirmationScreen }
 import ./views/notices
@@ -14,6 +15,8 @@ import ./views/orders_screen { OrdersScreen }
 import ./views/status_bar { StatusBar }
 import ./views/stock_screen { StockScreen }
 import ./views/toolbar { Toolbar, UnreadableOrder }
+
+with Calendar = DeviceCalendar {}
 
 table Screen   | label: Str     | icon: icons.Drawing {
   order        | "Order"        | icons.shopping_basket

@@ -1,7 +1,7 @@
 // The orders that are on the agent's desk, and all that follows from the open one.
-import locale
 import storage
 import extra/undo
+import ./calendar { Calendar }
 import ./rules/bill { refund_due }
 import ./rules/book { Book, Step, read_book }
 import ./rules/days { EnteredDate }
@@ -13,7 +13,7 @@ import ./rules/revision { chosen_among, unshipped_part, whole_quote }
 import ./rules/shipment { parcels_of }
 import ./views/refusals
 
-pub var today = local_today()
+pub var today = Calendar.today()
 var opened_on = @today
 
 // The step that Undo would take back. The history has those before and after it.
@@ -185,11 +185,6 @@ fn follow_other_tab() {
 task follow_calendar {
   loop {
     await sleep(1m)
-    @today = local_today()
+    @today = Calendar.today()
   }
-}
-
-// A device whose clock is far out gets the nearest date that an order can have.
-fn local_today() -> EnteredDate {
-  days.nearest_date(locale.local_date(Clock.now())?.day_number() else 0)
 }

@@ -1,0 +1,16 @@
+// The date on the agent's device. It's a port because a test can't make the page's clock jump.
+import locale
+import ./rules/days { EnteredDate, nearest_date }
+
+pub port Calendar {
+  today() -> EnteredDate
+}
+
+pub data DeviceCalendar {}
+
+pub DeviceCalendar is Calendar {
+  // A device whose clock is far out gets the nearest date that an order can have.
+  fn today(self) -> EnteredDate {
+    nearest_date(locale.local_date(Clock.now())?.day_number() else 0)
+  }
+}
