@@ -1,6 +1,6 @@
 // A page that's left open goes by the device's date.
-import test_tabs { css }
-import ./helpers { download, mark_shipped, open_confirmed, read_all, start_order }
+import test_tabs { css, open_tab }
+import ./helpers { download, mark_shipped, open_confirmed, read_all, saved_order, start_order }
 
 with test_tabs, Calendar = FakeCalendar { day_of_january: 8 }
 
@@ -32,4 +32,32 @@ test "an order that's started just after waking on Monday is placed on Monday" {
   Calendar.day_of_january = 11
   start_order(tab)
   expect download(tab).contains("Order AF-10483, placed Mon, Jan 11, 2027")
+}
+
+test "each step that takes a date does just what it would on a page that had been reloaded" {
+  set_time_limit(120s)
+  (earlier, steps): (List<Text>, List<Text>) = each(
+    ([], ["New order", "Empty basket"]),
+    ([], ["New order", "Example: A bulk order that comes in waves"]),
+    (["One more Jazz record"], ["Plan from today"]),
+    (["Confirm the order"], ["Revise"]),
+    (["Confirm the order", "Revise"], ["Plan from today"]),
+    (["Confirm the order"], ["Mark parcel 1 as shipped", "Revise"]),
+  )
+  tabs = [open_tab("/"), open_tab("/", browser: "reloaded")]
+  for tab in tabs {
+    for button in earlier { tab.click(button) }
+  }
+
+  Calendar.day_of_january = 13
+  for tab in tabs { tab.reload() }
+  Calendar.day_of_january = each(14, 31, 12)
+  tabs[1].reload()
+
+  // With no press of a key or the pointer, the step itself is the page's only chance to notice.
+  for tab in tabs {
+    for step in steps { tab.fire_event(step, "click") }
+  }
+
+  expect saved_order(tabs[0]) is not none and saved_order(tabs[0]) == saved_order(tabs[1])
 }
