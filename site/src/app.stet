@@ -56,7 +56,10 @@ view Page() {
 
   <div
     class="app"
-    on.pointerdown={notices.hold_still()}
+    on.pointerdown={
+      notices.hold_still()
+      desk.read_today()
+    }
     on.pointerup={notices.let_go()}
     on.keydown={match @listener.press(event, commands) else return {
       :undo => desk.undo_change()

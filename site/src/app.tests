@@ -1,5 +1,5 @@
 import test_tabs { css, open_blank_tab, open_tab, role, wait }
-import ./helpers { charges, enter, read_all }
+import ./helpers { charges, enter, open_before_midnight, read_all }
 
 with test_tabs
 
@@ -75,9 +75,9 @@ test "an example opens on the order screen, and Undo brings back the last order"
 }
 
 test "an order that's left overnight keeps its dates until it's planned from today" {
-  tab = open_tab("/")
+  tab = open_before_midnight()
   expect not tab.is_visible("Plan from today")
-  wait(24h)
+  wait(2m)
   expect read_all(tab, ".ships")[0] == "Ships Mon, Mar 1"
   tab.click("Plan from today")
   expect read_all(tab, ".ships")[0] == "Ships Tue, Mar 2" and not tab.is_visible("Plan from today")

@@ -1,5 +1,5 @@
 // A page that's left open goes by the device's date.
-import test_tabs { css, open_tab }
+import test_tabs { css, open_tab, wait }
 import ./helpers { download, mark_shipped, open_confirmed, read_all, saved_order, start_order }
 
 with test_tabs, Calendar = FakeCalendar { day_of_january: 8 }
@@ -39,13 +39,16 @@ test "each step that takes a date does just what it would on a page that had bee
   (earlier, steps): (List<Text>, List<Text>) = each(
     ([], ["New order", "Empty basket"]),
     ([], ["New order", "Example: A bulk order that comes in waves"]),
-    (["One more Jazz record"], ["Plan from today"]),
+    ([], ["Plan from today"]),
     (["Confirm the order"], ["Revise"]),
     (["Confirm the order", "Revise"], ["Plan from today"]),
     (["Confirm the order"], ["Mark parcel 1 as shipped", "Revise"]),
   )
   tabs = [open_tab("/"), open_tab("/", browser: "reloaded")]
+
+  // Until the opening example is changed, a reload would give it a new date.
   for tab in tabs {
+    tab.click("One more Jazz record")
     for button in earlier { tab.click(button) }
   }
 
@@ -60,4 +63,31 @@ test "each step that takes a date does just what it would on a page that had bee
   }
 
   expect saved_order(tabs[0]) is not none and saved_order(tabs[0]) == saved_order(tabs[1])
+}
+
+const third = "Mark parcel 3 as shipped"
+
+test "a parcel whose day has just come can be marked at the first press, or within a second" {
+  tab = open_confirmed()
+  expect tab.is_disabled(third)
+  Calendar.day_of_january = 14
+  if each(true, false) {
+    tab.point_at(css(".parcel:nth-child(3) .mark"), 22, 22)
+    tab.pointer_down()
+    tab.pointer_up()
+  } else {
+    wait(1s)
+    tab.press_in(third, "space")
+  }
+
+  expect tab.is_checked(third) and read_all(tab, ".ships")[2] == "Shipped Thu, Jan 14"
+}
+
+test "a parcel can't be marked once the date has gone back to before its day" {
+  tab = open_confirmed()
+  Calendar.day_of_january = 14
+  tab.reload()
+  Calendar.day_of_january = 13
+  tab.press_in(third, "space")
+  expect not tab.is_checked(third) and tab.is_disabled(third)
 }

@@ -100,9 +100,11 @@ test "a parcel can be marked from its shipping day on, and only once the order i
   expect can_be_marked(tab) == [1, 2]
   mark_shipped(tab, [1, 2])
   text = download(tab)
-  tab = come_back(tab, days_later: 5)
+  tab.close()
+  wait(24h * 5 + 14h - 1m)
+  tab = open_tab("/")
   expect can_be_marked(tab) == [1, 2]
-  wait(14h + 1m)
+  wait(2m)
   expect can_be_marked(tab) == [1, 2, 3]
   tab = come_back(tab, days_later: 1)
   expect can_be_marked(tab) == [1, 2, 3] and download(tab) == text

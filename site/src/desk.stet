@@ -13,6 +13,7 @@ import ./rules/revision { chosen_among, unshipped_part, whole_quote }
 import ./rules/shipment { parcels_of }
 import ./views/refusals
 
+// The date that the screens go by. A step asks for the date afresh, since this may lag.
 pub var today = Calendar.today()
 var opened_on = @today
 
@@ -102,7 +103,7 @@ pub fn change(make_change: pure fn(edit Order), field: Str? = none) -> ignorable
 
 pub fn advance(move: Move) {
   shown = copy @order
-  date = @today
+  date = read_today()
   @saved.read_again()
   outcome = @saved.change(it => it.advance(shown, move, date)) catch refusal {
     refusals.turn_down(refusal.explained())
@@ -119,13 +120,13 @@ pub fn end_typing() { @last_field = none }
 pub fn set_date(date: EnteredDate) { change(it => it.date = date) }
 
 pub fn plan_from_today() {
-  if @order.status() == :draft { set_date(@today) } else { advance(:plan_from_today) }
+  if @order.status() == :draft { set_date(read_today()) } else { advance(:plan_from_today) }
 }
 
 pub fn start_order(example: Example?) {
   @saved.read_again()
   @given.read_again()
-  date = @today
+  date = read_today()
   highest = max(@given.value, @single.found?.number else @given.value)
   record(@saved.change(it => it.start(example, highest, date)))
   note_change()
@@ -182,9 +183,16 @@ fn follow_other_tab() {
   @last_step = none
 }
 
+pub fn read_today() -> ignorable EnteredDate {
+  date = Calendar.today()
+  @today = date
+  date
+}
+
+// A parcel can't be marked until the screen has noticed its day, so this looks often.
 task follow_calendar {
   loop {
-    await sleep(1m)
-    @today = Calendar.today()
+    await sleep(1s)
+    read_today()
   }
 }

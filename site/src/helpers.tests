@@ -59,10 +59,18 @@ pub fn download(tab: BrowserTab) -> Text {
 // Ten in the morning, UTC, on Friday, January 8, 2027.
 pub fn january_8() -> FakeClock { FakeClock { ms: 1_799_402_400_000 } }
 
-// The page is closed meanwhile, since it would look at the calendar every minute.
+// The page is closed meanwhile, since it would look at the calendar every second.
 pub fn come_back(tab: BrowserTab, days_later: Int) -> BrowserTab {
   tab.close()
   wait(24h * days_later)
+  open_tab("/")
+}
+
+// A minute before the end of the day on which a test's clock starts, at nine. The page's clock only
+// keeps to the test's once a tab has been opened.
+pub fn open_before_midnight() -> BrowserTab {
+  open_tab("/").close()
+  wait(15h - 1m)
   open_tab("/")
 }
 

@@ -1,7 +1,8 @@
 // Earlier orders are kept, and can be found and opened.
 import test_tabs { BrowserTab, open_tab, role, wait }
 import ./helpers {
-  charges, download, enter, open_listed, read_all, reference, saved_order, start_order,
+  charges, download, enter, open_before_midnight, open_listed, read_all, reference, saved_order,
+  start_order,
 }
 
 with test_tabs
@@ -43,8 +44,8 @@ test "a customer who calls back has the order and the stock that they were told 
 }
 
 test "the list gives each order's reference, customer, date and items, and marks the open one" {
-  tab = open_tab("/")
-  wait(24h)
+  tab = open_before_midnight()
+  wait(2m)
   start_order(tab, choice: "Example: A bulk order that comes in waves")
   start_order(tab)
   open_listed(tab, "AF-10483")
