@@ -1,11 +1,16 @@
 // What the agent is told, and what's kept, when the browser won't save.
+import json
 import random
 import test_tabs { BrowserTab, css, open_blank_tab, open_tab, role, wait }
-import ./helpers { enter, january_8, messages, read_all, start_order }
+import ./helpers { enter, january_8, messages, open_listed, read_all, saved_order, start_order }
+import ./rules/days { nearest_date }
+import ./rules/examples { example_order }
 
 with test_tabs, Clock = january_8()
 
 const not_saved = "Your changes aren't saved."
+const not_kept = "Your changes in this tab can't be kept."
+const example = "Example: Three warehouses and a sold-out clock"
 
 fn warning(tab: BrowserTab) -> List<Text> { read_all(tab, ".unsaved b") }
 
@@ -90,4 +95,59 @@ test "a click that ends an entry isn't lost when that brings the warning" {
   wait(100ms)
   tab.pointer_up()
   expect warning(tab) == [not_saved] and not tab.is_visible("Remove Coffee mug")
+}
+
+// Fills a real browser's 5 MB with drafts, until the tab has a new order that it can't save.
+fn open_full() -> BrowserTab {
+  draft = json.encode(example_order(:listening, 10_482, nearest_date(20_826)))
+  count = 5 * 1024 * 1024 / (draft.size + 9) - 2
+  rows = List.filled_by(count, i => "[{10_482 + i},{draft.replace("10482", "{10_482 + i}")}]")
+  tab = open_tab("/")
+  tab.store(:unsent, "orders", `{"orders":[` + rows.join(",") + `],"open_number":10482}`)
+  tab.reload()
+  for _ in 0..4 {
+    if warning(tab).is_empty() { start_order(tab, choice: example) }
+  }
+
+  expect count > 2_600 and warning(tab) == [not_saved]
+  tab
+}
+
+fn delete(tab: BrowserTab, numbers: [Int]) {
+  tab.click(role(:tab, "All orders"))
+  for number in numbers { tab.click("Delete AF-{number}") }
+}
+
+// The highest references come first, and the open order's isn't among these.
+fn others_listed(tab: BrowserTab) -> List<Int> {
+  tab.click(role(:tab, "All orders"))
+  read_all(tab, ".open-order[aria-current=false]").filter_map(it => it[3..].to_int())
+}
+
+test "a full tab saves everything once it has made room, though another has opened an order" {
+  set_time_limit(180s)
+  tab = open_full()
+  (started, listed) = (read_all(tab, "#open-order"), others_listed(tab))
+  other = open_tab("/")
+  open_listed(other, "AF-{listed[10]}")
+  other.close()
+  delete(tab, listed[..6])
+  expect warning(tab).is_empty()
+  tab.click("Confirm the order")
+  tab.reload()
+  expect read_all(tab, "#open-order") == started and read_all(tab, "#order-status") == ["Confirmed"]
+  expect others_listed(tab)[..10] == listed[6..16]
+}
+
+test "a full tab says that its work can't be kept, if another has deleted orders" {
+  set_time_limit(180s)
+  tab = open_full()
+  listed = others_listed(tab)
+  other = open_tab("/")
+  delete(other, listed[1..3])
+  tab.click("Confirm the order")
+  expect warning(tab) == [not_kept]
+    and tab.has_text(css(".unsaved"), "Copy what you need, and then reload")
+  tab.reload()
+  expect warning(tab).is_empty() and others_listed(tab)[..10] == listed[3..13]
 }
