@@ -3,6 +3,7 @@ import json
 import random
 import test_tabs { BrowserTab, css, open_blank_tab, open_tab, role, wait }
 import ./helpers { enter, january_8, messages, open_listed, read_all, saved_order, start_order }
+import ./rules/book { Book }
 import ./rules/days { nearest_date }
 import ./rules/examples { example_order }
 
@@ -150,4 +151,58 @@ test "a full tab says that its work can't be kept, if another has deleted orders
     and tab.has_text(css(".unsaved"), "Copy what you need, and then reload")
   tab.reload()
   expect warning(tab).is_empty() and others_listed(tab)[..10] == listed[3..13]
+}
+
+fn saved_book(tab: BrowserTab) -> Book {
+  json.decode<Book>(tab.stored(:unsent, "orders") else panic("it was saved"))
+}
+
+test "with room, a tab saves all of its work, unless that would overwrite another's" {
+  set_time_limit(120s)
+  var rng = random.new(each(0..6))
+  (tab, roomy) = (open_tab("/"), open_tab("/", browser: "roomy"))
+  for each_tab in [tab, roomy] { start_order(each_tab) }
+
+  // What another tab has saved, if it changed an order while this one had work to save.
+  var their_work: Book? = none
+  for _ in 0..3 {
+    tab.set_storage_full(true)
+    for each_tab in [tab, roomy] { start_order(each_tab) }
+    for _ in 0..3 {
+      var theirs = saved_book(tab)
+      (number, is_change) = (theirs.orders.keys()[rng.below(theirs.orders.size)], rng.below(8) == 0)
+      if not is_change {
+        theirs.open(number)
+      } else if theirs.delete(number) is none {
+        _ = theirs.start(none, 20_000, theirs.open_order().date)
+      }
+
+      if is_change or their_work is not none { their_work = theirs }
+      tab.store(:unsent, "orders", json.encode(theirs), is_heard: rng.below(2) == 0)
+      drawn = rng.below(2_000)
+      if drawn < 1_000 {
+        for each_tab in [tab, roomy] { take_step(each_tab, drawn) }
+      }
+    }
+
+    tab.set_storage_full(false)
+    wait(5s)
+    if their_work is some(kept) {
+      expect saved_book(tab) == kept and warning(tab) == [not_kept]
+    } else {
+      expect all_stored(tab) == all_stored(roomy) and warning(tab).is_empty()
+    }
+  }
+}
+
+test "a tab that can't save doesn't give a reference that another has given since" {
+  tab = open_tab("/")
+  tab.set_storage_full(true)
+  start_order(tab)
+  tab.store(:unsent, "highest number", "10490", is_heard: each(true, false))
+  start_order(tab)
+  expect read_all(tab, "#open-order") == ["AF-10491"]
+  tab.set_storage_full(false)
+  wait(5s)
+  expect warning(tab).is_empty() and tab.stored(:unsent, "highest number") == "10491"
 }
