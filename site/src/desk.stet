@@ -1,4 +1,5 @@
 // The orders that are on the agent's desk, and all that follows from the open one.
+import json
 import storage
 import extra/undo
 import ./calendar { Calendar }
@@ -12,6 +13,15 @@ import ./rules/order { Order, OrderNumber }
 import ./rules/revision { chosen_among, unshipped_part, whole_quote }
 import ./rules/shipment { parcels_of }
 import ./views/refusals
+
+const orders_key = "orders"
+const given_key = "highest number"
+
+// Changes that couldn't be saved. They wait to take the place of the text that was stored then,
+// unless another tab changes an order first.
+type Backlog = waiting(stored: Text?) | overtaken
+
+var backlog: Backlog? = none
 
 // The date that the screens go by. A step asks for the date afresh, since this may lag.
 pub var today = Calendar.today()
@@ -29,20 +39,23 @@ var last_field: Text? = none
 
 // The highest number that this browser has given, which starts just before the opening example's.
 // It's saved by itself, so that it outlasts whatever becomes of the orders.
-live given = storage.slot("highest number", OrderNumber(10_481), area: :unsent, shows_notice: false)
+live given = storage.slot(given_key, OrderNumber(10_481), area: :unsent, shows_notice: false)
 
 // The page once kept a single order here. It's only read now, to begin the book. The book has
 // another key, so that a tab that still has that page can't write over it.
 live single = storage.slot("order", example_order(:listening, @given.value + 1, @opened_on))
 
 live saved = storage.slot(
-  "orders",
+  orders_key,
   Book(@single.value),
   from_text: read_book,
   area: :unsent,
   shows_notice: false,
   on.outside_change: follow_other_tab(),
 )
+
+// Whatever another tab stores or removes may make room, or overtake what's unsaved here.
+live other_tabs = storage.watch("", on.outside_change: save_again())
 
 pub live orders = @saved.value.orders
 pub live order = @saved.value.open_order()
@@ -53,6 +66,7 @@ pub live is_unreadable =
   @saved.is_unreadable or @saved.value.is_partial or (@is_opening_example and @single.is_unreadable)
 
 pub live is_unsaved = @saved.has_failed or @given.has_failed
+pub live is_overtaken = @backlog is some(:overtaken)
 
 pub live basket = @order.basket
 pub live stock = @order.stock
@@ -83,7 +97,7 @@ pub live can_redo = @history.can_redo()
 pub fn change(make_change: pure fn(edit Order), field: Str? = none) -> ignorable Bool {
   number = @order.number
   @saved.read_again()
-  outcome = @saved.change(it => it.change(number, make_change)) catch refusal {
+  outcome = save(it => it.change(number, make_change)) catch refusal {
     refusals.turn_down(refusal.explained())
     return false
   }
@@ -105,7 +119,7 @@ pub fn advance(move: Move) {
   shown = copy @order
   date = read_today()
   @saved.read_again()
-  outcome = @saved.change(it => it.advance(shown, move, date)) catch refusal {
+  outcome = save(it => it.advance(shown, move, date)) catch refusal {
     refusals.turn_down(refusal.explained())
     return
   }
@@ -125,23 +139,23 @@ pub fn plan_from_today() {
 
 pub fn start_order(example: Example?) {
   @saved.read_again()
-  @given.read_again()
   date = read_today()
-  highest = max(@given.value, @single.found?.number else @given.value)
-  record(@saved.change(it => it.start(example, highest, date)))
+  last = highest_given()
+  highest = max(last, @single.found?.number else last)
+  record(save(it => it.start(example, highest, date)))
   note_change()
 }
 
 pub fn open_order(number: OrderNumber) {
   if number == @order.number { return }
-  @saved.change(it => it.open(number))
+  save(it => it.open(number))
   end_typing()
 }
 
 // Returns false if that order is open, or has already gone.
 pub fn delete_order(number: OrderNumber) -> Bool {
   @saved.read_again()
-  record(@saved.change(it => it.delete(number)) else return false)
+  record(save(it => it.delete(number)) else return false)
   note_change()
   true
 }
@@ -150,7 +164,7 @@ pub fn undo_change() {
   @saved.read_again()
   step = copy @last_step else return
   @history.undo(edit @last_step)
-  @saved.change(it => it.undo(step))
+  save(it => it.undo(step))
   note_change()
 }
 
@@ -158,7 +172,7 @@ pub fn redo_change() {
   @saved.read_again()
   if not @history.redo(edit @last_step) { return }
   step = @last_step else panic("only a step can be redone")
-  @saved.change(it => it.redo(step))
+  save(it => it.redo(step))
   note_change()
 }
 
@@ -170,8 +184,74 @@ fn record(step: Step) {
 fn note_change() {
   @own_revision = @saved.value.revision
   end_typing()
+  save_number()
+}
+
+// Every change to the book goes through here.
+fn save<R: Owned, E>(make_change: pure fn(edit Book) -> R fails E) -> R fails E {
+  outcome = @saved.change(make_change)
+  follow_backlog()
+  outcome
+}
+
+// Once a slot has failed to save, it no longer follows other tabs, and `change` won't write over
+// anything that they store. So this decides whether it may.
+fn follow_backlog() {
+  if not @saved.has_failed {
+    @backlog = none
+    return
+  }
+
+  if @is_overtaken { return }
+  stored = Storage.get(:unsent, orders_key)
+  if @backlog is some(:waiting(earlier)) and earlier != stored {
+    if has_other_work(stored, since: earlier) {
+      @backlog = :overtaken
+      return
+    }
+
+    @saved.set(copy @saved.value)
+  }
+
+  @backlog = if @saved.has_failed { :waiting(stored) } else { none }
+}
+
+// Text that can't be read may be a later page's work. A tab that has changed nothing may still
+// have saved the order that a first visit opens with.
+fn has_other_work(stored: Text?, since: Text?) -> Bool {
+  now = read_book(stored else return false) else return true
+  was = read_book(since else "") else return now.revision > 0 or now.orders.size > 1
+  now.revision != was.revision or now.orders != was.orders
+}
+
+// It's read from the browser too, since the slot may have stopped following other tabs.
+fn highest_given() -> OrderNumber {
+  @given.read_again()
+  stored = json.try_decode<OrderNumber>(Storage.get(:unsent, given_key) else "")
+  max(@given.value, stored else @given.value)
+}
+
+fn save_number() {
   number = @order.number
-  if number > @given.value or @given.has_failed { @given.change(it => it = max(it, number)) }
+  if number > @given.value or @given.has_failed { @given.set(max(number, highest_given())) }
+}
+
+fn save_again() {
+  if @saved.has_failed and not @is_overtaken {
+    save(_ => {})
+  }
+
+  if @given.has_failed { save_number() }
+}
+
+// Nothing tells the page when a browser stops blocking storage.
+task keep_trying {
+  run while @is_unsaved
+
+  loop {
+    await sleep(5s)
+    save_again()
+  }
 }
 
 // After another tab has changed an order, Undo here could erase that work. A tab that was asleep

@@ -28,6 +28,10 @@ pub fn messages(tab: BrowserTab) -> List<Text> {
 
 pub fn charges(tab: BrowserTab) -> List<Text> { read_all(tab, ".parcel footer strong") }
 
+pub fn saved_book(tab: BrowserTab) -> Book {
+  json.decode<Book>(tab.stored(:unsent, "orders") else panic("it was saved"))
+}
+
 // The order that a reload would bring back, once anything has been saved.
 pub fn saved_order(tab: BrowserTab) -> Order? {
   saved = try json.try_decode<Book>(try tab.stored(:unsent, "orders"))

@@ -1,8 +1,7 @@
 // What the page makes of whatever it finds saved, by an earlier page or by another tab.
 import json
 import test_tabs { BrowserTab, css, open_blank_tab, open_tab, role }
-import ./helpers { read_all, reference, saved_order, start_order, statuses }
-import ./rules/book { Book }
+import ./helpers { read_all, reference, saved_book, saved_order, start_order, statuses }
 
 with test_tabs
 
@@ -13,10 +12,6 @@ const single_order: Text =
     + `"deliveries":[{"id":1,"product":"mug","warehouse":"reno","due":"2027-03-15","quantity":8}]},`
     + `"terms":{"discount":{"percent":0.000},"tax_rate":7.000,"delivery_fee":12.95},`
     + `"preference":"fewest"}`
-
-fn saved_book(tab: BrowserTab) -> Book {
-  json.decode<Book>(tab.stored(:unsent, "orders") else panic("it was saved"))
-}
 
 test "the single order of the earlier page opens unchanged, and references go on from its own" {
   tab = open_blank_tab()

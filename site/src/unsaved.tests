@@ -2,7 +2,9 @@
 import json
 import random
 import test_tabs { BrowserTab, css, open_blank_tab, open_tab, role, wait }
-import ./helpers { enter, january_8, messages, open_listed, read_all, saved_order, start_order }
+import ./helpers {
+  enter, january_8, messages, open_listed, read_all, saved_order, saved_book, start_order,
+}
 import ./rules/book { Book }
 import ./rules/days { nearest_date }
 import ./rules/examples { example_order }
@@ -153,10 +155,6 @@ test "a full tab says that its work can't be kept, if another has deleted orders
   expect warning(tab).is_empty() and others_listed(tab)[..10] == listed[3..13]
 }
 
-fn saved_book(tab: BrowserTab) -> Book {
-  json.decode<Book>(tab.stored(:unsent, "orders") else panic("it was saved"))
-}
-
 test "with room, a tab saves all of its work, unless that would overwrite another's" {
   set_time_limit(120s)
   var rng = random.new(each(0..6))
@@ -205,4 +203,25 @@ test "a tab that can't save doesn't give a reference that another has given sinc
   tab.set_storage_full(false)
   wait(5s)
   expect warning(tab).is_empty() and tab.stored(:unsent, "highest number") == "10491"
+}
+
+test "a tab that has never saved tells at once whether what another stores is work" {
+  tab = open_tab("/")
+  tab.set_storage_full(true)
+  enter(tab, "Discount", "20")
+  untouched = json.encode(Book(example_order(:listening, 10_482, nearest_date(20_826))))
+  (theirs, is_work) = each(
+    (untouched, false),
+    (untouched.replace(`"revision":0`, `"revision":1`), true),
+    ("from a later page", true),
+  )
+  tab.store(:unsent, "orders", theirs)
+  expect warning(tab) == [if is_work { not_kept } else { not_saved }]
+  tab.set_storage_full(false)
+  tab.click("Confirm the order")
+  if is_work {
+    expect warning(tab) == [not_kept] and tab.stored(:unsent, "orders") == theirs
+  } else {
+    expect warning(tab).is_empty() and saved_book(tab).open_order().is_locked()
+  }
 }

@@ -41,10 +41,16 @@ pub view Notices() {
 view Unsaved() {
   <div class="alert danger unsaved" role="alert">
     <span>
-      <b>"Your changes aren't saved."</b>
-      " This browser's storage is full or blocked."
-      " Delete orders in All orders, in this tab, or let this site store data."
-      " Until this warning goes, copy what you need before you reload or close the page."
+      if desk.is_overtaken {
+        <b>"Your changes in this tab can't be kept."</b>
+        " They couldn't be saved, and another tab has changed the orders since."
+        " Copy what you need, and then reload the page."
+      } else {
+        <b>"Your changes aren't saved."</b>
+        " This browser's storage is full or blocked."
+        " Delete orders in All orders, in this tab, or let this site store data."
+        " Until this warning goes, copy what you need before you reload or close the page."
+      }
     </span>
   </div>
 }
