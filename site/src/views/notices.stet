@@ -97,7 +97,10 @@ view Misdirected(numbers: [Int]) {
   }
 
   <div class="alert warning misdirected" role="status">
-    <b>"{subject} already shipped, and won't go to the new address."</b>
+    <span>
+      <b>"{subject} already shipped, and won't go to the new address."</b>
+      " Parcels are numbered here as they are in this revision."
+    </span>
   </div>
 }
 
