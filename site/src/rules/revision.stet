@@ -140,7 +140,12 @@ pub fn current_quote(order: Order) -> Quote {
     shipment.is_shipped or shipment.parcel.departure.is_timed_by(order.travel)
   }
 
-  if order.locked_quote() is some(locked) { return locked }
+  if order.locked_quote() is some(locked) {
+    // Giving the parcels their addresses changes no mark.
+    prove identical(locked.shipments.filter(shipment => shipment.is_shipped), marked(order))
+    return locked
+  }
+
   plans = unshipped_part(order).plans()
   whole_quote(order, plans[chosen_among(order, plans)])
 }
