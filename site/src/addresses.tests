@@ -110,3 +110,20 @@ test "a parcel that shipped with no address gives none, but the agent is told of
   expect own_addresses(tab) == ["", "", "", ""]
   expect warning(tab) == ["Parcel 2 has already shipped, and won't go to the new address."]
 }
+
+test "an address that's emptied is listed as a change, and the shipped parcels keep the old one" {
+  tab = open_revised(15, [1, 2, 3])
+  set_address(tab, " ")
+  expect read_all(tab, ".changes :is(p, b, span)") == ["New address", "None is given."]
+  expect read_all(tab, "address span") == ["Maya Okafor"]
+  expect own_addresses(tab) == [juniper, juniper, juniper, ""]
+  expect warning(tab)
+    == ["Parcels 1, 2 and 3 have already shipped, and won't go to the new address."]
+}
+
+test "a doubled space inside a line is listed as a new address, but is the same place" {
+  tab = open_revised(15, [1, 2, 3])
+  set_address(tab, juniper.replace("418 ", "418  "))
+  expect read_all(tab, ".changes b") == ["New address"]
+  expect own_addresses(tab) == ["", "", "", ""] and warning(tab).is_empty()
+}

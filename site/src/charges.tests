@@ -1,6 +1,6 @@
 // The figures here were worked out apart from the page, in exact fractions.
 import test_tabs { BrowserTab, css, open_tab }
-import ./helpers { charges, enter, messages, read_all }
+import ./helpers { charges, enter, january_8, messages, read_all }
 
 with test_tabs
 
@@ -29,6 +29,18 @@ test "a new discount, tax rate and delivery fee are shared out again" {
   enter(tab, "Delivery fee ($)", "5")
   expect charges(tab) == ["$141.29", "$26.37", "$451.37", "$67.49"]
   expect read_all(tab, ".totals dd") == ["$650.97", "-$25.00", "$55.55", "$5.00", "$686.52"]
+}
+
+test "switching a discount between percent and dollars keeps its number, cut to whole cents"
+    with Clock = january_8() {
+  tab = open_tab("/")
+  enter(tab, "Discount", "12.349")
+  tab.type("Taken as", "Dollars off")
+  expect tab.value("Discount") == "12.34"
+  expect read_all(tab, ".totals dd") == ["$650.97", "-$12.34", "$44.70", "$12.95", "$696.28"]
+  tab.type("Taken as", "Percent off")
+  expect tab.value("Discount") == "12.34"
+  expect read_all(tab, ".totals dd") == ["$650.97", "-$80.33", "$39.94", "$12.95", "$623.53"]
 }
 
 test "a discount that's larger than the goods leaves only the delivery fee, and isn't a percentage" {

@@ -175,6 +175,21 @@ test "a larger discount goes to the last parcel, and what that can't take is ref
   expect read_all(tab, ".total dd") == ["$578.20"] and refund(tab) == ["Refund $42.84 by hand."]
 }
 
+test "once all has shipped, a higher tax rate changes nothing, and a lower one is refunded" {
+  tab = open_revised(21, [1, 2, 3, 4])
+  figures: List<Text> = ["$650.97", "-$65.10", "$41.01", "$12.95", "$639.83"]
+  enter(tab, "Tax rate (%)", "9")
+  expect tab.value("Tax rate (%)") == "9" and read_all(tab, ".totals dd") == figures
+  expect read_all(tab, ".alert").is_empty() and messages(tab).is_empty()
+  tab.click(role(:tab, "Confirmation"))
+  expect read_all(tab, ".changes :is(p, b, span)")
+    == ["Nothing has changed in your items, their arrival dates, the total or the address."]
+  tab.click(role(:tab, "Order"))
+  enter(tab, "Tax rate (%)", "5")
+  expect read_all(tab, ".totals dd") == figures and refund(tab) == ["Refund $11.72 by hand."]
+  expect read_all(tab, ".alert").size == 1
+}
+
 test "a refund stays on the screen once it's confirmed, and is no part of the confirmation" {
   var tab = open_tab("/")
   tab.type("Taken as", "Dollars off")

@@ -1,5 +1,5 @@
 import test_tabs { BrowserTab, css, open_tab, role }
-import ./helpers { enter, messages, open_order, read_all }
+import ./helpers { download, enter, january_8, messages, open_order, read_all }
 import ./rules/days
 import ./rules/examples { example_order }
 import ./rules/helpers as drawn { monday }
@@ -27,6 +27,22 @@ test "the shelves and the deliveries are listed, with what they mean for the ord
   expect tab.value("Due date of Speaker to Dallas") == "2027-03-05"
   expect tab.value("Units of Speaker to Dallas") == "12"
   expect outcome(tab) == "4 parcels, arriving Mar 3 – Mar 16. 1 item unavailable."
+}
+
+test "it says when nothing can be sent, and when the basket is empty" with Clock = january_8() {
+  tab = open_tab("/")
+  for name in ["Turntable", "Speaker", "Jazz record", "Coffee mug", "Desk lamp"] {
+    tab.click("Remove {name}")
+  }
+
+  tab.click(role(:tab, "Stock"))
+  expect outcome(tab) == "nothing in the basket can be sent."
+  for target in [role(:tab, "Order"), "Remove Wall clock", role(:tab, "Stock")] {
+    tab.click(target)
+  }
+
+  expect outcome(tab) == "the basket is empty."
+  expect download(tab).contains("There's nothing in this order yet.\nYour card won't be charged.\n")
 }
 
 test "filling shelves saves parcels, and the made-up stock can be restored" {
