@@ -58,7 +58,7 @@ view Page() {
     class="app"
     on.pointerdown={
       notices.hold_still()
-      desk.read_today()
+      calendar.read_today()
     }
     on.pointerup={notices.let_go()}
     on.keydown={match @listener.press(event, commands) else return {

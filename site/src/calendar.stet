@@ -14,3 +14,20 @@ pub DeviceCalendar is Calendar {
     nearest_date(locale.local_date(Clock.now())?.day_number() else 0)
   }
 }
+
+// The date that the screens go by. It may lag, so a step calls `read_today`.
+pub var today = Calendar.today()
+
+pub fn read_today() -> ignorable EnteredDate {
+  date = Calendar.today()
+  @today = date
+  date
+}
+
+// A parcel can't be marked until the screen has noticed its day, so this looks often.
+task follow_calendar {
+  loop {
+    await sleep(1s)
+    read_today()
+  }
+}

@@ -1,8 +1,8 @@
 // The orders that are on the agent's desk, and all that follows from the open one.
-import json
 import storage
 import extra/undo
-import ./calendar { Calendar }
+import ./calendar { read_today }
+import ./references
 import ./rules/bill { refund_due }
 import ./rules/book { Book, Step, read_book }
 import ./rules/days { EnteredDate }
@@ -15,7 +15,6 @@ import ./rules/shipment { parcels_of }
 import ./views/refusals
 
 const orders_key = "orders"
-const given_key = "highest number"
 
 // Changes that couldn't be saved. They wait to take the place of the text that was stored then,
 // unless another tab changes an order first.
@@ -23,9 +22,7 @@ type Backlog = waiting(stored: Text?) | overtaken
 
 var backlog: Backlog? = none
 
-// The date that the screens go by. A step asks for the date afresh, since this may lag.
-pub var today = Calendar.today()
-var opened_on = @today
+var opened_on = calendar.today
 
 // The step that Undo would take back. The history has those before and after it.
 var last_step: Step? = none
@@ -37,13 +34,10 @@ var own_revision = 0
 // The field that made the latest change, if more typing there should join that step of Undo.
 var last_field: Text? = none
 
-// The highest number that this browser has given, which starts just before the opening example's.
-// It's saved by itself, so that it outlasts whatever becomes of the orders.
-live given = storage.slot(given_key, OrderNumber(10_481), area: :unsent, shows_notice: false)
-
 // The page once kept a single order here. It's only read now, to begin the book. The book has
 // another key, so that a tab that still has that page can't write over it.
-live single = storage.slot("order", example_order(:listening, @given.value + 1, @opened_on))
+live single =
+  storage.slot("order", example_order(:listening, references.highest_given + 1, @opened_on))
 
 live saved = storage.slot(
   orders_key,
@@ -65,7 +59,7 @@ pub live is_opening_example = @saved.found is none and @single.found is none
 pub live is_unreadable =
   @saved.is_unreadable or @saved.value.is_partial or (@is_opening_example and @single.is_unreadable)
 
-pub live is_unsaved = @saved.has_failed or @given.has_failed
+pub live is_unsaved = @saved.has_failed or references.is_unsaved
 pub live is_overtaken = @backlog is some(:overtaken)
 
 pub live basket = @order.basket
@@ -76,7 +70,7 @@ pub live shipped = parcels_of(@order.shipped())
 // This is apart from the rest, so that typing a name doesn't start the search again.
 pub live unshipped = unshipped_part(@order)
 
-pub live stale_day: Int? = if not @is_locked and @unshipped.day < @today.day_number() {
+pub live stale_day: Int? = if not @is_locked and @unshipped.day < calendar.today.day_number() {
   @unshipped.day
 } else {
   none
@@ -140,7 +134,7 @@ pub fn plan_from_today() {
 pub fn start_order(example: Example?) {
   @saved.read_again()
   date = read_today()
-  last = highest_given()
+  last = references.read_highest()
   highest = max(last, @single.found?.number else last)
   record(save(it => it.start(example, highest, date)))
   note_change()
@@ -184,7 +178,7 @@ fn record(step: Step) {
 fn note_change() {
   @own_revision = @saved.value.revision
   end_typing()
-  save_number()
+  references.remember(@order.number)
 }
 
 // Every change to the book goes through here.
@@ -224,24 +218,12 @@ fn has_other_work(stored: Text?, since: Text?) -> Bool {
   now.revision != was.revision or now.orders != was.orders
 }
 
-// It's read from the browser too, since the slot may have stopped following other tabs.
-fn highest_given() -> OrderNumber {
-  @given.read_again()
-  stored = json.try_decode<OrderNumber>(Storage.get(:unsent, given_key) else "")
-  max(@given.value, stored else @given.value)
-}
-
-fn save_number() {
-  number = @order.number
-  if number > @given.value or @given.has_failed { @given.set(max(number, highest_given())) }
-}
-
 fn save_again() {
   if @saved.has_failed and not @is_overtaken {
     save(_ => {})
   }
 
-  if @given.has_failed { save_number() }
+  if references.is_unsaved { references.remember(@order.number) }
 }
 
 // Nothing tells the page when a browser stops blocking storage.
@@ -261,18 +243,4 @@ fn follow_other_tab() {
   if @saved.value.revision == @own_revision { return }
   @history.clear()
   @last_step = none
-}
-
-pub fn read_today() -> ignorable EnteredDate {
-  date = Calendar.today()
-  @today = date
-  date
-}
-
-// A parcel can't be marked until the screen has noticed its day, so this looks often.
-task follow_calendar {
-  loop {
-    await sleep(1s)
-    read_today()
-  }
 }

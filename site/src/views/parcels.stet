@@ -1,5 +1,6 @@
 // A card for each parcel, and one for whatever can't be sent.
 import icons { Icon }
+import ../calendar
 import ../desk
 import ../rules/basket { SetMark }
 import ../rules/catalog { Product, dollars }
@@ -58,7 +59,7 @@ view ParcelCard(quote: Quote, shipment: Shipment, number: Int) {
 }
 
 view Mark(shipment: Shipment, number: Int) {
-  is_due = can_toggle(shipment, desk.today.day_number())
+  is_due = can_toggle(shipment, calendar.today.day_number())
 
   <label class="mark" class.is-shipped={shipment.is_shipped}>
     <input
