@@ -7,6 +7,7 @@ import widgets/toasts
 import widgets/tooltips
 import ./calendar { Calendar, DeviceCalendar }
 import ./desk
+import ./steps
 import ./views/confirmation_screen { ConfirmationScreen }
 import ./views/notices
 import ./views/sheet { Sheet }
@@ -62,8 +63,8 @@ view Page() {
     }
     on.pointerup={notices.let_go()}
     on.keydown={match @listener.press(event, commands) else return {
-      :undo => desk.undo_change()
-      :redo => desk.redo_change()
+      :undo => steps.undo()
+      :redo => steps.redo()
     }}
   >
     <header id="top">

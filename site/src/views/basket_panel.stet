@@ -3,6 +3,7 @@ import icons { Icon }
 import text_search
 import widgets/combobox
 import ../desk
+import ../steps
 import ../rules/basket { Line, Quantity, SetMark }
 import ../rules/catalog { Product, dollars }
 import ../rules/wording
@@ -34,7 +35,7 @@ view ProductSearch() {
   live found = Product.all.filter(product => text_search.contains(product.label, @typed.trim()))
 
   fn add(product: Product) {
-    desk.change(order => order.basket.add(product))
+    steps.change(order => order.basket.add(product))
     @typed = ""
   }
 
@@ -120,7 +121,7 @@ view LineRow(product: Product, line: Line) {
 }
 
 fn set_quantity(product: Product, quantity: Quantity) {
-  desk.change(order => order.basket.set_quantity(product, quantity))
+  steps.change(order => order.basket.set_quantity(product, quantity))
 }
 
 // A quantity that was just typed may not be drawn yet, so this starts from the saved one.
@@ -128,6 +129,6 @@ fn step(product: Product, amount: Int) {
   set_quantity(product, Quantity.of(desk.basket.ordered(product) + amount) else return)
 }
 
-fn mark(product: Product, set: SetMark?) { desk.change(order => order.basket.mark(product, set)) }
+fn mark(product: Product, set: SetMark?) { steps.change(order => order.basket.mark(product, set)) }
 
-fn remove(product: Product) { desk.change(order => order.basket.remove(product)) }
+fn remove(product: Product) { steps.change(order => order.basket.remove(product)) }

@@ -2,6 +2,7 @@
 import fields
 import extra/data_table
 import ../desk
+import ../steps
 import ../rules/bill { Amount, Charge, Discount, Percent }
 import ../rules/catalog { Usd, dollars }
 import ../rules/quote { Quote }
@@ -28,7 +29,7 @@ pub view TermsPanel() {
         "Tax rate (%)"
         <PercentField
           percent={terms.tax_rate}
-          on.set={desk.change(order => order.terms.tax_rate = value)}
+          on.set={steps.change(order => order.terms.tax_rate = value)}
         />
       </label>
       <label>
@@ -36,7 +37,7 @@ pub view TermsPanel() {
         <AmountField
           amount={terms.delivery_fee}
           if_emptied={0}
-          on.set={desk.change(order => order.terms.delivery_fee = value)}
+          on.set={steps.change(order => order.terms.delivery_fee = value)}
         />
       </label>
     </div>
@@ -71,7 +72,7 @@ fn kind_of(discount: Discount) -> DiscountKind {
   if discount is :percent(_) { :percent } else { :amount }
 }
 
-fn set_discount(discount: Discount) { desk.change(order => order.terms.discount = discount) }
+fn set_discount(discount: Discount) { steps.change(order => order.terms.discount = discount) }
 
 // The number stays as it was typed, if it makes sense as the other kind.
 fn set_kind(kind: DiscountKind) {

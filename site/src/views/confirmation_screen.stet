@@ -4,6 +4,8 @@ import icons { Icon }
 import extra/code_view
 import extra/viewer_parts
 import ../desk
+import ../history
+import ../steps
 import ../rules/plain_text { plain_text }
 import ./parts { DateField }
 import ./sheet { Sheet }
@@ -27,7 +29,7 @@ view CustomerPanel() {
           value={desk.order.customer}
           disabled={desk.is_locked}
           on.input={set_name(value)}
-          on.blur={desk.end_typing()}
+          on.blur={history.end_typing()}
         />
       </label>
       <label>
@@ -35,7 +37,7 @@ view CustomerPanel() {
         <DateField
           date={desk.order.date}
           disabled={desk.order.status() != :draft}
-          on.set={desk.set_date(value)}
+          on.set={steps.set_date(value)}
         />
       </label>
     </div>
@@ -46,7 +48,7 @@ view CustomerPanel() {
         value={desk.order.address}
         disabled={desk.is_locked}
         on.input={set_address(value)}
-        on.blur={desk.end_typing()}
+        on.blur={history.end_typing()}
       ></textarea>
     </label>
     <button class="primary" on.click={Window.print()}>
@@ -55,10 +57,10 @@ view CustomerPanel() {
   </section>
 }
 
-fn set_name(name: Str) { desk.change(order => order.customer = name, field: "name") }
+fn set_name(name: Str) { steps.change(order => order.customer = name, field: "name") }
 
 fn set_address(address: Str) {
-  desk.change(order => order.address = address, field: "address")
+  steps.change(order => order.address = address, field: "address")
 }
 
 view PlainText() {

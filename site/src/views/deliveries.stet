@@ -4,6 +4,7 @@ import icons { Icon }
 import extra/data_table { Query, column }
 import widgets/toasts
 import ../desk
+import ../steps
 import ../rules/catalog { Product, Warehouse }
 import ../rules/days { EnteredDate }
 import ../rules/stock { Delivery, DeliverySize, max_deliveries }
@@ -129,7 +130,7 @@ view NewDelivery() {
 }
 
 fn add(product: Product, warehouse: Warehouse, due: EnteredDate, quantity: DeliverySize) {
-  if desk.change(order => {
+  if steps.change(order => {
     _ = order.stock.add_delivery(product, warehouse, due, quantity)
   }) {
     toasts.show("Added {quantity} × {product.label} for {warehouse.label}.")
@@ -142,15 +143,15 @@ fn add(product: Product, warehouse: Warehouse, due: EnteredDate, quantity: Deliv
 }
 
 fn reschedule(id: Int, due: EnteredDate) {
-  desk.change(order => if edit order.stock.delivery(id) is some(found) { found.due = due })
+  steps.change(order => if edit order.stock.delivery(id) is some(found) { found.due = due })
 }
 
 fn resize(id: Int, quantity: DeliverySize) {
-  desk.change(order => if edit order.stock.delivery(id) is some(found) {
+  steps.change(order => if edit order.stock.delivery(id) is some(found) {
     found.quantity = quantity
   })
 }
 
 fn cancel(id: Int) {
-  desk.change(order => order.stock.deliveries.retain(delivery => delivery.id != id))
+  steps.change(order => order.stock.deliveries.retain(delivery => delivery.id != id))
 }

@@ -1,5 +1,7 @@
 // What the agent should know about their work, whichever screen is showing.
 import ../desk
+import ../saving
+import ../steps
 import ../rules/address { out_of_reach }
 import ../rules/catalog { Usd, dollars }
 import ../rules/days { full_date }
@@ -16,7 +18,7 @@ pub action hold_still() {
 pub fn let_go() { hold_still.stop() }
 
 pub view Notices() {
-  var is_unsaved = desk.is_unsaved
+  var is_unsaved = saving.is_unsaved
   var stale_day = desk.stale_day
   var refund = desk.refund
   live replanned = overdue(desk.order)
@@ -24,9 +26,9 @@ pub view Notices() {
 
   task follow_order {
     run while not hold_still.running
-    restart on desk.is_unsaved, desk.stale_day, desk.refund
+    restart on saving.is_unsaved, desk.stale_day, desk.refund
 
-    @is_unsaved = desk.is_unsaved
+    @is_unsaved = saving.is_unsaved
     @stale_day = desk.stale_day
     @refund = desk.refund
   }
@@ -41,7 +43,7 @@ pub view Notices() {
 view Unsaved() {
   <div class="alert danger unsaved" role="alert">
     <span>
-      if desk.is_overtaken {
+      if saving.is_overtaken {
         <b>"Your changes in this tab can't be kept."</b>
         " They couldn't be saved, and another tab has changed the orders since."
         " Copy what you need, and then reload the page."
@@ -65,7 +67,7 @@ view StaleDate(day: Int) {
         "This revision is dated {full_date(day)}, so its unshipped parcels are planned from then."
       }
     </span>
-    <button class="small" on.click={desk.plan_from_today()}>"Plan from today"</button>
+    <button class="small" on.click={steps.plan_from_today()}>"Plan from today"</button>
   </div>
 }
 

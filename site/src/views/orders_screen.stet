@@ -4,6 +4,7 @@ import icons { Icon }
 import extra/data_table { Query, column }
 import widgets/toasts
 import ../desk
+import ../steps
 import ../rules/days { full_date }
 import ../rules/order { Order, OrderNumber, Status }
 import ./status_bar { StatusBadge }
@@ -45,7 +46,7 @@ pub view OrdersScreen(on.open) {
     data_table.table(@rows, row => row.reference, @columns, @query, on.query: @query = value)
 
   fn open(number: OrderNumber) {
-    desk.open_order(number)
+    steps.open_order(number)
     on.open()
   }
 
@@ -88,5 +89,5 @@ pub view OrdersScreen(on.open) {
 }
 
 fn delete(row: OrderRow) {
-  if desk.delete_order(row.number) { toasts.show("Deleted {row.reference}. Undo brings it back.") }
+  if steps.delete_order(row.number) { toasts.show("Deleted {row.reference}. Undo brings it back.") }
 }

@@ -2,6 +2,7 @@
 import icons { Icon }
 import ../calendar
 import ../desk
+import ../steps
 import ../rules/basket { SetMark }
 import ../rules/catalog { Product, dollars }
 import ../rules/days { month_and_day, short_date }
@@ -67,7 +68,7 @@ view Mark(shipment: Shipment, number: Int) {
       aria-label="Mark parcel {number} as shipped"
       checked={shipment.is_shipped}
       disabled={not desk.is_locked or not is_due}
-      on.change={desk.advance(:mark(number - 1, checked))}
+      on.change={steps.advance(:mark(number - 1, checked))}
     />
     if shipment.is_shipped {
       "Shipped"
@@ -116,4 +117,4 @@ pub view Unavailable(quote: Quote) {
   </section>
 }
 
-fn split(set: SetMark) { desk.change(order => order.basket.split(set)) }
+fn split(set: SetMark) { steps.change(order => order.basket.split(set)) }

@@ -1,5 +1,6 @@
 // The choice between getting things sooner and getting fewer parcels.
 import ../desk
+import ../steps
 import ../rules/choices { Preference }
 import ../rules/parcel { Parcel }
 import ../rules/scale { Scale }
@@ -40,7 +41,7 @@ fn title(position: Int, count: Int) -> Str {
 
 fn choose(position: Int) {
   preference = Preference.of(desk.plans, position, shipped_count: desk.shipped.size)
-  desk.change(order => order.preference = preference)
+  steps.change(order => order.preference = preference)
 }
 
 // A little box for each parcel on the day that it comes. Those that come together are stacked.

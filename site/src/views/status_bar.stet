@@ -1,6 +1,7 @@
 // Which order is open, where it stands, and what can be done with it next.
 import icons { Icon }
 import ../desk
+import ../steps
 import ../rules/moves { can_confirm }
 import ../rules/order { Status }
 
@@ -12,12 +13,12 @@ pub view StatusBar() {
     <div class="row moves">
       match desk.order.status() {
         :draft => <Confirm label="Confirm the order"/>
-        :confirmed | :shipped => <button class="small" on.click={desk.advance(:revise)}>
+        :confirmed | :shipped => <button class="small" on.click={steps.advance(:revise)}>
           <Icon name={icons.pencil}/>"Revise"
         </button>
         :revising => {
           <Confirm label="Confirm the revision"/>
-          <button class="small" on.click={desk.advance(:discard)}>
+          <button class="small" on.click={steps.advance(:discard)}>
             <Icon name={icons.x}/>"Discard the revision"
           </button>
         }
@@ -30,7 +31,7 @@ view Confirm(label: Str) {
   <button
     class="small"
     disabled={not can_confirm(desk.order, desk.quote)}
-    on.click={desk.advance(:confirm)}
+    on.click={steps.advance(:confirm)}
   >
     <Icon name={icons.check}/>{label}
   </button>

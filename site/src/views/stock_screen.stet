@@ -3,6 +3,7 @@ import fields
 import icons { Icon }
 import extra/data_table
 import ../desk
+import ../steps
 import ../rules/catalog { Product, Warehouse }
 import ../rules/examples { example_stock }
 import ../rules/stock { Count }
@@ -19,7 +20,7 @@ pub view StockScreen() {
       <button
         class="small"
         disabled={desk.is_locked}
-        on.click={desk.change(order => order.stock = example_stock(order.date))}
+        on.click={steps.change(order => order.stock = example_stock(order.date))}
       >
         <Icon name={icons.rotate_ccw}/>"Restore the made-up stock"
       </button>
@@ -90,5 +91,5 @@ view ShelfField(product: Product, warehouse: Warehouse) {
 }
 
 fn set_count(product: Product, warehouse: Warehouse, count: Count) {
-  desk.change(order => order.stock.shelves[(product, warehouse)] = count)
+  steps.change(order => order.stock.shelves[(product, warehouse)] = count)
 }

@@ -3,11 +3,14 @@ import icons { Icon }
 import widgets/menus
 import widgets/toasts
 import ../desk
+import ../history
+import ../saving
+import ../steps
 import ../rules/examples { Example }
 
 pub view Toolbar(on.start) {
   fn start(example: Example?) {
-    desk.start_order(example)
+    steps.start_order(example)
     toasts.show("Started order {desk.order.reference()}. The last one is kept in All orders.")
     on.start()
   }
@@ -17,8 +20,8 @@ pub view Toolbar(on.start) {
       class="ghost icon"
       aria-label="Undo"
       data-tip="Undo"
-      disabled={not desk.can_undo}
-      on.click={desk.undo_change()}
+      disabled={not history.can_undo}
+      on.click={steps.undo()}
     >
       <Icon name={icons.undo_2}/>
     </button>
@@ -26,8 +29,8 @@ pub view Toolbar(on.start) {
       class="ghost icon"
       aria-label="Redo"
       data-tip="Redo"
-      disabled={not desk.can_redo}
-      on.click={desk.redo_change()}
+      disabled={not history.can_redo}
+      on.click={steps.redo()}
     >
       <Icon name={icons.redo_2}/>
     </button>
@@ -45,10 +48,10 @@ pub view Toolbar(on.start) {
 }
 
 pub view UnreadableOrder() {
-  if not desk.is_unreadable { return }
+  if not saving.is_unreadable { return }
 
   <div class="alert warning" role="alert">
-    if desk.is_opening_example {
+    if saving.is_opening_example {
       "The saved order couldn't be read, so this is an example."
     } else {
       "Some saved orders couldn't be read, and are missing from the list."

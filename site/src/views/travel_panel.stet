@@ -1,5 +1,6 @@
 // How long a parcel takes from each warehouse to this order's customer.
 import ../desk
+import ../steps
 import ../rules/catalog { Warehouse }
 import ../rules/travel { TravelDays }
 import ./number_fields { TravelDaysField }
@@ -28,5 +29,5 @@ pub view TravelPanel() {
 }
 
 fn set_days(warehouse: Warehouse, days: TravelDays) {
-  desk.change(order => order.travel.set(warehouse, days))
+  steps.change(order => order.travel.set(warehouse, days))
 }
