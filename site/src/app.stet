@@ -15,7 +15,7 @@ import ./views/order_screen { OrderScreen }
 import ./views/orders_screen { OrdersScreen }
 import ./views/status_bar { StatusBar }
 import ./views/stock_screen { StockScreen }
-import ./views/toolbar { Toolbar, UnreadableOrder }
+import ./views/toolbar { Toolbar }
 
 with Calendar = DeviceCalendar {}
 
@@ -83,13 +83,12 @@ view Page() {
     </header>
     <main>
       <StatusBar/>
-      <UnreadableOrder/>
       <notices.Notices/>
       <tabs.Panel id="screens">
         // With its key, a screen starts afresh for each order, and when that's locked, so a
         // half-typed entry can't stray or linger.
         match @screen {
-          :order => <OrderScreen key={@screen_key} on.confirm={show(:confirmation)}/>
+          :order => <OrderScreen key={@screen_key} on.see_confirmation={show(:confirmation)}/>
           :stock => <StockScreen key={@screen_key}/>
           :confirmation => <ConfirmationScreen key={@screen_key}/>
           :orders => <OrdersScreen on.open={show(:order)}/>

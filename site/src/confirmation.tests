@@ -1,5 +1,5 @@
 import test_tabs { BrowserTab, css, open_tab, role }
-import ./helpers { enter, open_order, read_all }
+import ./helpers { enter, open_with_single_order, read_all }
 import ./rules/helpers as drawn { random_order }
 import ./rules/letter { Entry, Letter, ParcelSection }
 import ./rules/plain_text { plain_text }
@@ -136,7 +136,7 @@ fn read_sheet(tab: BrowserTab) -> Letter {
 test "the sheet of a drawn order has the right figures, and the text that's copied has the same" {
   set_time_limit(120s)
   order = random_order(u32(each(0..16)))
-  tab = open_order(order)
+  tab = open_with_single_order(order)
   tab.click(role(:tab, "Confirmation"))
   sheet = read_sheet(tab)
   expect_true_to(order, sheet)

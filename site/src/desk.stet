@@ -8,7 +8,7 @@ import ./rules/revision { chosen_among, unshipped_part, whole_quote }
 import ./rules/shipment { parcels_of }
 
 pub live orders = saving.book.orders
-pub live order = saving.book.open_order()
+pub live order = saving.book.current_order()
 pub live is_locked = @order.is_locked()
 pub live basket = @order.basket
 pub live stock = @order.stock
@@ -28,5 +28,5 @@ pub live stale_day: Int? = if not @is_locked and @unshipped.day < calendar.today
 pub live plans = @unshipped.plans()
 pub live chosen = chosen_among(@order, @plans)
 pub live quote = @order.locked_quote() else whole_quote(@order, @plans[@chosen])
-pub live refund = refund_due(@quote.order, @order.terms)
+pub live refund = refund_due(@quote.charge, @order.terms)
 pub live letter = letter_for(@order, @quote)

@@ -6,7 +6,7 @@ import ./rules/book { Book }
 import ./rules/order { Order }
 
 // Opens the page on an order that was saved when the page kept only one.
-pub fn open_order(order: Order) -> BrowserTab {
+pub fn open_with_single_order(order: Order) -> BrowserTab {
   tab = open_tab("/")
   tab.store(:local, "order", json.encode(order))
   tab.reload()
@@ -35,7 +35,7 @@ pub fn saved_book(tab: BrowserTab) -> Book {
 // The order that a reload would bring back, once anything has been saved.
 pub fn saved_order(tab: BrowserTab) -> Order? {
   saved = try json.try_decode<Book>(try tab.stored(:unsent, "orders"))
-  saved.open_order()
+  saved.current_order()
 }
 
 pub fn start_order(tab: BrowserTab, choice: Str = "Empty basket") {

@@ -1,5 +1,5 @@
 import test_tabs { BrowserTab, css, open_tab, role }
-import ./helpers { charges, enter, open_order, read_all }
+import ./helpers { charges, enter, open_with_single_order, read_all }
 import ./rules/helpers as drawn { random_order }
 
 with test_tabs
@@ -108,7 +108,7 @@ fn in_brief(tab: BrowserTab, selector: Str) -> List<Text> {
 
 test "each plan of a drawn order has the same total, and its cards agree with its confirmation" {
   set_time_limit(120s)
-  tab = open_order(random_order(u32(each(0..8))))
+  tab = open_with_single_order(random_order(u32(each(0..8))))
   (total, missing) = (read_all(tab, ".total dd"), read_all(tab, ".unavailable .item"))
   counts = read_all(tab, ".plan strong")
   expect not counts.is_empty()

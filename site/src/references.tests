@@ -1,7 +1,7 @@
 // No reference is ever given to two orders.
 import random
 import test_tabs { open_tab }
-import ./helpers { open_order, reference, start_order }
+import ./helpers { open_with_single_order, reference, start_order }
 import ./rules/days
 import ./rules/examples { Example, example_order }
 import ./rules/helpers as drawn { monday }
@@ -23,7 +23,10 @@ test "each new order is one past the highest so far, whatever either tab has don
   set_time_limit(120s)
   first = OrderNumber(each(10_482, 10_490, 99_997))
   var rng = random.new(first + each(0, 1)), highest: Int = first
-  tabs = [open_order(example_order(:dinner, first, days.nearest_date(monday))), open_tab("/")]
+  tabs = [
+    open_with_single_order(example_order(:dinner, first, days.nearest_date(monday))),
+    open_tab("/"),
+  ]
   choices = Example.all.map(example => "Example: {example.title}") + ["Empty basket"]
   for _ in 0..20 {
     tab = tabs[rng.below(2)]

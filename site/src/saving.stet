@@ -29,7 +29,7 @@ live saved = storage.slot(
   from_text: read_book,
   area: :unsent,
   shows_notice: false,
-  on.outside_change: history.follow_other_tab(@book.revision),
+  on.outside_change: history.follow_other_tab(@book.change_count),
 )
 
 pub live single_number = @single.found?.number
@@ -79,8 +79,8 @@ fn follow_backlog() {
 // have saved the order that a first visit opens with.
 fn has_other_work(stored: Text?, since: Text?) -> Bool {
   now = read_book(stored else return false) else return true
-  was = read_book(since else "") else return now.revision > 0 or now.orders.size > 1
-  now.revision != was.revision or now.orders != was.orders
+  was = read_book(since else "") else return now.change_count > 0 or now.orders.size > 1
+  now.change_count != was.change_count or now.orders != was.orders
 }
 
 // Unlike its `change`, a slot's `set` writes whatever has been stored meanwhile.

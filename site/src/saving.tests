@@ -39,14 +39,14 @@ test "a tab that slept through another's work doesn't erase it" {
   tab.click("Undo")
   var theirs = saved_book(tab)
   _ = theirs.change(10_483, order => order.customer = "Ada")
-  _ = theirs.start(:listening, 10_483, theirs.open_order().date)
+  _ = theirs.start(:listening, 10_483, theirs.current_order().date)
   tab.store(:unsent, "orders", json.encode(theirs), is_heard: false)
 
   button = each("Undo", "Redo", "One more Jazz record", "New order")
   tab.click(button)
   if button == "New order" {
     tab.click("Empty basket")
-    _ = theirs.start(none, 10_484, theirs.open_order().date)
+    _ = theirs.start(none, 10_484, theirs.current_order().date)
   } else if button == "One more Jazz record" {
     _ = theirs.change(10_483, order => order.basket.add(:record))
   }
@@ -93,7 +93,7 @@ test "a long list comes in pages, and the search looks through them all" {
   tab = open_tab("/")
   start_order(tab)
   var many = saved_book(tab)
-  for _ in 0..99 { _ = many.start(none, 1, many.open_order().date) }
+  for _ in 0..99 { _ = many.start(none, 1, many.current_order().date) }
   tab.store(:unsent, "orders", json.encode(many))
   tab.click(role(:tab, "All orders"))
   expect read_all(tab, ".open-order").last() == "AF-10483" and tab.is_visible("1–100 of 101")

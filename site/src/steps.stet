@@ -88,6 +88,6 @@ fn take_step(
 fn begin_step() { saving.catch_up() }
 
 fn finish_step() {
-  history.follow_own_change(saving.book.revision)
+  history.follow_own_change(saving.book.change_count)
   references.remember(desk.order.number)
 }

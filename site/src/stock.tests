@@ -1,5 +1,5 @@
 import test_tabs { BrowserTab, css, open_tab, role }
-import ./helpers { download, enter, january_8, messages, open_order, read_all }
+import ./helpers { download, enter, january_8, messages, open_with_single_order, read_all }
 import ./rules/days
 import ./rules/examples { example_order }
 import ./rules/helpers as drawn { monday }
@@ -221,7 +221,7 @@ test "an order that was saved with 61 deliveries keeps them, and takes another a
     })
   }
 
-  tab = open_order(order)
+  tab = open_with_single_order(order)
   tab.click(role(:tab, "Stock"))
   for (count, name) in [(61, "Speaker to Dallas"), (60, "Speaker to Reno")] {
     enter(tab, css("#new-units"), "77")

@@ -172,7 +172,7 @@ test "with room, a tab saves all of its work, unless that would overwrite anothe
       if not is_change {
         theirs.open(number)
       } else if theirs.delete(number) is none {
-        _ = theirs.start(none, 20_000, theirs.open_order().date)
+        _ = theirs.start(none, 20_000, theirs.current_order().date)
       }
 
       if is_change or their_work is not none { their_work = theirs }
@@ -222,6 +222,6 @@ test "a tab that has never saved tells at once whether what another stores is wo
   if is_work {
     expect warning(tab) == [not_kept] and tab.stored(:unsent, "orders") == theirs
   } else {
-    expect warning(tab).is_empty() and saved_book(tab).open_order().is_locked()
+    expect warning(tab).is_empty() and saved_book(tab).current_order().is_locked()
   }
 }

@@ -42,7 +42,7 @@ test "through drawn steps, every parcel is listed under the address that it was 
   // The order's place as it's entered and as last confirmed, and each confirmed parcel's.
   var place = "", last_place = "", confirmed_to = List<Text>()
   for _ in 0..24 {
-    before = copy book.open_order()
+    before = copy book.current_order()
     var move: Move? = none
     if before.is_locked() {
       today += rng.below(6)
@@ -61,7 +61,7 @@ test "through drawn steps, every parcel is listed under the address that it was 
     book = read_book(json.encode(book)) else panic("it reads back")
 
     // Shipped parcels stay in their order, and whatever is planned goes to the order's place.
-    order = book.open_order()
+    order = book.current_order()
     var sent_to = copy confirmed_to
     if not order.is_locked() or move == some(:confirm) {
       var gone = List<Text>()

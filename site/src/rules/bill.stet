@@ -25,7 +25,7 @@ pub fn Charge.total(self) -> Usd {
 }
 
 pub fn sum_of(charges: [Charge]) -> Charge {
-  claim adds_up(Bill { order: result, parcels: charges })
+  claim adds_up(Bill { whole: result, parcels: charges })
 
   proof totals_add_up(charges)
   Charge {
@@ -37,7 +37,7 @@ pub fn sum_of(charges: [Charge]) -> Charge {
 }
 
 // `parcels` has a charge for each of the plan's parcels, in the same order.
-pub data Bill { order: Charge, parcels: List<Charge> }
+pub data Bill { whole: Charge, parcels: List<Charge> }
 
 // 100%, in a Rate's units.
 const whole_rate = 100_000
@@ -47,11 +47,11 @@ pub fn bill_for(plan: Plan, terms: Terms, paid: Charge = no_charge) -> Bill {
   require is_sound(paid)
   claim result.parcels.size == plan.parcels.size
   claim adds_up(result)
-  claim result.order == charge_left(value_of_sent(plan), paid, terms)
-  claim if paid == no_charge { follows_terms(result.order, terms) }
+  claim result.whole == charge_left(value_of_sent(plan), paid, terms)
+  claim if paid == no_charge { follows_terms(result.whole, terms) }
 
   claim every i, charge in result.parcels {
-    charge.goods.units == cents_for(plan.parcels[i].contents) and is_fair(charge, result.order)
+    charge.goods.units == cents_for(plan.parcels[i].contents) and is_fair(charge, result.whole)
   }
 
   proof values_add_up(plan.parcels)
@@ -59,18 +59,18 @@ pub fn bill_for(plan: Plan, terms: Terms, paid: Charge = no_charge) -> Bill {
   share_out(charge_left(value_of_sent(plan), paid, terms), values)
 }
 
-fn share_out(order: Charge, values: [Int]) -> Bill {
-  proved require is_sound(order) and order.goods.units == values.sum()
+fn share_out(whole: Charge, values: [Int]) -> Bill {
+  proved require is_sound(whole) and whole.goods.units == values.sum()
   proved require values.all(value => value >= 0)
-  claim result.order == order and result.parcels.size == values.size
+  claim result.whole == whole and result.parcels.size == values.size
   claim adds_up(result)
   claim every i, charge in result.parcels {
-    charge.goods.units == values[i] and is_fair(charge, order)
+    charge.goods.units == values[i] and is_fair(charge, whole)
   }
 
-  discounts = share(order.discount, values)
-  taxes = share(order.tax, values)
-  fees = share(order.delivery, values)
+  discounts = share(whole.discount, values)
+  taxes = share(whole.tax, values)
+  fees = share(whole.delivery, values)
   var parcels = List<Charge>()
   for i, value in values {
     invariant parcels.size == i
@@ -84,7 +84,7 @@ fn share_out(order: Charge, values: [Int]) -> Bill {
   }
 
   proof totals_add_up(parcels)
-  Bill { order, parcels }
+  Bill { whole, parcels }
 }
 
 // A charge is never a refund, and nothing is charged where there are no goods.
@@ -96,11 +96,11 @@ pub fn is_sound(charge: Charge) -> Bool {
 }
 
 // Each of a parcel's shares is less than a cent from its exact proportion.
-pub spec fn is_fair(parcel: Charge, order: Charge) -> Bool {
+pub spec fn is_fair(parcel: Charge, whole: Charge) -> Bool {
   is_sound(parcel)
-    and is_near(parcel.discount, order.discount, parcel.goods.units, order.goods.units)
-    and is_near(parcel.tax, order.tax, parcel.goods.units, order.goods.units)
-    and is_near(parcel.delivery, order.delivery, parcel.goods.units, order.goods.units)
+    and is_near(parcel.discount, whole.discount, parcel.goods.units, whole.goods.units)
+    and is_near(parcel.tax, whole.tax, parcel.goods.units, whole.goods.units)
+    and is_near(parcel.delivery, whole.delivery, parcel.goods.units, whole.goods.units)
 }
 
 pub spec fn is_near(part: Usd, amount: Usd, weight: Int, whole: Int) -> Bool {
@@ -109,11 +109,11 @@ pub spec fn is_near(part: Usd, amount: Usd, weight: Int, whole: Int) -> Bool {
 
 // The parcels' charges come to the order's total, and so does each of their parts.
 pub spec fn adds_up(bill: Bill) -> Bool {
-  bill.parcels.sum(charge => cents_due(charge)) == cents_due(bill.order)
-    and bill.parcels.sum(charge => charge.goods.units) == bill.order.goods.units
-    and bill.parcels.sum(charge => charge.discount.units) == bill.order.discount.units
-    and bill.parcels.sum(charge => charge.tax.units) == bill.order.tax.units
-    and bill.parcels.sum(charge => charge.delivery.units) == bill.order.delivery.units
+  bill.parcels.sum(charge => cents_due(charge)) == cents_due(bill.whole)
+    and bill.parcels.sum(charge => charge.goods.units) == bill.whole.goods.units
+    and bill.parcels.sum(charge => charge.discount.units) == bill.whole.discount.units
+    and bill.parcels.sum(charge => charge.tax.units) == bill.whole.tax.units
+    and bill.parcels.sum(charge => charge.delivery.units) == bill.whole.delivery.units
 }
 
 pub spec fn cents_due(charge: Charge) -> Int {
@@ -121,15 +121,15 @@ pub spec fn cents_due(charge: Charge) -> Int {
 }
 
 // An order's discount, tax and delivery fee are those that were agreed for its goods.
-pub spec fn follows_terms(order: Charge, terms: Terms) -> Bool {
+pub spec fn follows_terms(charge: Charge, terms: Terms) -> Bool {
   is_discount_right = match terms.discount {
-    :percent(percent) => is_rounded(order.discount.units, order.goods.units, percent)
-    :amount(amount) => order.discount == if amount <= order.goods { amount } else { order.goods }
+    :percent(percent) => is_rounded(charge.discount.units, charge.goods.units, percent)
+    :amount(amount) => charge.discount == if amount <= charge.goods { amount } else { charge.goods }
   }
 
   is_discount_right
-    and is_rounded(order.tax.units, order.goods.units - order.discount.units, terms.tax_rate)
-    and order.delivery == if order.goods == 0 { 0 } else { terms.delivery_fee }
+    and is_rounded(charge.tax.units, charge.goods.units - charge.discount.units, terms.tax_rate)
+    and charge.delivery == if charge.goods == 0 { 0 } else { terms.delivery_fee }
 }
 
 // `part` is that percentage of `whole` to the nearest cent, and half a cent goes up.
@@ -216,14 +216,14 @@ pub spec fn is_what_is_left(left: Charge, paid: Charge, terms: Terms) -> Bool {
 }
 
 // How much more an order's parcels charge than a draft's would, for the same goods and terms.
-pub fn refund_due(order: Charge, terms: Terms) -> Usd {
-  require is_sound(order)
-  claim result.units == max(cents_due(order) - cents_due(order_charge(order.goods, terms)), 0)
+pub fn refund_due(charged: Charge, terms: Terms) -> Usd {
+  require is_sound(charged)
+  claim result.units == max(cents_due(charged) - cents_due(order_charge(charged.goods, terms)), 0)
 
   // Nobody is refunded more than they're charged.
-  claim 0 <= result.units <= cents_due(order)
+  claim 0 <= result.units <= cents_due(charged)
 
-  max(order.total() - order_charge(order.goods, terms).total(), 0)
+  max(charged.total() - order_charge(charged.goods, terms).total(), 0)
 }
 
 fn percent_of(amount: Usd, percent: Percent) -> Usd {

@@ -14,13 +14,13 @@ test "the odd cents go to the first of equal parcels, and what's unavailable isn
   bill = bill_for(three_mugs()[0], terms)
 
   // The tax is 8.25% of 33.75, which is 2.784.
-  expect bill.order == Charge { goods: 37.50, discount: 3.75, tax: 2.78, delivery: 10 }
+  expect bill.whole == Charge { goods: 37.50, discount: 3.75, tax: 2.78, delivery: 10 }
   expect bill.parcels == [
     Charge { goods: 12.50, discount: 1.25, tax: 0.93, delivery: 3.34 },
     Charge { goods: 12.50, discount: 1.25, tax: 0.93, delivery: 3.33 },
     Charge { goods: 12.50, discount: 1.25, tax: 0.92, delivery: 3.33 },
   ]
-  expect bill.order.total() == 46.53
+  expect bill.whole.total() == 46.53
 }
 
 test "an odd cent goes to the largest remainder, and not to the first or the dearest parcel" {
@@ -30,7 +30,7 @@ test "an odd cent goes to the largest remainder, and not to the first or the dea
 
 test "the total is the same in every plan" (any_terms: Terms) {
   plans = three_mugs()
-  total = bill_for(plans[0], any_terms).order.total()
+  total = bill_for(plans[0], any_terms).whole.total()
   expect plans.size == 3
   for plan in plans {
     expect bill_for(plan, any_terms).parcels.sum(charge => charge.total()) == total
@@ -49,7 +49,7 @@ test "a discount stops at the price of the goods" {
 
 test "there's no delivery fee if nothing is sent" {
   bill = bill_for(Plan(basket_of([(:lamp, 1, none)]), stock_of([]), usual_times, monday), terms)
-  expect bill.parcels.is_empty() and bill.order.total() == 0
+  expect bill.parcels.is_empty() and bill.whole.total() == 0
 }
 
 // The opening example's first three parcels, which leave a lamp of $64.00 to send.

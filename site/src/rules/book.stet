@@ -12,7 +12,7 @@ pub type Book {
   pub readonly open_number: OrderNumber,
 
   // Counts the changes to the orders. Opening one isn't a change.
-  pub readonly revision: Int = 0,
+  pub readonly change_count: Int = 0,
 
   // Whether some of the orders that were saved couldn't be read.
   pub readonly is_partial: Bool = false,
@@ -21,7 +21,12 @@ pub type Book {
   claim every number, order in @orders { order.number == number }
   claim @orders.has(@open_number)
 
-pub Book is Json { skip is_partial }
+pub Book is Json {
+  skip is_partial
+
+  // It has always been saved under this name, though it has nothing to do with revising an order.
+  change_count as "revision"
+}
 
 // Something that was done to one order, with all that it takes to undo it or do it again.
 pub type Step =
@@ -30,7 +35,7 @@ pub type Step =
   | deleted(order: Order, was_open: OrderNumber)
 
 pub fn Book.new(take first: Order) -> Book {
-  claim result.orders.size == 1 and identical(result.open_order(), first)
+  claim result.orders.size == 1 and identical(result.current_order(), first)
 
   var orders = Map<OrderNumber, Order>()
   orders[first.number] = first
@@ -51,7 +56,7 @@ pub fn read_book(text: Str) -> Book? {
   book
 }
 
-pub fn Book.open_order(self) -> read Order {
+pub fn Book.current_order(self) -> read Order {
   @orders.get(@open_number) else panic("the open order is in the book")
 }
 
@@ -81,7 +86,7 @@ pub fn Book.start(edit self, example: Example?, given: OrderNumber, today: Enter
   order = if example is some(chosen) {
     example_order(chosen, number, today)
   } else {
-    @open_order().next(number, today)
+    @current_order().next(number, today)
   }
 
   @put(order)
@@ -177,7 +182,7 @@ fn Book.put(edit self, order: Order) {
 
   @orders[order.number] = order
   @open_number = order.number
-  @revision += 1
+  @change_count += 1
 }
 
 fn Book.remove(edit self, number: OrderNumber, to_open: OrderNumber) {
@@ -186,7 +191,7 @@ fn Book.remove(edit self, number: OrderNumber, to_open: OrderNumber) {
   if number == to_open or not @orders.has(to_open) { return }
   _ = @orders.swap_remove(number)
   @open_number = to_open
-  @revision += 1
+  @change_count += 1
 }
 
 // What's done to one order leaves the others alone.

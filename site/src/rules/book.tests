@@ -8,7 +8,7 @@ test "a step is undone and redone in its own order, whichever is open" {
   changed = book.change(10, order => order.customer = "Ada") else panic("that's a change")
   book.open(7)
   book.undo(changed)
-  expect book.open_number == 10 and book.open_order().customer == ""
+  expect book.open_number == 10 and book.current_order().customer == ""
   book.undo(started)
   expect book.orders.keys() == [7] and book.open_number == 7
   for step in [started, changed] { book.redo(step) }
@@ -30,5 +30,5 @@ test "no change unlocks a confirmed order" {
   expect book.advance(draft, :confirm, today) is not none
   expect book.change(7, order => order.confirmed = none) is none
   expect book.change(7, order => order.customer = "Ada") fails Refusal.locked
-  expect book.open_order().is_locked()
+  expect book.current_order().is_locked()
 }

@@ -70,8 +70,8 @@ pub fn letter_for(order: Order, quote: Quote) -> Letter {
         detail: wording.reason(shortage),
       }
     }),
-    totals: entries(wording.breakdown(quote.order)),
-    total: Entry { label: "Order total", detail: dollars(quote.order.total()) },
+    totals: entries(wording.breakdown(quote.charge)),
+    total: Entry { label: "Order total", detail: dollars(quote.charge.total()) },
     balance: balance(quote),
     footnotes: footnotes(quote, is_revised),
   }
@@ -134,7 +134,7 @@ fn headline(quote: Quote, is_revised: Bool) -> Text {
 
 // A parcel that costs nothing doesn't show on the customer's statement, so it isn't counted.
 fn opening(quote: Quote) -> Text {
-  total = dollars(quote.order.total())
+  total = dollars(quote.charge.total())
   charges = match quote.shipments.count(shipment => shipment.charge.total() > 0) {
     0 => "Your card won't be charged."
     1 => "We charge for a parcel when it ships, so you'll see one charge of {total} on your card."
@@ -185,7 +185,7 @@ fn balance(quote: Quote) -> List<Entry> {
 
   [
     Entry { label: "Charged so far", detail: dollars(charged) },
-    Entry { label: "Still to be charged", detail: dollars(quote.order.total() - charged) },
+    Entry { label: "Still to be charged", detail: dollars(quote.charge.total() - charged) },
   ]
 }
 

@@ -112,7 +112,7 @@ pub fn Order.locked_quote(self) -> Quote? {
     order_day: @day(),
     shipments: confirmed.shipments.map(it => it.addressed(@address)),
     shortages: confirmed.shortages,
-    order: charge_for(confirmed.shipments),
+    charge: charge_for(confirmed.shipments),
   }
 }
 

@@ -27,7 +27,9 @@ pub data Quote {
   order_day: Int,
   shipments: List<Shipment>,
   shortages: List<Shortage>,
-  order: Charge,
+
+  // What all of the parcels charge together.
+  charge: Charge,
 }
 
 // `paid` is what any parcels that shipped before this plan were charged.
@@ -51,16 +53,16 @@ pub fn quote_for(plan: Plan, terms: Terms, paid: Charge = no_charge) -> Quote {
   }
 
   // The parcels' charges add up to the order's total.
-  claim result.shipments.sum(shipment => cents_due(shipment.charge)) == cents_due(result.order)
-  claim adds_up(Bill { order: result.order, parcels: result.shipments.map(it => it.charge) })
+  claim result.shipments.sum(shipment => cents_due(shipment.charge)) == cents_due(result.charge)
+  claim adds_up(Bill { whole: result.charge, parcels: result.shipments.map(it => it.charge) })
 
   // The total is for the units that are sent. Each parcel pays for its own, and a fair share of the
   // rest.
-  claim result.order == charge_left(value_of_sent(plan), paid, terms)
-  claim if paid == no_charge { follows_terms(result.order, terms) }
+  claim result.charge == charge_left(value_of_sent(plan), paid, terms)
+  claim if paid == no_charge { follows_terms(result.charge, terms) }
   claim every shipment in result.shipments {
     shipment.charge.goods.units == cents_for(shipment.parcel.contents)
-      and is_fair(shipment.charge, result.order)
+      and is_fair(shipment.charge, result.charge)
   }
 
   priced = bill_for(plan, terms, paid: paid)
@@ -78,7 +80,7 @@ pub fn quote_for(plan: Plan, terms: Terms, paid: Charge = no_charge) -> Quote {
     order_day: plan.order_day,
     shipments,
     shortages: shortages_of(plan),
-    order: priced.order,
+    charge: priced.whole,
   }
 }
 
@@ -96,7 +98,7 @@ pub proof fn total_is_the_same(
     every plan in plans {
       if quote_for(plan, terms, paid: paid) returns quote
           and quote_for(plans[0], terms, paid: paid) returns soonest {
-        quote.order == soonest.order
+        quote.charge == soonest.charge
       }
     }
   }

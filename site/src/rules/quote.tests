@@ -46,7 +46,7 @@ test "splitting a set is offered just where it would send more" (seed: u32) {
   helpful = SetMark.all.filter(set => {
     var basket = copy order.basket
     basket.split(set)
-    soonest(basket, order.stock).order.goods > quote.order.goods
+    soonest(basket, order.stock).charge.goods > quote.charge.goods
   })
 
   expect quote.sets_to_split(order.stock) == helpful

@@ -45,7 +45,7 @@ pub fn expect_to_tell(order: Order, quote: Quote, letter: Letter) {
   expect_balance(letter, parcels)
 
   // It's the plan that was chosen, and not just any that keeps the rules.
-  expect whole == quote.order and parcels.size == quote.shipments.size
+  expect whole == quote.charge and parcels.size == quote.shipments.size
   for i, shipment in quote.shipments {
     (parcel, from) = (parcels[i], shipment.parcel.departure)
     expect (parcel.from, parcel.ships, parcel.charge) == (from.warehouse, from.day, shipment.charge)

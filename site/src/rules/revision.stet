@@ -106,7 +106,7 @@ pub fn whole_quote(order: Order, plan: Plan) -> Quote {
     order_day: order.day(),
     shipments,
     shortages: rest.shortages,
-    order: charge_for(shipments),
+    charge: charge_for(shipments),
   }
 }
 
@@ -154,7 +154,7 @@ pub fn current_quote(order: Order) -> Quote {
 pub proof fn times_change_no_total(order: Order, travel: TravelTimes) {
   claim if current_quote(order) returns quote
       and current_quote(Order { ..order, travel }) returns retimed {
-    cents_due(retimed.order) == cents_due(quote.order) and every product: Product {
+    cents_due(retimed.charge) == cents_due(quote.charge) and every product: Product {
       lacking(retimed.shortages, product) == lacking(quote.shortages, product)
     }
   }
@@ -183,13 +183,13 @@ proof fn total_is_paid_and_rest(order: Order, plan: Plan) {
   claim if whole_quote(order, plan) returns whole
       and charge_for(order.shipped()) returns paid
       and quote_for(plan, order.terms, paid: paid) returns rest {
-    cents_due(whole.order) == cents_due(paid) + cents_due(rest.order)
+    cents_due(whole.charge) == cents_due(paid) + cents_due(rest.charge)
   }
 
   if whole_quote(order, plan) returns whole
       and charge_for(order.shipped()) returns paid
       and quote_for(plan, order.terms, paid: paid) returns rest {
-    prove cents_due(whole.order) == whole.shipments.sum(it => cents_due(it.charge))
+    prove cents_due(whole.charge) == whole.shipments.sum(it => cents_due(it.charge))
     prove whole.shipments.sum(it => cents_due(it.charge))
       == (marked(order) + rest.shipments).sum(it => cents_due(it.charge))
   }
@@ -203,7 +203,7 @@ pub spec fn keeps_shipped(quote: Quote, order: Order) -> Bool {
 
 // The parcels' charges add up to the order's total, part by part, and none is negative.
 spec fn is_paid_in_full(quote: Quote) -> Bool {
-  adds_up(Bill { order: quote.order, parcels: quote.shipments.map(shipment => shipment.charge) })
+  adds_up(Bill { whole: quote.charge, parcels: quote.shipments.map(shipment => shipment.charge) })
     and every shipment in quote.shipments { cents_due(shipment.charge) >= 0 }
 }
 

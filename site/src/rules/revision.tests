@@ -15,7 +15,7 @@ test "more of a line comes from the stock that the shipped parcels left, from th
   order = changed(revised_on(january(11), [1, 2]), it => it.basket.set_quantity(:mug, 8))
   expect arrivals(order) == [12, 15, 18, 19, 25]
   expect charges(order) == [131.68, 24.58, 24.55, 420.26, 62.84]
-  expect current_quote(order).order.total() == 663.91
+  expect current_quote(order).charge.total() == 663.91
 }
 
 test "a shipped parcel comes first in a tie, and keeps its place once that's confirmed" {
@@ -83,7 +83,7 @@ test "a revision is never dated before the order, or before a shipped parcel's d
 test "a revision that has no parcels can be confirmed, and isn't called shipped" {
   emptied = changed(revised_on(january(8), []), it => it.basket = Basket {})
   order = moved(emptied, [:confirm], january(8))
-  expect order.status() == :confirmed and current_quote(order).order.total() == 0
+  expect order.status() == :confirmed and current_quote(order).charge.total() == 0
 }
 
 test "discarding a revision brings back all that was entered" {

@@ -109,7 +109,7 @@ fn expect_charges(terms: Terms, quote: Quote, shipped: [Shipment], unshipped: [S
   }
 
   fair = goods - discount + rounded(goods - discount, terms.tax_rate) + fee
-  expect refund_due(quote.order, terms).units == max(quote.order.total().units - fair, 0)
+  expect refund_due(quote.charge, terms).units == max(quote.charge.total().units - fair, 0)
 }
 
 // The day on which each ordered unit comes, or none if it's unavailable.
@@ -140,7 +140,7 @@ fn expect_revision(order: Order, last: Order, day: Int) {
   var named = Product.all
     .filter(it => unit_by_unit(quote, it) != unit_by_unit(told, it))
     .map(it => Text(it.label))
-  if quote.order.total() != told.order.total() { named.push("Order total") }
+  if quote.charge.total() != told.charge.total() { named.push("Order total") }
   if order.address != last.address { named.push("New address") }
   expect revision.changes.map(it => it.label).sorted() == named.sorted()
   expect (revision.summary is none) == not named.is_empty()
@@ -174,9 +174,9 @@ fn drawn_change(order: Order, edit rng: random.Rng) -> Order {
 }
 
 fn advanced(edit book: Book, move: Move, today: Int) -> Order {
-  shown = copy book.open_order()
+  shown = copy book.current_order()
   _ = book.advance(shown, move, nearest_date(today))
-  book.open_order()
+  book.current_order()
 }
 
 // `heading` is all that stands under the reference, but for a revision's date.
@@ -191,7 +191,7 @@ fn expect_true_text(order: Order, heading: [Text]) {
 
 fn expect_same_bill(order: Order, retimed: Order) {
   (quote, other) = (current_quote(order), current_quote(retimed))
-  expect quote.order == other.order and quote.shortages == other.shortages
+  expect quote.charge == other.charge and quote.shortages == other.shortages
 }
 
 test "a draft's total and unavailable units are the same with any travel times" (
@@ -221,28 +221,28 @@ test "every revision of a drawn order agrees with the model" (seed: u32) {
   for _ in 0..3 {
     // The device's clock may go back.
     today += rng.below(10) - 2
-    var marked = current_quote(book.open_order()).shipments
+    var marked = current_quote(book.current_order()).shipments
     for i in 0..marked.size {
       is_shipped = rng.below(4) > 0
       _ = advanced(edit book, :mark(i, is_shipped), today)
       if not is_shipped or marked[i].day() <= today { marked[i].is_shipped = is_shipped }
     }
 
-    last = copy book.open_order()
+    last = copy book.current_order()
     expect current_quote(last).shipments == marked
     expect_true_text(last, if number == 1 { [] } else { ["Revision {number - 1}"] })
     shipped = marked.filter(it => it.is_shipped)
     day = ([today, draft.day()] + shipped.map(it => it.day())).max() else today
     _ = advanced(edit book, :revise, today)
     for _ in 0..4 {
-      before = copy book.open_order()
+      before = copy book.current_order()
       wanted = drawn_change(before, edit rng)
       _ = book.change(draft.number, it => it = copy wanted) catch _ { none }
-      expect book.open_order()
+      expect book.current_order()
         == if can_stand(wanted, last.basket, shipped) { wanted } else { before }
     }
 
-    revised = copy book.open_order()
+    revised = copy book.current_order()
     expect_revision(revised, last, day)
     expect_true_text(revised, ["Proposed revision", "Not yet confirmed"])
     expect_same_bill(revised, Order { ..revised, travel: random_times(edit rng) })

@@ -38,7 +38,7 @@ pub fn parcels_of(shipments: [Shipment]) -> List<Parcel> {
 }
 
 pub fn charge_for(shipments: [Shipment]) -> Charge {
-  claim adds_up(Bill { order: result, parcels: shipments.map(shipment => shipment.charge) })
+  claim adds_up(Bill { whole: result, parcels: shipments.map(shipment => shipment.charge) })
   claim is_sound(result)
 
   sum_of(shipments.map(shipment => shipment.charge))

@@ -41,14 +41,14 @@ pub view TermsPanel() {
         />
       </label>
     </div>
-    if terms.discount is :amount(amount) and 0 < desk.quote.order.goods < amount {
+    if terms.discount is :amount(amount) and 0 < desk.quote.charge.goods < amount {
       <small class="warning">"The discount stops at the price of the goods."</small>
     }
     <dl class="totals">
-      for (label, figure) in wording.breakdown(desk.quote.order) key label {
+      for (label, figure) in wording.breakdown(desk.quote.charge) key label {
         <div><dt>{label}</dt><dd>{figure}</dd></div>
       }
-      <div class="total"><dt>"Order total"</dt><dd>{dollars(desk.quote.order.total())}</dd></div>
+      <div class="total"><dt>"Order total"</dt><dd>{dollars(desk.quote.charge.total())}</dd></div>
     </dl>
   </section>
 }
@@ -108,7 +108,7 @@ pub view Ledger(quote: Quote) {
   live rows = List.filled_by(
     quote.shipments.size,
     i => ledger_row("Parcel {i + 1}", quote.shipments[i].charge),
-  ) + [ledger_row(whole_order, quote.order)]
+  ) + [ledger_row(whole_order, quote.charge)]
   live table = data_table.table(
     @rows,
     row => row.name,

@@ -33,11 +33,22 @@ pub view Notices() {
     @refund = desk.refund
   }
 
+  if saving.is_unreadable { <Unreadable/> }
   if @is_unsaved { <Unsaved/> }
   if @stale_day is some(day) { <StaleDate day={day}/> }
   if not @replanned.is_empty() { <Replanned parcels={@replanned}/> }
   if not @misdirected.is_empty() { <Misdirected numbers={@misdirected}/> }
   if @refund > 0 { <Refund amount={@refund}/> }
+}
+
+view Unreadable() {
+  <div class="alert warning" role="alert">
+    if saving.is_opening_example {
+      "The saved order couldn't be read, so this is an example."
+    } else {
+      "Some saved orders couldn't be read, and are missing from the list."
+    }
+  </div>
 }
 
 view Unsaved() {

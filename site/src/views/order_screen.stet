@@ -12,7 +12,7 @@ import ./basket_panel { BasketPanel }
 import ./charges { Ledger, TermsPanel }
 import ./parcels { Parcels, Unavailable }
 
-pub view OrderScreen(on.confirm) {
+pub view OrderScreen(on.see_confirmation) {
   <div class="workspace">
     <fieldset class="column" disabled={desk.is_locked}><BasketPanel/><TermsPanel/></fieldset>
     <div class="column">
@@ -23,7 +23,7 @@ pub view OrderScreen(on.confirm) {
           <p>"Add a product to see which parcel it comes in, when, and what that will charge."</p>
         </div>
       } else if not desk.quote.shipments.is_empty() {
-        <Plans on.confirm={on.confirm()}/>
+        <Plans on.see_confirmation={on.see_confirmation()}/>
       }
       <Parcels quote={desk.quote}/>
       <Unavailable quote={desk.quote}/>
@@ -32,7 +32,7 @@ pub view OrderScreen(on.confirm) {
   </div>
 }
 
-view Plans(on.confirm) {
+view Plans(on.see_confirmation) {
   live offered = if desk.is_locked { [] } else { desk.plans.flat_map(plan => plan.parcels) }
   live scale = Scale.covering(parcels_of(desk.quote.shipments) + @offered, desk.order_day)
 
@@ -48,11 +48,11 @@ view Plans(on.confirm) {
           } else if desk.plans.size == 1 {
             "There's nothing to give up: the soonest plan also has the fewest parcels."
           } else {
-            "The total is {dollars(desk.quote.order.total())} whichever you choose."
+            "The total is {dollars(desk.quote.charge.total())} whichever you choose."
           }
         </p>
       </hgroup>
-      <button class="primary" on.click={on.confirm()}>
+      <button class="primary" on.click={on.see_confirmation()}>
         "See the confirmation"<Icon name={icons.arrow_right}/>
       </button>
     </header>

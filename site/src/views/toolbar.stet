@@ -1,10 +1,9 @@
-// What applies to the order as a whole: Undo, starting another, and warnings about it.
+// The buttons that every screen has: Undo, Redo and New order.
 import icons { Icon }
 import widgets/menus
 import widgets/toasts
 import ../desk
 import ../history
-import ../saving
 import ../steps
 import ../rules/examples { Example }
 
@@ -44,17 +43,5 @@ pub view Toolbar(on.start) {
         <menus.MenuItem on.click={start(example)}>"Example: {example.title}"</menus.MenuItem>
       }
     </menus.Menu>
-  </div>
-}
-
-pub view UnreadableOrder() {
-  if not saving.is_unreadable { return }
-
-  <div class="alert warning" role="alert">
-    if saving.is_opening_example {
-      "The saved order couldn't be read, so this is an example."
-    } else {
-      "Some saved orders couldn't be read, and are missing from the list."
-    }
   </div>
 }
