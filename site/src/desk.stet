@@ -4,7 +4,7 @@ import ./calendar
 import ./saving
 import ./rules/bill { refund_due }
 import ./rules/letter { letter_for }
-import ./rules/revision { chosen_among, unshipped_part, whole_quote }
+import ./rules/order_quote { chosen_among, unshipped_part, whole_quote }
 import ./rules/shipment { parcels_of }
 
 pub live orders = saving.book.orders

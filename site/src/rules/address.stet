@@ -1,7 +1,7 @@
 // Which parcels go somewhere other than the order's address.
-import ./changes { filled_lines }
 import ./order { Order }
 import ./quote { Quote }
+import ./revision { filled_lines }
 import ./shipment { Shipment }
 
 // A parcel's address, if it isn't the order's.

@@ -1,14 +1,14 @@
 // Wherever a customer reads that a parcel is going, that's where it was sent.
 import json
 import random
-import ./days { nearest_date }
 import ./book { Book, read_book }
+import ./days { nearest_date }
 import ./helpers { random_order }
 import ./letter { letter_for }
 import ./moves { Move }
 import ./order { Order }
+import ./order_quote { current_quote }
 import ./plain_text { plain_text }
-import ./revision { current_quote }
 
 // Each place, and the ways in which it may be typed.
 const places: List<(Text, List<Text>)> = [

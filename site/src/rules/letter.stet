@@ -2,10 +2,10 @@
 // Letter, so they can't tell the customer different things.
 import ./address { other_address }
 import ./catalog { Product, dollars }
-import ./changes { Promise, Revision, changed_products, filled_lines, outline_of }
 import ./days { full_date }
 import ./order { Order }
 import ./quote { Quote }
+import ./revision { Promise, Revision, changed_products, filled_lines, outline_of }
 import ./shipment { Shipment, charge_for, shipped_among }
 import ./wording
 

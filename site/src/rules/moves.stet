@@ -2,8 +2,8 @@
 import ./coherence { is_coherent, marked, marked_ones_fit }
 import ./days { Day }
 import ./order { Confirmed, Order, Reopened }
+import ./order_quote { current_quote }
 import ./quote { Quote }
-import ./revision { current_quote }
 import ./shipment { Shipment }
 
 pub type Move = confirm | mark(position: Int, is_shipped: Bool) | revise | plan_from_today | discard

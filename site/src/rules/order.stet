@@ -2,10 +2,10 @@
 import json { Json }
 import ./basket { Basket }
 import ./bill { Terms }
-import ./changes { Revision, outline_of }
 import ./choices { Preference }
 import ./days { Day, EnteredDate }
 import ./quote { Quote, Shortage }
+import ./revision { Revision, outline_of }
 import ./shipment { Shipment, charge_for, shipped_among }
 import ./stock { Stock }
 import ./travel { TravelTimes, usual_times }

@@ -11,10 +11,10 @@ import ./helpers { random_order, random_times, stock_of }
 import ./letter { letter_for }
 import ./moves { Move }
 import ./order { Order }
+import ./order_quote { current_quote }
 import ./plain_text { plain_text }
 import ./quote { Quote }
 import ./reader { chosen_quote, expect_to_tell, read_day, read_text, received }
-import ./revision { current_quote }
 import ./shipment { Shipment, parcels_of }
 import ./stock { Count }
 import ./travel { TravelTimes }

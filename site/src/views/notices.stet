@@ -5,7 +5,7 @@ import ../steps
 import ../rules/address { out_of_reach }
 import ../rules/catalog { Usd, dollars }
 import ../rules/days { full_date }
-import ../rules/revision { Overdue, overdue }
+import ../rules/overdue { Overdue, overdue }
 
 // Pressing a button ends an entry, which may bring a notice or take one away. That would move the
 // button before it's released, so the notices wait. A release isn't always heard, hence the limit.
