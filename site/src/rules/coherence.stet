@@ -43,7 +43,7 @@ pub spec fn parcels_in(shipments: [Shipment]) -> [Parcel] {
 }
 
 // The shipments that are marked as shipped, each with its contents, warehouse, day, charge and
-// address. One that was saved with no address has the order's last confirmed one.
+// address. One that has no address of its own has the order's last confirmed one.
 pub spec fn marked(order: Order) -> [Shipment] {
   confirmed = order.confirmed else return []
   usual = if confirmed.reopened is some(was) { was.address } else { order.address }

@@ -1,13 +1,13 @@
 // The confirmation's words and figures. The printed sheet and the plain text both lay out one
 // Letter, so they can't tell the customer different things.
-import ./address { other_address }
+import ./address { is_same_text, other_address }
 import ./catalog { Product, dollars }
 import ./days { full_date }
 import ./order { Order }
 import ./quote { Quote }
-import ./revision { Promise, Revision, changed_products, filled_lines, outline_of }
+import ./revision { Promise, Revision, changed_products, outline_of }
 import ./shipment { Shipment, charge_for, shipped_among }
-import ./wording
+import ./wording { filled_lines }
 
 pub data Entry { key label: Text, detail: Text }
 
@@ -87,7 +87,7 @@ fn revision_section(revision: Revision, order: Order, quote: Quote) -> RevisionS
     changes.push(compared("Order total", dollars(before.total), dollars(now.total)))
   }
 
-  if before.address != now.address {
+  if not is_same_text(order.address, before.address) {
     details: List<Text> = if now.address.is_empty() { ["None is given."] } else { now.address }
     changes.push(Change { label: "New address", details })
   }

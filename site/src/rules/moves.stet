@@ -85,7 +85,7 @@ fn revise(edit order: Order, today: Int) {
   }
 
   if not order.is_locked() { return }
-  latest = order.shipped().map(shipment => shipment.day()).max() else today
+  latest = order.shipped_parcels().map(parcel => parcel.departure.day).max() else today
   day = max(max(today, order.day()), latest)
   proof if order.confirmed is some(confirmed) {
     marked_ones_fit(confirmed.shipments, order.basket, order.stock)

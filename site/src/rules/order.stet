@@ -4,9 +4,10 @@ import ./basket { Basket }
 import ./bill { Terms }
 import ./choices { Preference }
 import ./days { Day, EnteredDate }
-import ./quote { Quote, Shortage }
+import ./parcel { Parcel }
+import ./quote { Shortage }
 import ./revision { Revision, outline_of }
-import ./shipment { Shipment, charge_for, shipped_among }
+import ./shipment { Shipment, parcels_of, shipped_among }
 import ./stock { Stock }
 import ./travel { TravelTimes, usual_times }
 
@@ -91,29 +92,9 @@ pub fn Order.revision(self) -> Revision? {
   }
 }
 
-// The address as it was before any revision that's under way.
-pub fn Order.confirmed_address(self) -> Str {
-  if @reopened() is some(reopened) { reopened.address } else { @address }
-}
-
-// Each has its address, so that it takes that along into a revision.
-pub fn Order.shipped(self) -> List<Shipment> {
+pub fn Order.shipped_parcels(self) -> List<Parcel> {
   confirmed = @confirmed else return []
-  shipped_among(confirmed.shipments).map(it => it.addressed(@confirmed_address()))
-}
-
-// An order that isn't locked gets its quote from a plan.
-pub fn Order.locked_quote(self) -> Quote? {
-  confirmed = try @confirmed
-  if not @is_locked() { return none }
-
-  Quote {
-    basket: @basket,
-    order_day: @day(),
-    shipments: confirmed.shipments.map(it => it.addressed(@address)),
-    shortages: confirmed.shortages,
-    charge: charge_for(confirmed.shipments),
-  }
+  parcels_of(shipped_among(confirmed.shipments))
 }
 
 pub fn Order.day(self) -> Int { @date.day_number() }

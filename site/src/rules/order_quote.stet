@@ -1,5 +1,6 @@
 // The quote for any order. It joins the parcels that have shipped to a plan for the rest, and a
 // draft is planned in just the same way, with none shipped.
+import ./address { confirmed_shipments }
 import ./basket { Basket }
 import ./bill { Bill, adds_up, cents_due, value_of_sent }
 import ./catalog { Product, Warehouse }
@@ -12,7 +13,7 @@ import ./parcel { Contents, Parcel, arrival, packed, shipped, taken, units_in }
 import ./plan { Plan, keeps_sets_whole, sets_go_at_once }
 import ./quote { Quote, lacking, quote_for }
 import ./remainder { basket_left, is_less_by, stock_left }
-import ./shipment { Shipment, charge_for, parcels_of }
+import ./shipment { Shipment, charge_for, shipped_among }
 import ./stock { Stock, arrived }
 import ./travel { TravelTimes }
 
@@ -23,7 +24,7 @@ pub fn unshipped_part(order: Order) -> Unshipped {
   claim is_left_by(parcels_gone(order), result.basket, result.stock, result.day, order)
   claim result.travel == order.travel
 
-  gone = parcels_of(order.shipped())
+  gone = order.shipped_parcels()
   day = order.plan_day()
 
   Unshipped {
@@ -49,7 +50,7 @@ spec fn is_left_by(gone: [Parcel], basket: Basket, stock: Stock, day: Int, order
 pub fn Unshipped.plans(self) -> List<Plan> { plans_for(@basket, @stock, @travel, @day) }
 
 pub fn chosen_among(order: Order, plans: [Plan]) -> Int {
-  order.preference.pick(plans, shipped_count: order.shipped().size)
+  order.preference.pick(plans, shipped_count: order.shipped_parcels().size)
 }
 
 // `plan` is one of those for the order's unshipped part.
@@ -64,18 +65,18 @@ pub fn whole_quote(order: Order, plan: Plan) -> Quote {
   }
 
   // The other parcels are the plan's, and are priced for what the shipped ones left.
-  claim charge_for(order.shipped()) returns _
-  claim if charge_for(order.shipped()) returns paid {
+  claim charge_for(shipped_so_far(order)) returns _
+  claim if charge_for(shipped_so_far(order)) returns paid {
     quote_for(plan, order.terms, paid: paid) returns _
   }
 
-  claim if charge_for(order.shipped()) returns paid
+  claim if charge_for(shipped_so_far(order)) returns paid
       and quote_for(plan, order.terms, paid: paid) returns rest {
     is_permutation(result.shipments, marked(order) + rest.shipments)
       and identical(result.shortages, rest.shortages)
   }
 
-  gone = order.shipped()
+  gone = shipped_so_far(order)
   rest = quote_for(plan, order.terms, paid: charge_for(gone))
 
   // The marked parcels are just those that had gone.
@@ -110,6 +111,12 @@ pub fn whole_quote(order: Order, plan: Plan) -> Quote {
   }
 }
 
+fn shipped_so_far(order: Order) -> List<Shipment> {
+  claim identical(result, marked(order))
+
+  shipped_among(confirmed_shipments(order))
+}
+
 fn sort_by_arrival(edit shipments: List<Shipment>) {
   claim is_permutation(shipments, old shipments) and are_by_arrival(shipments)
 
@@ -128,6 +135,20 @@ spec fn are_by_arrival(shipments: [Shipment]) -> Bool {
   }
 }
 
+// An order that isn't locked has none, and gets its quote from a plan.
+pub fn locked_quote(order: Order) -> Quote? {
+  confirmed = try order.confirmed
+  if not order.is_locked() { return none }
+
+  Quote {
+    basket: order.basket,
+    order_day: order.day(),
+    shipments: confirmed_shipments(order),
+    shortages: confirmed.shortages,
+    charge: charge_for(confirmed.shipments),
+  }
+}
+
 // The page takes the same steps one at a time, so as not to repeat the search.
 pub fn current_quote(order: Order) -> Quote {
   claim keeps_shipped(result, order) and is_paid_in_full(result)
@@ -140,12 +161,7 @@ pub fn current_quote(order: Order) -> Quote {
     shipment.is_shipped or shipment.parcel.departure.is_timed_by(order.travel)
   }
 
-  if order.locked_quote() is some(locked) {
-    // Giving the parcels their addresses changes no mark.
-    prove identical(locked.shipments.filter(shipment => shipment.is_shipped), marked(order))
-    return locked
-  }
-
+  if locked_quote(order) is some(locked) { return locked }
   plans = unshipped_part(order).plans()
   whole_quote(order, plans[chosen_among(order, plans)])
 }
@@ -160,7 +176,7 @@ pub proof fn times_change_no_total(order: Order, travel: TravelTimes) {
   }
 
   spec other = Order { ..order, travel }
-  prove identical(other.shipped(), order.shipped())
+  prove identical(shipped_so_far(other), shipped_so_far(order))
   if not order.is_locked()
       and unshipped_part(order) returns first
       and unshipped_part(other) returns second {
@@ -181,13 +197,13 @@ pub proof fn times_change_no_total(order: Order, travel: TravelTimes) {
 
 proof fn total_is_paid_and_rest(order: Order, plan: Plan) {
   claim if whole_quote(order, plan) returns whole
-      and charge_for(order.shipped()) returns paid
+      and charge_for(shipped_so_far(order)) returns paid
       and quote_for(plan, order.terms, paid: paid) returns rest {
     cents_due(whole.charge) == cents_due(paid) + cents_due(rest.charge)
   }
 
   if whole_quote(order, plan) returns whole
-      and charge_for(order.shipped()) returns paid
+      and charge_for(shipped_so_far(order)) returns paid
       and quote_for(plan, order.terms, paid: paid) returns rest {
     prove cents_due(whole.charge) == whole.shipments.sum(it => cents_due(it.charge))
     prove whole.shipments.sum(it => cents_due(it.charge))

@@ -6,7 +6,6 @@ import ./days { full_date }
 import ./order { Order }
 import ./parcel { Parcel, packed, shipped, units_gone }
 import ./plan { is_within_stock, keeps_sets_whole }
-import ./shipment { parcels_of }
 import ./stock { Stock, arrived }
 
 pub type Refusal =
@@ -40,7 +39,7 @@ pub fn objection(before: Order, after: Order) -> Refusal? {
   if before.is_locked() { return :locked }
   if before.confirmed is none { return none }
   if after.date != before.date { return :date_placed }
-  gone = parcels_of(before.shipped())
+  gone = before.shipped_parcels()
   if basket_objection(gone, before.basket, after.basket) is some(refusal) { return refusal }
   proof if is_coherent(before) { sets_stay_whole(gone, before.basket, after.basket) }
   stock_objection(gone, after.stock)

@@ -3,6 +3,7 @@ import ./basket { Basket }
 import ./catalog { Product, Usd }
 import ./days { Day }
 import ./shipment { Shipment, charge_for }
+import ./wording { filled_lines }
 
 pub data Revision { number: Int, day: Day, before: Outline }
 
@@ -34,10 +35,6 @@ fn promise(basket: Basket, shipments: [Shipment], product: Product) -> Promise {
   }
 
   Promise { ordered: basket.ordered(product), arrivals }
-}
-
-pub fn filled_lines(text: Str) -> List<Text> {
-  text.lines().map(line => Text(line.trim())).filter(line => not line.is_empty())
 }
 
 pub fn Outline.promise_of(self, product: Product) -> Promise {

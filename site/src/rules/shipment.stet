@@ -12,16 +12,11 @@ pub data Shipment {
   stock_due: Map<Product, Day> = Map(),
   is_shipped: Bool = false,
 
-  // Where it's sent. One that has none goes to its order's address, as that was when the parcel was
-  // confirmed or is while it's being planned.
+  // Until it has one of its own, it goes by its order's. address.stet says when it gets one.
   address: Text? = none,
 } where is_sound(charge) and Day.of(parcel.departure.day) is not none
 
 pub fn Shipment.day(self) -> Int { @parcel.departure.day }
-
-pub fn Shipment.addressed(self, usual: Str) -> Shipment {
-  Shipment { ..self, address: @address else Text(usual) }
-}
 
 // The product whose stock comes last, if the parcel has to wait for any.
 pub fn Shipment.awaited(self) -> Product? {

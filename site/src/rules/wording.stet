@@ -87,3 +87,8 @@ pub fn outcome(quote: Quote) -> Text {
   missing = quote.shortages.sum(shortage => shortage.quantity)
   if missing == 0 { sent } else { "{sent} {item_count(missing)} unavailable." }
 }
+
+// Typed text as it's printed, with no blank lines or spaces at the ends of lines.
+pub fn filled_lines(text: Str) -> List<Text> {
+  text.lines().map(line => Text(line.trim())).filter(line => not line.is_empty())
+}
