@@ -91,17 +91,7 @@ fn revise(edit order: Order, today: Int) {
     marked_ones_fit(confirmed.shipments, order.basket, order.stock)
   }
 
-  reopened = Reopened {
-    day: Day(day),
-    customer: order.customer,
-    address: order.address,
-    basket: order.basket,
-    stock: order.stock,
-    travel: order.travel,
-    terms: order.terms,
-    preference: order.preference,
-  }
-
+  reopened = Reopened(order, Day(day))
   if edit order.confirmed is some(confirmed) { confirmed.reopened = reopened }
 }
 
@@ -113,17 +103,7 @@ fn plan_from(edit order: Order, today: Int) {
 
 fn discard(edit order: Order) {
   confirmed = copy order.confirmed else return
-  was = confirmed.reopened else return
-
-  order = Order {
-    ..order,
-    customer: was.customer,
-    address: was.address,
-    basket: was.basket,
-    stock: was.stock,
-    travel: was.travel,
-    terms: was.terms,
-    preference: was.preference,
-    confirmed: Confirmed { ..confirmed, reopened: none },
-  }
+  reopened = confirmed.reopened else return
+  order = reopened.restore(order)
+  order.confirmed = Confirmed { ..confirmed, reopened: none }
 }

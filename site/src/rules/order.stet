@@ -40,7 +40,8 @@ pub data Confirmed {
   reopened: Reopened? = none,
 }
 
-// The date of the revision that's under way, and the entries that discarding it brings back.
+// The date of the revision that's under way, and the entries that discarding it brings back. A
+// record shared with Order would either nest what's saved, or need unwrapping at every use.
 pub data Reopened {
   day: Day,
   customer: Text,
@@ -50,6 +51,44 @@ pub data Reopened {
   travel: TravelTimes = usual_times,
   terms: Terms,
   preference: Preference,
+}
+
+// Sets aside an order's entries, for a revision that begins on that day.
+pub fn Reopened.new(order: Order, day: Day) -> Reopened {
+  // Every field but these three comes back. So if one is added to Order, this isn't proved until
+  // it's been set aside here, and is restored below.
+  claim every revised: Order {
+    identical(result.restore(revised), Order {
+      ..order,
+      number: revised.number,
+      date: revised.date,
+      confirmed: revised.confirmed,
+    })
+  }
+
+  Reopened {
+    day,
+    customer: order.customer,
+    address: order.address,
+    basket: order.basket,
+    stock: order.stock,
+    travel: order.travel,
+    terms: order.terms,
+    preference: order.preference,
+  }
+}
+
+pub fn Reopened.restore(self, take revised: Order) -> Order {
+  Order {
+    ..revised,
+    customer: @customer,
+    address: @address,
+    basket: @basket,
+    stock: @stock,
+    travel: @travel,
+    terms: @terms,
+    preference: @preference,
+  }
 }
 
 pub table Status | label: Str {
