@@ -78,6 +78,13 @@ pub spec fn packed(parcels: [Parcel], product: Product) -> Int {
   parcels.sum(parcel => parcel.units(product))
 }
 
+// How many units of a product these parcels carry.
+pub fn units_carried(parcels: [Parcel], product: Product) -> Int {
+  claim result == packed(parcels, product)
+
+  parcels.sum(parcel => parcel.units(product))
+}
+
 // How many units have left a warehouse by the end of `day`.
 pub spec fn shipped(parcels: [Parcel], product: Product, warehouse: Warehouse, day: Int) -> Int {
   parcels.sum(parcel => {

@@ -3,7 +3,9 @@
 import ./basket { Basket, Quantity, SetMark }
 import ./catalog { Product, Warehouse }
 import ./days
-import ./parcel { Contents, Departure, Parcel, arrival, packed, shipped, taken, units_in }
+import ./parcel {
+  Contents, Departure, Parcel, arrival, packed, shipped, taken, units_carried, units_in,
+}
 import ./stock { Stock, arrived }
 import ./supply { has_whole_set, sendable, shippable }
 import ./travel { TravelTimes }
@@ -205,7 +207,7 @@ fn Plan.ready(self, product: Product, departure: Departure) -> Int {
 fn Plan.unpacked(self, product: Product) -> Int {
   claim result == @basket.ordered(product) - packed(@parcels, product)
 
-  @basket.ordered(product) - @parcels.sum(parcel => parcel.units(product))
+  @basket.ordered(product) - units_carried(@parcels, product)
 }
 
 // A parcel that takes only spare stock can't cause a shortage on a later day, since stock only

@@ -4,7 +4,7 @@ import ./catalog { Product, Warehouse }
 import ./coherence { is_coherent, parcels_gone }
 import ./days { full_date }
 import ./order { Order }
-import ./parcel { Parcel, packed, shipped, units_gone }
+import ./parcel { Parcel, packed, shipped, units_carried, units_gone }
 import ./plan { is_within_stock, keeps_sets_whole }
 import ./stock { Stock, arrived }
 
@@ -51,7 +51,7 @@ fn basket_objection(gone: [Parcel], was: Basket, now: Basket) -> Refusal? {
   for at, product in Product.all {
     invariant every other: Product { Int(other) >= at or is_line_kept(gone, was, now, other) }
 
-    units = gone.sum(parcel => parcel.units(product))
+    units = units_carried(gone, product)
     if units == 0 { continue }
     if was.set_of(product) is some(set) {
       if not is_same_set(was, now, set) { return :shipped_set(set) }

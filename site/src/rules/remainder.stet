@@ -1,7 +1,7 @@
 // What's still to be planned once some parcels have shipped.
 import ./basket { Basket, Line, Quantity }
 import ./catalog { Product, Warehouse }
-import ./parcel { Parcel, packed, taken }
+import ./parcel { Parcel, packed, taken, units_carried }
 import ./stock { Count, Delivery, DeliverySize, Stock, arrived }
 
 pub fn basket_left(basket: Basket, shipped: [Parcel]) -> Basket {
@@ -19,7 +19,7 @@ pub fn basket_left(basket: Basket, shipped: [Parcel]) -> Basket {
         == if is_done { max(basket.ordered(other) - packed(shipped, other), 0) } else { 0 }
     }
 
-    units = line.quantity - shipped.sum(parcel => parcel.units(product))
+    units = line.quantity - units_carried(shipped, product)
     if Quantity.of(units) is some(quantity) {
       left.lines[product] = Line { quantity, set: line.set }
     }

@@ -6,6 +6,7 @@ import ../desk
 import ../steps
 import ../rules/basket { Line, Quantity, SetMark }
 import ../rules/catalog { Product, dollars }
+import ../rules/parcel { units_carried }
 import ../rules/wording
 import ./number_fields { QuantityField }
 import ./parts { Picture }
@@ -67,7 +68,7 @@ view About(product: Product) {
 }
 
 view LineRow(product: Product, line: Line) {
-  shipped = desk.shipped.sum(parcel => parcel.units(product))
+  shipped = units_carried(desk.shipped, product)
 
   <li class.in-set={line.set is not none}>
     <Picture product={product}/>
