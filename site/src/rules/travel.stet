@@ -2,7 +2,7 @@
 import json { Json }
 import ./catalog { Warehouse }
 
-pub type TravelDays = u8 where 1 <= it <= 15
+pub type TravelDays = u8 where 1 <= it <= 15, "Enter a whole number of working days from 1 to 15."
 
 pub data TravelTimes { columbus: TravelDays = 2, dallas: TravelDays = 3, reno: TravelDays = 5 }
 

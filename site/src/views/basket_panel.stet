@@ -8,7 +8,7 @@ import ../rules/basket { Line, Quantity, SetMark }
 import ../rules/catalog { Product, dollars }
 import ../rules/parcel { units_carried }
 import ../rules/wording
-import ./number_fields { QuantityField }
+import ./number_fields { WholeField }
 import ./parts { Picture }
 
 pub view BasketPanel() {
@@ -83,9 +83,10 @@ view LineRow(product: Product, line: Line) {
         >
           <Icon name={icons.minus}/>
         </button>
-        <QuantityField
+        <WholeField
           aria-label="Quantity of {product.label}"
-          quantity={line.quantity}
+          number={line.quantity}
+          of={Quantity.of}
           on.set={set_quantity(product, value)}
         />
         <button

@@ -8,7 +8,7 @@ import ../steps
 import ../rules/catalog { Product, Warehouse }
 import ../rules/days { EnteredDate }
 import ../rules/stock { Delivery, DeliverySize, max_deliveries }
-import ./number_fields { DeliverySizeField }
+import ./number_fields { WholeField }
 import ./parts { DateField }
 import ./refusals
 
@@ -67,10 +67,11 @@ view Cell(row: DeliveryRow, field: Str) {
       disabled={desk.is_locked}
       on.set={reschedule(row.id, value)}
     />
-    "quantity" => <DeliverySizeField
+    "quantity" => <WholeField
       class="units"
       aria-label="Units of {name}"
-      size={row.quantity}
+      number={row.quantity}
+      of={DeliverySize.of}
       disabled={desk.is_locked}
       on.set={resize(row.id, value)}
     />

@@ -9,7 +9,7 @@ import ../rules/examples { example_stock }
 import ../rules/stock { Count }
 import ../rules/wording
 import ./deliveries { Deliveries }
-import ./number_fields { CountField }
+import ./number_fields { WholeField }
 import ./parts { Picture }
 import ./travel_panel { TravelPanel }
 
@@ -79,12 +79,13 @@ view ProductName(product: Product) {
 view ShelfField(product: Product, warehouse: Warehouse) {
   count = desk.stock.on_shelf(product, warehouse)
 
-  <CountField
+  <WholeField
     class="count"
     class.stocked={count > 0}
     data-warehouse={warehouse.name}
     aria-label="{product.label} in {warehouse.label}"
-    count={count}
+    number={count}
+    of={Count.of}
     disabled={desk.is_locked}
     on.set={set_count(product, warehouse, value)}
   />

@@ -3,7 +3,7 @@ import ../desk
 import ../steps
 import ../rules/catalog { Warehouse }
 import ../rules/travel { TravelDays }
-import ./number_fields { TravelDaysField }
+import ./number_fields { WholeField }
 
 pub view TravelPanel() {
   <section class="panel travel" aria-label="Travel times">
@@ -16,9 +16,10 @@ pub view TravelPanel() {
       for warehouse in Warehouse.all {
         <label data-warehouse={warehouse.name}>
           {warehouse.label}
-          <TravelDaysField
+          <WholeField
             aria-label="Working days from {warehouse.label}"
-            days={desk.order.travel.days_from(warehouse)}
+            number={desk.order.travel.days_from(warehouse)}
+            of={TravelDays.of}
             disabled={desk.is_locked}
             on.set={set_days(warehouse, value)}
           />
