@@ -143,11 +143,8 @@ pub spec fn is_rounded(part: Int, whole: Int, percent: Percent) -> Bool {
 pub fn order_charge(goods: Usd, terms: Terms) -> Charge {
   require goods >= 0
   claim follows_terms(result, terms)
-  claim result.goods == goods and 0 <= result.discount <= goods
-  claim result.tax >= 0 and result.delivery >= 0
-  claim if goods == 0 {
-    result == Charge { goods: 0, discount: 0, tax: 0, delivery: 0 }
-  }
+  claim result.goods == goods and is_sound(result)
+  claim if goods == 0 { result == no_charge }
 
   discount: Usd = match terms.discount {
     :percent(percent) => percent_of(goods, percent)

@@ -1,8 +1,8 @@
 // A plan with its prices. Every screen and both forms of the confirmation are drawn from one Quote.
 import ./basket { Basket, SetMark }
 import ./bill {
-  Bill, Charge, Terms, adds_up, bill_for, cents_due, cents_for, follows_terms, is_fair, charge_left,
-  is_sound, no_charge, value_of_sent,
+  Bill, Charge, Terms, adds_up, bill_for, cents_for, follows_terms, is_fair, charge_left, is_sound,
+  no_charge, value_of_sent,
 }
 import ./catalog { Product, Warehouse }
 import ./choices { plans_for, withholds_nothing }
@@ -52,8 +52,7 @@ pub fn quote_for(plan: Plan, terms: Terms, paid: Charge = no_charge) -> Quote {
     every shortage in result.shortages { is_true(shortage, plan.basket, plan.stock) }
   }
 
-  // The parcels' charges add up to the order's total.
-  claim result.shipments.sum(shipment => cents_due(shipment.charge)) == cents_due(result.charge)
+  // The parcels' charges add up to the order's total, and so does each of their parts.
   claim adds_up(Bill { whole: result.charge, parcels: result.shipments.map(it => it.charge) })
 
   // The total is for the units that are sent. Each parcel pays for its own, and a fair share of the
