@@ -74,7 +74,6 @@ proof fn join_keeps_the_rules(
   permutation_filter(shipments, joined, shipment => shipment.is_shipped)
 
   prove identical(parcels_in(joined), parcels_gone(order) + plan.parcels)
-  permutation_map(shipments, joined, shipment => shipment.parcel)
   any_order_fits(
     parcels_in(shipments),
     parcels_gone(order) + plan.parcels,
