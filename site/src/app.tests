@@ -1,5 +1,6 @@
 import test_tabs { css, open_blank_tab, open_tab, role, wait }
 import ./helpers { charges, enter, open_before_midnight, read_all }
+import ./stored { damage }
 
 with test_tabs
 
@@ -88,9 +89,7 @@ test "a saved order that can't be read gives way to the example, and the agent i
   tab = open_tab("/")
   expect not tab.is_visible(warning)
   tab.click("One more Jazz record")
-  saved = tab.stored(:unsent, "orders") else panic("it was saved")
-  tab.store(:unsent, "orders", saved.replace(`"quantity":4`, `"quantity":-4`))
-  tab.reload()
+  damage(tab, `"quantity":4`, `"quantity":-4`)
   expect tab.value("Quantity of Jazz record") == "3" and tab.is_visible(warning)
   tab.click("One more Jazz record")
   expect not tab.is_visible(warning)

@@ -1,6 +1,8 @@
 // A page that's left open goes by the device's date.
 import test_tabs { css, open_tab, wait }
-import ./helpers { download, mark_shipped, open_confirmed, read_all, saved_order, start_order }
+import ./helpers { download, mark_shipped, open_confirmed, read_all, start_order }
+import ./stored { saved_order }
+import ./rules/helpers as drawn { january_date }
 
 with test_tabs, Calendar = FakeCalendar { day_of_january: 8 }
 
@@ -8,7 +10,7 @@ with test_tabs, Calendar = FakeCalendar { day_of_january: 8 }
 shared type FakeCalendar { day_of_january: Int }
 
 FakeCalendar is Calendar {
-  fn today(self) -> EnteredDate { nearest_date(20_818 + @day_of_january) }
+  fn today(self) -> EnteredDate { january_date(@day_of_january) }
 }
 
 test "a revision that's begun just after waking on Monday is dated and planned from Monday" {

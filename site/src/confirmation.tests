@@ -1,5 +1,6 @@
 import test_tabs { BrowserTab, css, open_tab, role }
-import ./helpers { enter, open_with_single_order, read_all }
+import ./helpers { enter, read_all }
+import ./stored { open_with_single_order }
 import ./rules/helpers as drawn { random_order }
 import ./rules/letter { Entry, Letter, ParcelSection }
 import ./rules/plain_text { plain_text }

@@ -2,8 +2,9 @@
 import test_tabs { BrowserTab, css, open_tab, role, wait }
 import ./helpers {
   charges, come_back, download, enter, january_8, mark_shipped, messages, open_confirmed,
-  open_listed, read_all, saved_order, start_order, statuses,
+  open_listed, read_all, start_order, statuses,
 }
+import ./stored { saved_book, saved_order, store_book }
 
 with test_tabs, Clock = january_8()
 
@@ -62,12 +63,7 @@ test "a tab that missed the confirmation can't change the order" {
   theirs = open_tab("/", browser: "another")
   theirs.click("Confirm the order")
   tab = open_tab("/")
-  tab.store(
-    :unsent,
-    "orders",
-    theirs.stored(:unsent, "orders") else panic("saved"),
-    is_heard: false,
-  )
+  store_book(tab, saved_book(theirs), is_heard: false)
   tab.click("One more Jazz record")
   expect messages(tab)
     == ["This order has been confirmed, so it can't be changed until it's revised."]
@@ -78,12 +74,7 @@ test "a tab that missed a change doesn't confirm what its agent hasn't seen" {
   theirs = open_tab("/", browser: "another")
   theirs.click("One more Jazz record")
   tab = open_tab("/")
-  tab.store(
-    :unsent,
-    "orders",
-    theirs.stored(:unsent, "orders") else panic("saved"),
-    is_heard: false,
-  )
+  store_book(tab, saved_book(theirs), is_heard: false)
   tab.click("Confirm the order")
   expect messages(tab) == ["Another tab has just changed this order. Look it over, and try again."]
   expect statuses(tab) == ["Draft"] and tab.value("Quantity of Jazz record") == "4"

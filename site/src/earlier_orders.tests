@@ -2,6 +2,7 @@
 // a parcel its own address.
 import test_tabs { BrowserTab, open_tab, role }
 import ./helpers { download, january_8, set_time, statuses, travel_times }
+import ./stored { open_saved }
 
 with test_tabs, Clock = january_8()
 
@@ -223,26 +224,19 @@ const revised_text = """
 
   """
 
-fn open_saved(order: Str) -> BrowserTab {
-  tab = open_tab("/")
-  tab.store(:unsent, "orders", `{"orders":[[10482,` + order + `]],"open_number":10482}`)
-  tab.reload()
-  tab
-}
-
 test "a draft, a confirmed order and a revision that were saved earlier keep their text" {
   (order, status, text) = each(
     (draft_order, "Draft", first_text.replace("2027\n\nYour", "2027\nNot yet confirmed\n\nYour")),
     (confirmed_order, "Confirmed", first_text),
     (revised_order(), "Being revised", revised_text),
   )
-  tab = open_saved(order)
+  tab = open_saved([order])
   expect statuses(tab) == [status] and download(tab) == text
   expect travel_times(tab) == ["2", "3", "5"]
 }
 
 test "a parcel that had shipped keeps its dates when its time changes, and discarding still works" {
-  tab = open_saved(revised_order())
+  tab = open_saved([revised_order()])
   set_time(tab, "Reno", "15")
   expect download(tab) == revised_text
   tab.click("Discard the revision")
@@ -297,7 +291,7 @@ fn moved_text() -> Text {
 }
 
 test "an order whose new address was confirmed earlier has the text that it had" {
-  expect download(open_saved(moved_order())) == moved_text()
+  expect download(open_saved([moved_order()])) == moved_text()
 }
 
 test "parcels that were saved earlier take their order's last confirmed address" {
@@ -305,7 +299,7 @@ test "parcels that were saved earlier take their order's last confirmed address"
     (moved_order(), "9 Elm Street", 3),
     (revised_order(entered: to_elm(entries)), "418 Juniper Street", 1),
   )
-  tab = open_saved(order)
+  tab = open_saved([order])
   if statuses(tab) == ["Confirmed"] { tab.click("Revise") }
   tab.click(role(:tab, "Confirmation"))
   tab.type("Address", "70 Bay Road")

@@ -2,7 +2,8 @@
 import random
 import test_tabs { BrowserTab, css, open_tab, role, wait }
 import time
-import ./helpers { enter, messages, saved_order }
+import ./helpers { enter, messages }
+import ./stored { saved_order }
 
 with test_tabs
 

@@ -1,17 +1,7 @@
-// Ways to read the page, which the page tests share.
+// Ways to open, work and read the page, which the page tests share.
 import clock { FakeClock }
-import json
 import test_tabs { BrowserTab, css, open_tab, role, wait }
-import ./rules/book { Book }
-import ./rules/order { Order }
-
-// Opens the page on an order that was saved when the page kept only one.
-pub fn open_with_single_order(order: Order) -> BrowserTab {
-  tab = open_tab("/")
-  tab.store(:local, "order", json.encode(order))
-  tab.reload()
-  tab
-}
+import ./rules/helpers as drawn { january }
 
 pub fn read_all(tab: BrowserTab, selector: Str) -> List<Text> { tab.texts(css(selector)) }
 
@@ -27,16 +17,6 @@ pub fn messages(tab: BrowserTab) -> List<Text> {
 }
 
 pub fn charges(tab: BrowserTab) -> List<Text> { read_all(tab, ".parcel footer strong") }
-
-pub fn saved_book(tab: BrowserTab) -> Book {
-  json.decode<Book>(tab.stored(:unsent, "orders") else panic("it was saved"))
-}
-
-// The order that a reload would bring back, once anything has been saved.
-pub fn saved_order(tab: BrowserTab) -> Order? {
-  saved = try json.try_decode<Book>(try tab.stored(:unsent, "orders"))
-  saved.current_order()
-}
 
 pub fn start_order(tab: BrowserTab, choice: Str = "Empty basket") {
   tab.click("New order")
@@ -61,7 +41,7 @@ pub fn download(tab: BrowserTab) -> Text {
 }
 
 // Ten in the morning, UTC, on Friday, January 8, 2027.
-pub fn january_8() -> FakeClock { FakeClock { ms: 1_799_402_400_000 } }
+pub fn january_8() -> FakeClock { FakeClock { ms: (24h * january(8) + 10h).ms() } }
 
 // The page is closed meanwhile, since it would look at the calendar every second.
 pub fn come_back(tab: BrowserTab, days_later: Int) -> BrowserTab {

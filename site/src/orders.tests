@@ -1,9 +1,9 @@
 // Earlier orders are kept, and can be found and opened.
 import test_tabs { BrowserTab, open_tab, role, wait }
 import ./helpers {
-  charges, download, enter, open_before_midnight, open_listed, read_all, reference, saved_order,
-  start_order,
+  charges, download, enter, open_before_midnight, open_listed, read_all, reference, start_order,
 }
+import ./stored { saved_order }
 
 with test_tabs
 

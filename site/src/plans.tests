@@ -1,5 +1,6 @@
 import test_tabs { BrowserTab, css, open_tab, role }
-import ./helpers { charges, enter, open_with_single_order, read_all }
+import ./helpers { charges, enter, read_all }
+import ./stored { open_with_single_order }
 import ./rules/helpers as drawn { random_order }
 
 with test_tabs

@@ -1,7 +1,8 @@
 // No reference is ever given to two orders.
 import random
 import test_tabs { open_tab }
-import ./helpers { open_with_single_order, reference, start_order }
+import ./helpers { reference, start_order }
+import ./stored { open_with_single_order, store_text }
 import ./rules/days
 import ./rules/examples { Example, example_order }
 import ./rules/helpers as drawn { monday }
@@ -46,7 +47,7 @@ test "each new order is one past the highest so far, whatever either tab has don
 test "the example that stands in for what can't be read has a reference of its own" {
   tab = open_tab("/")
   start_order(tab)
-  tab.store(:unsent, "orders", "damaged")
+  store_text(tab, "damaged")
   tab.reload()
   expect reference(tab) == "AF-10484"
   start_order(tab)

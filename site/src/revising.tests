@@ -2,8 +2,9 @@
 import test_tabs { BrowserTab, css, open_blank_tab, open_tab, role }
 import ./helpers {
   charges, come_back, download, enter, january_8, mark_shipped, messages, open_confirmed,
-  open_revised, read_all, saved_order, statuses,
+  open_revised, read_all, statuses,
 }
+import ./stored { saved_order }
 
 with test_tabs, Clock = january_8()
 

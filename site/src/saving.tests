@@ -1,7 +1,8 @@
 // What the page makes of whatever it finds saved, by an earlier page or by another tab.
 import json
 import test_tabs { BrowserTab, css, open_blank_tab, open_tab, role }
-import ./helpers { read_all, reference, saved_book, saved_order, start_order, statuses }
+import ./helpers { read_all, reference, start_order, statuses }
+import ./stored { damage, open_saved, saved_book, saved_order, store_book, store_single_order }
 
 with test_tabs
 
@@ -15,7 +16,7 @@ const single_order: Text =
 
 test "the single order of the earlier page opens unchanged, and references go on from its own" {
   tab = open_blank_tab()
-  tab.store(:local, "order", single_order)
+  store_single_order(tab, single_order)
   tab.visit("/")
   expect reference(tab) == "AF-10490" and read_all(tab, ".sum dd") == ["$39.70", "$39.70"]
   start_order(tab)
@@ -27,7 +28,7 @@ test "the single order of the earlier page opens unchanged, and references go on
 test "a tab that still has the earlier page loses no order, and its reference isn't given again" {
   tab = open_tab("/")
   start_order(tab)
-  tab.store(:local, "order", single_order)
+  store_single_order(tab, single_order)
   start_order(tab)
   expect saved_book(tab).orders.keys() == [10_482, 10_483, 10_491]
 }
@@ -40,7 +41,7 @@ test "a tab that slept through another's work doesn't erase it" {
   var theirs = saved_book(tab)
   _ = theirs.change(10_483, order => order.customer = "Ada")
   _ = theirs.start(:listening, 10_483, theirs.current_order().date)
-  tab.store(:unsent, "orders", json.encode(theirs), is_heard: false)
+  store_book(tab, theirs, is_heard: false)
 
   button = each("Undo", "Redo", "One more Jazz record", "New order")
   tab.click(button)
@@ -69,9 +70,7 @@ test "an order that can't be read costs none of the others, nor is its reference
   tab = open_tab("/")
   for _ in 0..2 { start_order(tab) }
   lost = each(10_482, 10_483, 10_484)
-  text = json.encode(saved_book(tab)).replace("\"number\":{lost}", `"number":null`)
-  tab.store(:unsent, "orders", text)
-  tab.reload()
+  damage(tab, "\"number\":{lost}", `"number":null`)
   expect tab.is_visible("Some saved orders couldn't be read, and are missing from the list.")
   start_order(tab)
   expect saved_book(tab).orders.keys().map(number => Int(number))
@@ -81,7 +80,7 @@ test "an order that can't be read costs none of the others, nor is its reference
 test "a single order that can't be read gives way to the example, and the agent is told" {
   warning = "The saved order couldn't be read, so this is an example."
   tab = open_blank_tab()
-  tab.store(:local, "order", single_order.replace(`"quantity":2`, `"quantity":-2`))
+  store_single_order(tab, single_order.replace(`"quantity":2`, `"quantity":-2`))
   tab.visit("/")
   expect tab.is_visible(warning)
   tab.click("One more Jazz record")
@@ -94,7 +93,7 @@ test "a long list comes in pages, and the search looks through them all" {
   start_order(tab)
   var many = saved_book(tab)
   for _ in 0..99 { _ = many.start(none, 1, many.current_order().date) }
-  tab.store(:unsent, "orders", json.encode(many))
+  store_book(tab, many)
   tab.click(role(:tab, "All orders"))
   expect read_all(tab, ".open-order").last() == "AF-10483" and tab.is_visible("1–100 of 101")
   tab.type("Find a reference or a name", "okaf")
@@ -102,13 +101,7 @@ test "a long list comes in pages, and the search looks through them all" {
 }
 
 test "an order that was saved before orders could be confirmed is a draft, and can be" {
-  tab = open_tab("/")
-  tab.store(
-    :unsent,
-    "orders",
-    `{"orders":[[10490,` + single_order + `]],"open_number":10490,"revision":3}`,
-  )
-  tab.reload()
+  tab = open_saved([single_order], change_count: 3)
   expect statuses(tab) == ["Draft"]
   tab.click("Confirm the order")
   tab.reload()
@@ -124,8 +117,7 @@ test "an order whose saved parcels make no sense is left out, and the rest are k
     (`"day":20878`, `"day":-9999999`),
     (`"planned_days":5`, `"planned_days":0`),
   )
-  tab.store(:unsent, "orders", json.encode(saved_book(tab)).replace(sound, damaged))
-  tab.reload()
+  damage(tab, sound, damaged)
   expect tab.is_visible("Some saved orders couldn't be read, and are missing from the list.")
   expect statuses(tab) == ["Draft"]
 }

@@ -1,5 +1,6 @@
 import test_tabs { BrowserTab, css, open_tab, role }
-import ./helpers { download, enter, january_8, messages, open_with_single_order, read_all }
+import ./helpers { download, enter, january_8, messages, read_all }
+import ./stored { open_with_single_order }
 import ./rules/days
 import ./rules/examples { example_order }
 import ./rules/helpers as drawn { monday }

@@ -2,12 +2,10 @@
 import json
 import random
 import test_tabs { BrowserTab, css, open_blank_tab, open_tab, role, wait }
-import ./helpers {
-  enter, january_8, messages, open_listed, read_all, saved_order, saved_book, start_order,
-}
+import ./helpers { enter, january_8, messages, open_listed, read_all, start_order }
+import ./stored { book_text, open_saved, saved_book, saved_text, store_book, store_text }
 import ./rules/book { Book }
-import ./rules/days { nearest_date }
-import ./rules/examples { example_order }
+import ./rules/helpers as drawn { opening_example }
 
 with test_tabs, Clock = january_8()
 
@@ -102,12 +100,9 @@ test "a click that ends an entry isn't lost when that brings the warning" {
 
 // Fills a real browser's 5 MB with drafts, until the tab has a new order that it can't save.
 fn open_full() -> BrowserTab {
-  draft = json.encode(example_order(:listening, 10_482, nearest_date(20_826)))
+  draft = json.encode(opening_example())
   count = 5 * 1024 * 1024 / (draft.size + 9) - 2
-  rows = List.filled_by(count, i => "[{10_482 + i},{draft.replace("10482", "{10_482 + i}")}]")
-  tab = open_tab("/")
-  tab.store(:unsent, "orders", `{"orders":[` + rows.join(",") + `],"open_number":10482}`)
-  tab.reload()
+  tab = open_saved(List.filled_by(count, i => draft.replace("10482", "{10_482 + i}")))
   for _ in 0..4 {
     if warning(tab).is_empty() { start_order(tab, choice: example) }
   }
@@ -176,7 +171,7 @@ test "with room, a tab saves all of its work, unless that would overwrite anothe
       }
 
       if is_change or their_work is not none { their_work = theirs }
-      tab.store(:unsent, "orders", json.encode(theirs), is_heard: rng.below(2) == 0)
+      store_book(tab, theirs, is_heard: rng.below(2) == 0)
       drawn = rng.below(2_000)
       if drawn < 1_000 {
         for each_tab in [tab, roomy] { take_step(each_tab, drawn) }
@@ -209,18 +204,18 @@ test "a tab that has never saved tells at once whether what another stores is wo
   tab = open_tab("/")
   tab.set_storage_full(true)
   enter(tab, "Discount", "20")
-  untouched = json.encode(Book(example_order(:listening, 10_482, nearest_date(20_826))))
+  opening = [json.encode(opening_example())]
   (theirs, is_work) = each(
-    (untouched, false),
-    (untouched.replace(`"revision":0`, `"revision":1`), true),
+    (book_text(opening, change_count: 0), false),
+    (book_text(opening, change_count: 1), true),
     ("from a later page", true),
   )
-  tab.store(:unsent, "orders", theirs)
+  store_text(tab, theirs)
   expect warning(tab) == [if is_work { not_kept } else { not_saved }]
   tab.set_storage_full(false)
   tab.click("Confirm the order")
   if is_work {
-    expect warning(tab) == [not_kept] and tab.stored(:unsent, "orders") == theirs
+    expect warning(tab) == [not_kept] and saved_text(tab) == theirs
   } else {
     expect warning(tab).is_empty() and saved_book(tab).current_order().is_locked()
   }

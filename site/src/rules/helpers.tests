@@ -14,8 +14,13 @@ import ./travel { TravelDays, TravelTimes, usual_times }
 // March 1, 2027, which is also the day that a test's clock starts on.
 pub const monday = 20_878
 
-// A day of January 2027.
+// A day of January 2027, as the rules count days.
 pub fn january(day: Int) -> Int { 20_818 + day }
+
+pub fn january_date(day: Int) -> EnteredDate { days.nearest_date(january(day)) }
+
+// What a first visit on January 8 shows.
+pub fn opening_example() -> Order { example_order(:listening, 10_482, january_date(8)) }
 
 pub fn moved(take order: Order, moves: [Move], today: Int) -> Order {
   for move in moves { make_move(edit order, move, today) }
@@ -29,9 +34,8 @@ pub fn changed(take order: Order, make_change: fn(edit Order)) -> Order {
 
 // The opening example, confirmed on January 8, and now being revised with those parcels marked.
 pub fn revised_on(today: Int, numbers: [Int]) -> Order {
-  draft = example_order(:listening, 10_482, days.nearest_date(january(8)))
   marks = numbers.map(number => Move.mark(number - 1, true))
-  moved(draft, [Move.confirm] + marks + [Move.revise], today)
+  moved(opening_example(), [Move.confirm] + marks + [Move.revise], today)
 }
 
 pub fn basket_of(lines: [(Product, Quantity, SetMark?)]) -> Basket {

@@ -1,7 +1,7 @@
 import ./catalog { Usd }
 import ./days
 import ./examples { example_order }
-import ./helpers { changed, january, moved, revised_on }
+import ./helpers { changed, january, moved, opening_example, revised_on }
 
 fn charges(order: Order) -> List<Usd> {
   current_quote(order).shipments.map(it => it.charge.total())
@@ -71,8 +71,7 @@ test "a limit on parcels counts those that have shipped" {
 }
 
 test "a revision is never dated before the order, or before a shipped parcel's day" {
-  confirmed =
-    moved(example_order(:listening, 1, days.nearest_date(january(8))), [:confirm], january(2))
+  confirmed = moved(opening_example(), [:confirm], january(2))
   expect moved(confirmed, [:revise, :plan_from_today], january(2)).plan_day() == january(8)
 
   // The device's clock has gone back.
@@ -101,7 +100,7 @@ test "discarding a revision brings back all that was entered" {
 }
 
 test "a move that doesn't suit an order's status changes nothing" {
-  draft = example_order(:listening, 1, days.nearest_date(january(8)))
+  draft = opening_example()
   revising = revised_on(january(8), [1])
   confirmed = moved(revising, [:discard], january(8))
   expect moved(draft, [:mark(0, true), :revise, :discard, :plan_from_today], january(9)) == draft

@@ -1,4 +1,4 @@
-import ./helpers { changed, january, moved, revised_on }
+import ./helpers { changed, january, january_date, moved, revised_on }
 
 // What's said of a change on January 15, when all but the lamp has shipped.
 fn said(make_change: fn(edit Order)) -> Refusal? {
@@ -31,7 +31,7 @@ test "a shipped parcel keeps its stock on its day, wherever that comes from" {
   expect said(it => it.stock.shelves[(:mug, :columbus)] = 3)
     == Refusal.stock_was_needed(:mug, :columbus, january(8), 4)
   refusal = Refusal.stock_was_needed(:speaker, :dallas, january(14), 2)
-  expect said(it => it.stock.deliveries[0].due = days.nearest_date(january(15))) == refusal
+  expect said(it => it.stock.deliveries[0].due = january_date(15)) == refusal
   expect said(it => _ = it.stock.deliveries.remove(0)) == refusal
   expect said(it => {
     _ = it.stock.deliveries.remove(0)
@@ -48,5 +48,5 @@ test "two shipped parcels from one warehouse can't count on the same units" {
 }
 
 test "a change can't move the date placed" {
-  expect said(it => it.date = days.nearest_date(january(15))) == Refusal.date_placed
+  expect said(it => it.date = january_date(15)) == Refusal.date_placed
 }
