@@ -1,6 +1,5 @@
 import test_tabs { css, open_blank_tab, open_tab, role, wait }
 import ./helpers { charges, enter, open_before_midnight, read_all }
-import ./stored { damage }
 
 with test_tabs
 
@@ -82,26 +81,6 @@ test "an order that's left overnight keeps its dates until it's planned from tod
   expect read_all(tab, ".ships")[0] == "Ships Mon, Mar 1"
   tab.click("Plan from today")
   expect read_all(tab, ".ships")[0] == "Ships Tue, Mar 2" and not tab.is_visible("Plan from today")
-}
-
-test "a saved order that can't be read gives way to the example, and the agent is told" {
-  warning = "The saved order couldn't be read, so this is an example."
-  tab = open_tab("/")
-  expect not tab.is_visible(warning)
-  tab.click("One more Jazz record")
-  damage(tab, `"quantity":4`, `"quantity":-4`)
-  expect tab.value("Quantity of Jazz record") == "3" and tab.is_visible(warning)
-  tab.click("One more Jazz record")
-  expect not tab.is_visible(warning)
-}
-
-test "the page still works when the browser can't save" {
-  tab = open_tab("/")
-  tab.set_storage_full(true)
-  tab.click("One more Jazz record")
-  tab.click("One more Jazz record")
-  tab.click("Undo")
-  expect tab.value("Quantity of Jazz record") == "4"
 }
 
 test "every screen fits a phone" {

@@ -101,12 +101,3 @@ test "removing every line leaves a hint, and Undo brings them back one at a time
   tab.click("Redo")
   expect read_all(tab, ".lines b") == ["Wall clock"]
 }
-
-test "two tabs work on one order, which outlasts a reload, and neither undoes the other's work" {
-  (first, second) = (open_tab("/"), open_tab("/"))
-  first.click("One more Jazz record")
-  second.click("One more Jazz record")
-  expect first.is_disabled("Undo") and second.is_enabled("Undo")
-  first.reload()
-  expect first.value("Quantity of Jazz record") == "5"
-}

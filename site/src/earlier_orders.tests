@@ -1,11 +1,61 @@
-// The opening example, as the page saved and worded it before an order had its own travel times, or
-// a parcel its own address.
-import test_tabs { BrowserTab, open_tab, role }
-import ./helpers { download, january_8, set_time, statuses, travel_times }
-import ./stored { open_saved }
+// Orders that earlier versions of the page saved, in the very text that they wrote.
+import json
+import test_tabs { open_blank_tab, open_tab, role }
+import ./helpers {
+  download, january_8, read_all, reference, set_time, start_order, statuses, travel_times,
+}
+import ./stored { open_saved, saved_book, saved_order, store_single_order }
 
-with test_tabs, Clock = january_8()
+with test_tabs
 
+// As the page wrote it when it kept only one. Two mugs and their delivery come to $39.70.
+const single_order: Text =
+  `{"number":10490,"date":"2027-02-24","customer":"Ada","address":"1 Elm St",`
+    + `"basket":{"lines":[["mug",{"quantity":2}]]},"stock":{"shelves":[[["mug","reno"],1]],`
+    + `"deliveries":[{"id":1,"product":"mug","warehouse":"reno","due":"2027-03-15","quantity":8}]},`
+    + `"terms":{"discount":{"percent":0.000},"tax_rate":7.000,"delivery_fee":12.95},`
+    + `"preference":"fewest"}`
+
+test "the single order of the earlier page opens unchanged, and references go on from its own" {
+  tab = open_blank_tab()
+  store_single_order(tab, single_order)
+  tab.visit("/")
+  expect reference(tab) == "AF-10490" and read_all(tab, ".sum dd") == ["$39.70", "$39.70"]
+  start_order(tab)
+  expect reference(tab) == "AF-10491" and saved_book(tab).orders.keys() == [10_490, 10_491]
+  tab.click("Undo")
+  expect json.encode(saved_order(tab)) == single_order.replace(`"terms"`, `"travel":{},"terms"`)
+}
+
+test "a tab that still has the earlier page loses no order, and its reference isn't given again" {
+  tab = open_tab("/")
+  start_order(tab)
+  store_single_order(tab, single_order)
+  start_order(tab)
+  expect saved_book(tab).orders.keys() == [10_482, 10_483, 10_491]
+}
+
+test "a single order that can't be read gives way to the example, and the agent is told" {
+  warning = "The saved order couldn't be read, so this is an example."
+  tab = open_blank_tab()
+  store_single_order(tab, single_order.replace(`"quantity":2`, `"quantity":-2`))
+  tab.visit("/")
+  expect tab.is_visible(warning)
+  tab.click("One more Jazz record")
+  tab.reload()
+  expect not tab.is_visible(warning)
+}
+
+test "an order that was saved before orders could be confirmed is a draft, and can be" {
+  tab = open_saved([single_order], change_count: 3)
+  expect statuses(tab) == ["Draft"]
+  tab.click("Confirm the order")
+  tab.reload()
+  expect statuses(tab) == ["Confirmed"] and read_all(tab, ".total dd") == ["$39.70"]
+}
+
+// The rest is the opening example of January 8, as the page saved and worded it before an order had
+// its own travel times, or a parcel its own address.
 const start = `{"number":10482,"date":"2027-01-08",`
 
 const entries: Text =
@@ -224,7 +274,8 @@ const revised_text = """
 
   """
 
-test "a draft, a confirmed order and a revision that were saved earlier keep their text" {
+test "a draft, a confirmed order and a revision that were saved earlier keep their text"
+    with Clock = january_8() {
   (order, status, text) = each(
     (draft_order, "Draft", first_text.replace("2027\n\nYour", "2027\nNot yet confirmed\n\nYour")),
     (confirmed_order, "Confirmed", first_text),
@@ -235,7 +286,8 @@ test "a draft, a confirmed order and a revision that were saved earlier keep the
   expect travel_times(tab) == ["2", "3", "5"]
 }
 
-test "a parcel that had shipped keeps its dates when its time changes, and discarding still works" {
+test "a parcel that had shipped keeps its dates when its time changes, and discarding still works"
+    with Clock = january_8() {
   tab = open_saved([revised_order()])
   set_time(tab, "Reno", "15")
   expect download(tab) == revised_text
@@ -261,40 +313,102 @@ fn moved_order() -> Text {
     + `"total":639.83,"address":["418 Juniper Street","Pittsburgh, PA 15222"]}}}}`
 }
 
-fn moved_text() -> Text {
-  var text = to_elm(first_text)
-  for (was, now) in [
-    (
-      "2027\n\nYour",
-      "2027\nRevision 1, dated Fri, Jan 15, 2027\n\nWHAT HAS CHANGED\n{"-".repeat(52)}\n  New address\n    9 Elm Street\n    Austin, TX 78701\n\nYour",
-    ),
-    ("1 OF 4", "1 OF 4 (SHIPPED)"),
-    ("2 OF 4", "2 OF 4 (SHIPPED)"),
-    ("3 OF 4", "3 OF 4 (SHIPPED)"),
-    ("Ships from Columbus on Fri", "Shipped from Columbus on Fri"),
-    ("Ships from Reno", "Shipped from Reno"),
-    ("Ships from Dallas", "Shipped from Dallas"),
-    ("Waiting for stock: Speaker.\n", ""),
-    (
-      "$639.83\n\n",
-      "$639.83\n  Charged so far{"$576.93".pad_start(36)}\n  Still to be charged{"$62.90".pad_start(31)}\n\n",
-    ),
-    (
-      "Extra parcels cost you nothing. The order's\ndiscount, tax and delivery fee are shared among them\nby the value of their goods.",
-      "Any parcel that had shipped before this revision\nkeeps its charge. The others share what's left of\nthe discount, tax and delivery fee, by the value of\ntheir goods.",
-    ),
-  ] {
-    text = text.replace(was, now)
-  }
+const moved_text = """
+  Alder & Finch
+  Order AF-10482, placed Fri, Jan 8, 2027
+  Revision 1, dated Fri, Jan 15, 2027
 
-  text
+  WHAT HAS CHANGED
+  ----------------------------------------------------
+    New address
+      9 Elm Street
+      Austin, TX 78701
+
+  Your order is coming in 4 parcels.
+  We charge for each parcel when it ships, so you'll
+  see 4 charges on your card. Together they come to
+  $639.83. We're sorry that we can't send 1 item,
+  listed below.
+
+  Deliver to:
+    Maya Okafor
+    9 Elm Street
+    Austin, TX 78701
+
+  PARCEL 1 OF 4 (SHIPPED)
+  ----------------------------------------------------
+  Arrives Tue, Jan 12, 2027.
+  Shipped from Columbus on Fri, Jan 8, 2027.
+    3 x Jazz record                             $83.97
+    4 of 6 x Coffee mug                         $50.00
+    Discount                                   -$13.40
+    Tax                                          $8.44
+    Delivery                                     $2.67
+    Charged on Fri, Jan 8, 2027                $131.68
+
+  PARCEL 2 OF 4 (SHIPPED)
+  ----------------------------------------------------
+  Arrives Fri, Jan 15, 2027.
+  Shipped from Reno on Fri, Jan 8, 2027.
+    2 of 6 x Coffee mug                         $25.00
+    Discount                                    -$2.50
+    Tax                                          $1.58
+    Delivery                                     $0.50
+    Charged on Fri, Jan 8, 2027                 $24.58
+
+  PARCEL 3 OF 4 (SHIPPED)
+  ----------------------------------------------------
+  Arrives Tue, Jan 19, 2027.
+  Shipped from Dallas on Thu, Jan 14, 2027.
+    1 x Turntable (Set A)                      $249.00
+    2 x Speaker (Set A)                        $179.00
+    Discount                                   -$42.80
+    Tax                                         $26.96
+    Delivery                                     $8.51
+    Charged on Thu, Jan 14, 2027               $420.67
+
+  PARCEL 4 OF 4
+  ----------------------------------------------------
+  Arrives Mon, Jan 25, 2027.
+  Ships from Columbus on Thu, Jan 21, 2027.
+  Waiting for stock: Desk lamp.
+    1 x Desk lamp                               $64.00
+    Discount                                    -$6.40
+    Tax                                          $4.03
+    Delivery                                     $1.27
+    Charged on Thu, Jan 21, 2027                $62.90
+
+  UNAVAILABLE, AND NOT CHARGED
+  ----------------------------------------------------
+    1 x Wall clock
+      Out of stock, with no more on the way.
+
+  WHOLE ORDER
+  ----------------------------------------------------
+    Goods                                      $650.97
+    Discount                                   -$65.10
+    Tax                                         $41.01
+    Delivery                                    $12.95
+    Order total                                $639.83
+    Charged so far                             $576.93
+    Still to be charged                         $62.90
+
+  Any parcel that had shipped before this revision
+  keeps its charge. The others share what's left of
+  the discount, tax and delivery fee, by the value of
+  their goods.
+
+  Items in the same set travel together.
+
+  """
+
+test "an order whose new address was confirmed earlier has the text that it had"
+    with Clock = january_8() {
+  expect download(open_saved([moved_order()])) == moved_text
 }
 
-test "an order whose new address was confirmed earlier has the text that it had" {
-  expect download(open_saved([moved_order()])) == moved_text()
-}
-
-test "parcels that were saved earlier take their order's last confirmed address" {
+test "parcels that were saved earlier take their order's last confirmed address"
+    with Clock = january_8() {
   (order, last, count) = each(
     (moved_order(), "9 Elm Street", 3),
     (revised_order(entered: to_elm(entries)), "418 Juniper Street", 1),

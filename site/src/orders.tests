@@ -3,7 +3,7 @@ import test_tabs { BrowserTab, open_tab, role, wait }
 import ./helpers {
   charges, download, enter, open_before_midnight, open_listed, read_all, reference, start_order,
 }
-import ./stored { saved_order }
+import ./stored { saved_book, saved_order, store_book }
 
 with test_tabs
 
@@ -139,4 +139,16 @@ test "any order but the open one can be deleted and brought back, and its refere
   tab.reload()
   start_order(tab)
   expect listed(tab) == ["AF-10485", "AF-10483", "AF-10482"]
+}
+
+test "a long list comes in pages, and the search looks through them all" {
+  tab = open_tab("/")
+  start_order(tab)
+  var many = saved_book(tab)
+  for _ in 0..99 { _ = many.start(none, 1, many.current_order().date) }
+  store_book(tab, many)
+  tab.click(role(:tab, "All orders"))
+  expect read_all(tab, ".open-order").last() == "AF-10483" and tab.is_visible("1–100 of 101")
+  tab.type("Find a reference or a name", "okaf")
+  expect read_all(tab, ".open-order") == ["AF-10482"]
 }

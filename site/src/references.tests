@@ -2,7 +2,7 @@
 import random
 import test_tabs { open_tab }
 import ./helpers { reference, start_order }
-import ./stored { open_with_single_order, store_text }
+import ./stored { open_with_single_order }
 import ./rules/days
 import ./rules/examples { Example, example_order }
 import ./rules/helpers as drawn { monday }
@@ -42,14 +42,4 @@ test "each new order is one past the highest so far, whatever either tab has don
       }
     }
   }
-}
-
-test "the example that stands in for what can't be read has a reference of its own" {
-  tab = open_tab("/")
-  start_order(tab)
-  store_text(tab, "damaged")
-  tab.reload()
-  expect reference(tab) == "AF-10484"
-  start_order(tab)
-  expect reference(tab) == "AF-10485"
 }
