@@ -1,6 +1,7 @@
 // Where each parcel is said to go, once a revision has changed the address.
 import test_tabs { BrowserTab, role }
 import ./helpers { charges, come_back, download, january_8, mark_shipped, open_revised, read_all }
+import ./rules/reader { read_text }
 
 with test_tabs, Clock = january_8()
 
@@ -13,24 +14,16 @@ fn set_address(tab: BrowserTab, address: Str) {
   tab.type("Address", address)
 }
 
-// The address that each parcel gives on the sheet, or "". Its part of the text has to agree.
+// The address that each parcel gives in the text, or "". Its part of the sheet has to agree.
 fn own_addresses(tab: BrowserTab) -> List<Text> {
-  text = download(tab)
-  var found = List<Text>()
-  for i, part in text.split_text("\n\n").filter(block => block.starts_with("PARCEL ")) {
-    lines = read_all(tab, ".part:nth-of-type({i + 1}) .addressed > *")
-    if lines.is_empty() {
-      expect not part.contains("Addressed to")
-      found.push("")
-    } else {
-      expect lines[0] == "Addressed to"
-      expect part.contains("\nAddressed to:\n  {lines[1..].join("\n  ")}\nShip")
-      found.push(lines[1..].join("\n"))
-    }
+  parcels = read_text(download(tab)).parcels
+  for i, parcel in parcels {
+    title: List<Text> = if parcel.address.is_empty() { [] } else { ["Addressed to"] }
+    expect read_all(tab, ".part:nth-of-type({i + 1}) .addressed > *") == title + parcel.address
   }
 
   tab.click(role(:tab, "Order"))
-  found
+  parcels.map(parcel => parcel.address.join("\n"))
 }
 
 fn warning(tab: BrowserTab) -> List<Text> { read_all(tab, ".misdirected b") }

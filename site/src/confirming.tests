@@ -5,6 +5,7 @@ import ./helpers {
   open_listed, read_all, start_order, statuses,
 }
 import ./stored { saved_book, saved_order, store_book }
+import ./rules/reader { read_text }
 
 with test_tabs, Clock = january_8()
 
@@ -114,7 +115,7 @@ test "the cards, the timeline, the sheet and the text show what has shipped and 
   ]
   expect charges(tab) == ["$131.68", "$24.58", "$420.67", "$62.90"]
   text = download(tab)
-  expect text.lines().filter(line => line.starts_with("PARCEL"))
+  expect read_text(text).parcels.map(parcel => parcel.title)
     == ["PARCEL 1 OF 4 (SHIPPED)", "PARCEL 2 OF 4 (SHIPPED)", "PARCEL 3 OF 4", "PARCEL 4 OF 4"]
   expect text.contains("""
       Order total                                $639.83

@@ -5,6 +5,7 @@ import ./helpers {
   download, january_8, read_all, reference, set_time, start_order, statuses, travel_times,
 }
 import ./stored { open_saved, saved_book, saved_order, store_single_order }
+import ./rules/reader { read_text }
 
 with test_tabs
 
@@ -418,5 +419,5 @@ test "parcels that were saved earlier take their order's last confirmed address"
   tab.click(role(:tab, "Confirmation"))
   tab.type("Address", "70 Bay Road")
   tab.click("Confirm the revision")
-  expect download(tab).split_text("Addressed to:\n  {last}\n").list().size == count + 1
+  expect read_text(download(tab)).parcels.count(parcel => parcel.address.first() == last) == count
 }

@@ -1,6 +1,7 @@
 // Whether the sheet and the text say that they've been confirmed.
 import test_tabs { BrowserTab, open_tab, role }
 import ./helpers { download, enter, january_8, read_all }
+import ./rules/reader { below_date, read_text }
 
 with test_tabs, Clock = january_8()
 
@@ -8,7 +9,7 @@ with test_tabs, Clock = january_8()
 fn heading(tab: BrowserTab) -> List<Text> {
   text = download(tab)
   said = read_all(tab, ".reference > *")[2..].list()
-  expect text.cut_text("\n\n").0.lines()[2..].join("\n") == said.join("\n")
+  expect below_date(read_text(text)) == said
   for phrase in ["Revision 1", "Proposed revision", "Not yet confirmed"] {
     for whole in [text, read_all(tab, ".sheet").join("")] {
       expect whole.contains(phrase) == said.any(line => line.starts_with(phrase))

@@ -4,6 +4,7 @@ import ./helpers {
   charges, download, enter, january_8, messages, open_confirmed, open_listed, open_revised,
   read_all, set_time, start_order, travel_times,
 }
+import ./rules/reader { read_text }
 
 with test_tabs, Clock = january_8()
 
@@ -43,7 +44,7 @@ test "a customer near Reno is served from there, on the cards, the sheet and the
   tab = open_near_reno()
   if each(false, true) { tab.reload() }
   expect_plans_near_reno(tab)
-  text = download(tab).words().list().join(" ")
+  sections = read_text(download(tab)).parcels
   for i, (arrives, ships, goods, charge) in [
     (
       "Mon, Jan 11",
@@ -64,9 +65,11 @@ test "a customer near Reno is served from there, on the cards, the sheet and the
       == ["Arrives {arrives}, 2027", "Ships from {ships}, 2027."]
     expect read_all(tab, "{part} dl > :not(.share, .sum) > *").join(" ") == goods
     expect read_all(tab, "{part} .sum dd") == [charge]
-    section = text.split_text("PARCEL ").list()[i + 1]
-    expect section.contains("Arrives {arrives}, 2027. Ships from {ships}, 2027.")
-    expect section.contains(goods.replace("×", "x")) and section.contains("2027 {charge}")
+    section = sections[i]
+    expect section.arrives == "Arrives {arrives}, 2027" and section.charge.detail == charge
+    expect section.notes[0] == "Ships from {ships}, 2027."
+      and section.charge.label.ends_with("2027")
+    expect section.items.map(item => "{item.label} {item.detail}").join(" ") == goods
   }
 
   tab.click(role(:tab, "Order"))

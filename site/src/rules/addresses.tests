@@ -9,6 +9,7 @@ import ./moves { Move }
 import ./order { Order }
 import ./order_quote { current_quote }
 import ./plain_text { plain_text }
+import ./reader { read_text }
 
 // Each place, and the ways in which it may be typed.
 const places: List<(Text, List<Text>)> = [
@@ -18,18 +19,16 @@ const places: List<(Text, List<Text>)> = [
   ("70 Bay Road", ["70 Bay Road"]),
 ]
 
-// The lines that are indented under a title, as one line.
-fn under(title: Str, block: Str) -> Text? {
-  lines = (try block.cut_text("{title}:\n").1).lines()
-  count = lines.find_where(line => not line.starts_with(" ")) else lines.size
-  lines[..count].join(" ").words().list().join(" ")
-}
+fn on_one_line(address: [Text]) -> Text { address.join(" ").words().list().join(" ") }
 
 fn expect_told(order: Order, place: Str, sent_to: [Text]) {
-  blocks = plain_text(letter_for(order, current_quote(order))).split_text("\n\n").list()
-  expect (blocks.filter_map(block => under("Deliver to", block)).first() else "") == place
-  expect blocks.filter(it => it.starts_with("PARCEL ")).map(it => under("Addressed to", it))
-    == sent_to.map(own => if own == place or own.is_empty() { none } else { some(own) })
+  letter = read_text(plain_text(letter_for(order, current_quote(order))))
+  expect on_one_line(letter.recipient) == place
+  expect letter.parcels.map(it => if it.address.is_empty() {
+    none
+  } else {
+    some(on_one_line(it.address))
+  }) == sent_to.map(own => if own == place or own.is_empty() { none } else { some(own) })
 }
 
 test "through drawn steps, every parcel is listed under the address that it was sent to" (

@@ -5,7 +5,7 @@ import ./examples { example_order }
 import ./helpers { basket_of, monday, random_order, stock_of }
 import ./letter { letter_for }
 import ./order { Order }
-import ./reader { chosen_quote, expect_true_to, read_text }
+import ./reader { chosen_quote, expect_true_to, read_amount, read_text }
 
 fn text_for(order: Order) -> Text { plain_text(letter_for(order, chosen_quote(order))) }
 
@@ -92,14 +92,6 @@ test "an order that's free, or that can't be sent, promises no charge" {
   expect text_for(sold_out).contains("we can't send this order.\nYour card won't be charged.\n")
 }
 
-// Adds up the amounts at the ends of the lines that begin with a label.
-fn cents_after(text: Str, label: Str) -> Int {
-  text.lines().filter(line => line.trim().starts_with(label)).sum(line => {
-    digits = line.cut('$').1 else panic("the line has an amount")
-    digits.replace(",", "").replace(".", "").to_int() else panic("it's a number")
-  })
-}
-
 test "the charges that are printed add up to the total that's printed" (
   basket: Basket,
   terms: Terms,
@@ -107,7 +99,11 @@ test "the charges that are printed add up to the total that's printed" (
 ) {
   example = example_order(:cafe, 1, days.nearest_date(monday))
   text = text_for(Order { ..example, basket, terms, preference: :at_most(limit) })
-  expect cents_after(text, "Charged on") == cents_after(text, "Order total")
+  letter = read_text(text)
+  charges = letter.parcels.map(parcel => parcel.charge)
+  expect charges.all(it => it.label.starts_with("Charged on"))
+    and letter.total.label == "Order total"
+  expect charges.sum(it => read_amount(it.detail)) == read_amount(letter.total.detail)
   expect text.lines().all(line => line.char_count() <= width)
 }
 

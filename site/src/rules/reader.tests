@@ -5,7 +5,7 @@ import ./basket { SetMark }
 import ./bill { Charge }
 import ./catalog { Product, Usd, Warehouse }
 import ./choices { plans_for }
-import ./letter { Entry, Letter, ParcelSection }
+import ./letter { Change, Entry, Letter, ParcelSection, RevisionSection }
 import ./order { Order }
 import ./quote { Quote, quote_for }
 
@@ -273,7 +273,7 @@ pub fn read_day(text: Str) -> Int {
 }
 
 // As in "-$1,204.50".
-fn read_amount(text: Str) -> Usd {
+pub fn read_amount(text: Str) -> Usd {
   if text.strip_prefix("-") is some(rest) { return -read_amount(rest) }
   (dollars, some(cents)) = after(text, "$").cut('.') else panic("it has cents")
   expect cents.size == 2
@@ -292,61 +292,95 @@ fn read_figure(line: Str) -> Entry {
   Entry { label: label.trim().replace(" x ", " × "), detail }
 }
 
-fn read_section(lines: [Str]) -> ParcelSection {
+// The lines that are indented under a title, as in "Deliver to:". With no lines, it has no title.
+fn read_address(title: Str, lines: [Text]) -> List<Text> {
+  if lines.is_empty() { return [] }
+  expect lines[0] == "{title}:" and lines.size > 1
+  lines[1..].map(line => Text(after(line, "  ")))
+}
+
+fn read_section(lines: [Text]) -> ParcelSection {
   first_note =
     lines.find_where(line => line.starts_with("Ship")) else panic("it says when it ships")
   figures = lines[first_note..].filter(line => line.starts_with(" ")).map(read_figure)
+  notes = lines[first_note..lines.size - figures.size].list()
+  expect notes[1..].all(note => note.starts_with("Waiting for stock: "))
 
   ParcelSection {
     title: lines[0],
     arrives: lines[2].replace(".", ""),
-    address: lines[min(4, first_note)..first_note].map(line => Text(line.trim())),
-    notes: lines[first_note..lines.size - figures.size].map(line => Text(line)),
+    address: read_address("Addressed to", lines[3..first_note]),
+    notes,
     items: figures[..figures.size - 4].list(),
     shares: figures[figures.size - 4..figures.size - 1].list(),
     charge: figures[figures.size - 1],
   }
 }
 
-fn read_shortages(lines: [Str]) -> List<Entry> {
-  var entries = List<Entry>()
+// Each label, with the lines that are indented under it.
+fn read_list(lines: [Text]) -> List<Change> {
+  var listed = List<Change>()
   for line in lines {
-    if line.starts_with("    ") and edit entries.last() is some(entry) {
-      entry.detail = "{entry.detail} {line.trim()}".trim()
+    if line.starts_with("    ") and edit listed.last() is some(last) {
+      last.details.push(line.trim())
     } else {
-      entries.push(Entry { label: line.trim().replace(" x ", " × "), detail: "" })
+      listed.push(Change { label: line.trim().replace(" x ", " × "), details: [] })
     }
   }
 
-  entries
+  listed
 }
 
-// Takes the text apart again, but for what has changed, the recipient and the footnotes.
+fn read_revision(title: Str, lines: [Text]) -> RevisionSection {
+  if lines[0].starts_with(" ") {
+    RevisionSection { title, summary: none, changes: read_list(lines) }
+  } else {
+    RevisionSection { title, summary: lines.join(" "), changes: [] }
+  }
+}
+
+// Takes the next block of lines if that's how it begins, and otherwise gives no lines.
+fn next_block(edit blocks: List<List<Text>>, start: Str) -> List<Text> {
+  if blocks[0][0].starts_with(start) { blocks.remove(0) } else { [] }
+}
+
+// Takes the whole text apart again, and expects each part in its place. A change's detail that took
+// several lines comes back as several.
 pub fn read_text(text: Str) -> Letter {
-  blocks = text.split_text("\n\n")
-    .map(block => block.lines())
-    .filter(lines => lines[0] != "WHAT HAS CHANGED")
-  (reference, some(date)) = blocks[0][1].cut_text(", placed ") else panic("it has a date")
-  missing = blocks.filter(lines => lines[0] == "UNAVAILABLE, AND NOT CHARGED")
-  whole = blocks.first_where(lines => lines[0] == "WHOLE ORDER") else panic("it has a total")
+  var blocks = text.split_text("\n\n").map(block => block.lines().map(line => Text(line)))
+  heading = blocks.remove(0)
+  changes = next_block(edit blocks, "WHAT HAS CHANGED")
+  opening = blocks.remove(0)
+  recipient = next_block(edit blocks, "Deliver to:")
+  var parcels = List<ParcelSection>()
+  while blocks[0][0].starts_with("PARCEL ") { parcels.push(read_section(blocks.remove(0))) }
+  missing = next_block(edit blocks, "UNAVAILABLE, AND NOT CHARGED")
+  whole = blocks.remove(0)
+  expect whole[0] == "WHOLE ORDER"
+
+  (reference, some(date)) = heading[1].cut_text(", placed ") else panic("it has a date")
+  caveats = heading[if changes.is_empty() { 2 } else { 3 }..]
+  expect caveats.size <= 1
 
   Letter {
     reference: reference.replace("Order ", ""),
     date,
-    revision: none,
-    caveat: blocks[0][2..]
-      .first_where(line => not line.contains(", dated "))
-      .map(line => Text(line)),
-    recipient: [],
-    headline: blocks[1][0].replace(".", ""),
-    opening: blocks[1][1..].join(" "),
-    parcels: blocks
-      .filter(lines => lines[0].starts_with("PARCEL "))
-      .map(lines => read_section(lines)),
-    unavailable: missing.flat_map(lines => read_shortages(lines[2..])),
-    totals: whole[2..6].map(read_figure),
+    revision: if changes.is_empty() { none } else { read_revision(heading[2], changes[2..]) },
+    caveat: caveats.first(),
+    recipient: read_address("Deliver to", recipient),
+    headline: opening[0].replace(".", ""),
+    opening: opening[1..].join(" "),
+    parcels,
+    unavailable: read_list(missing[min(2, missing.size)..])
+      .map(it => Entry { label: it.label, detail: it.details.join(" ") }),
+    totals: whole[2..6].map(line => read_figure(line)),
     total: read_figure(whole[6]),
-    balance: whole[7..].map(read_figure),
-    footnotes: [],
+    balance: whole[7..].map(line => read_figure(line)),
+    footnotes: blocks.map(lines => lines.join(" ")),
   }
+}
+
+// All that the heading says below the date placed.
+pub fn below_date(letter: Letter) -> List<Text> {
+  [letter.revision?.title, letter.caveat].filter_map(line => line)
 }

@@ -14,7 +14,7 @@ import ./order { Order }
 import ./order_quote { current_quote }
 import ./plain_text { plain_text }
 import ./quote { Quote }
-import ./reader { chosen_quote, expect_to_tell, read_day, read_text, received }
+import ./reader { below_date, chosen_quote, expect_to_tell, read_day, read_text, received }
 import ./shipment { Shipment, parcels_of }
 import ./stock { Count }
 import ./travel { TravelTimes }
@@ -183,9 +183,9 @@ fn advanced(edit book: Book, move: Move, today: Int) -> Order {
 fn expect_true_text(order: Order, heading: [Text]) {
   quote = current_quote(order)
   text = plain_text(letter_for(order, quote))
-  expect text.cut_text("\n\n").0.lines()[2..].map(line => Text(line.cut_text(", dated ").0))
-    == heading
-  expect_to_tell(order, quote, read_text(text))
+  letter = read_text(text)
+  expect below_date(letter).map(line => Text(line.cut_text(", dated ").0)) == heading
+  expect_to_tell(order, quote, letter)
   expect text.lines().all(line => line.char_count() <= 52)
 }
 
