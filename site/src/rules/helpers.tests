@@ -8,6 +8,7 @@ import ./days { EnteredDate }
 import ./examples { example_order }
 import ./moves { Move, make_move }
 import ./order { Order, OrderNumber }
+import ./order_quote { current_quote }
 import ./stock { Count, DeliverySize, Stock }
 import ./travel { TravelDays, TravelTimes, usual_times }
 
@@ -113,4 +114,8 @@ pub fn random_order(seed: u32, max_deliveries: Int = 16) -> Order {
     preference: preferences[rng.below(3)],
     travel: random_times(edit rng),
   }
+}
+
+pub fn parcel_totals(order: Order) -> List<Usd> {
+  current_quote(order).shipments.map(it => it.charge.total())
 }
