@@ -1,5 +1,7 @@
 import test_tabs { css, open_blank_tab, open_tab, role, wait }
-import ./helpers { charges, enter, open_before_midnight, read_all }
+import ./helpers {
+  charges, come_back, download, enter, open_before_midnight, read_all, start_order,
+}
 
 with test_tabs
 
@@ -42,6 +44,39 @@ test "an agent takes a new order from an empty basket to its confirmation" {
 
   // The last customer's discount has gone, and 7% of $147.94 is $10.36.
   expect read_all(tab, ".whole dd") == ["$147.94", "$0.00", "$10.36", "$12.95", "$171.25"]
+}
+
+test "the example in README.md runs as shown, on any day of the week" {
+  tab = come_back(open_tab("/"), days_later: each(0..7))
+  start_order(tab)
+  for product in ["record", "oven"] { enter(tab, "Add a product", product) }
+  expect read_all(tab, ".total dd") == ["$171.25"]
+  tab.click("Fewest parcels: 1 parcel")
+  expect read_all(tab, ".origin span:last-child") == ["From Reno"] and charges(tab) == ["$171.25"]
+  tab.click("Soonest: 2 parcels")
+  expect read_all(tab, ".parcel :is(.origin span:last-child, .item)")
+    == ["From Columbus", "1 × Jazz record", "From Dallas", "1 × Dutch oven"]
+  expect read_all(tab, ".ledger td span").chunks(6).map(cells => cells.join(" ")) == [
+    "Parcel 1 $27.99 $0.00 $1.96 $2.45 $32.40",
+    "Parcel 2 $119.95 $0.00 $8.40 $10.50 $138.85",
+    "Whole order $147.94 $0.00 $10.36 $12.95 $171.25",
+  ]
+  tab.click("See the confirmation")
+  tab.type("Name", "Ada Byron")
+  tab.type("Address", "1 Elm Street")
+  expect tab.is_visible("Not yet confirmed")
+  tab.click("Confirm the order")
+  expect not tab.is_visible("Not yet confirmed")
+  expect download(tab).contains("""
+    Your order is coming in 2 parcels.
+    We charge for each parcel when it ships, so you'll
+    see 2 charges on your card. Together they come to
+    $171.25.
+
+    Deliver to:
+      Ada Byron
+      1 Elm Street
+    """)
 }
 
 test "a new order is dated today, and has nothing of the last customer's" {
